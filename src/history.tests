@@ -1,0 +1,53 @@
+import random
+import ./samples { Typed, events_of, finished, history_of, started }
+
+fn summary(runs: [Run]) -> List<(Text, u8?)> {
+  runs.map(run => (copy run.command.text, run.status))
+}
+
+test "a command that arrives twice is recorded once, and one that's run twice is recorded twice" {
+  var merged = History.new()
+  expect merged.add(started(7, 1, 10, "/", "make"))
+  expect not merged.add(started(7, 1, 10, "/", "make"))
+  expect merged.add(started(7, 2, 10, "/", "make"))
+  expect merged.add(started(8, 1, 10, "/", "make"))
+  expect merged.commands.size == 3
+}
+
+test "the first report stands" {
+  merged = history_of([
+    started(7, 1, 10, "/", "make"),
+    finished(7, 1, 2),
+    started(7, 1, 99, "/app", "ls"),
+    finished(7, 1, 0),
+  ])
+  expect summary(merged.latest_runs(none, 9)) == [("make", 2)]
+}
+
+test "a status may arrive before its command" {
+  var merged = history_of([finished(7, 1, 2)])
+  expect merged.latest_runs(none, 9).is_empty()
+  expect merged.add(started(7, 1, 10, "/", "make"))
+  expect summary(merged.latest_runs(none, 9)) == [("make", 2)]
+}
+
+test "terminals are merged by time" {
+  merged = history_of([
+    started(7, 2, 30, "/", "c"),
+    started(8, 1, 20, "/", "b"),
+    started(7, 1, 10, "/", "a"),
+  ])
+  expect summary(merged.latest_runs(none, 2)) == [("b", none), ("c", none)]
+  expect summary(merged.latest_runs(7, 2)) == [("a", none), ("c", none)]
+}
+
+test "repeats and reordering don't change the history" (typed: List<Typed>, seed: u32) {
+  reported = events_of(typed)
+  var arrived = reported + reported
+  var rng = random.new(seed)
+  rng.shuffle(edit arrived)
+
+  runs = history_of(arrived).latest_runs(none, arrived.size)
+  expect runs.size == typed.size
+  expect runs == history_of(reported).latest_runs(none, arrived.size)
+}
