@@ -1,0 +1,27 @@
+// The side of the socket that the hooks and the user's commands are on.
+import error
+import json
+import net
+import streams
+import system
+import tasks
+import ./home { Home }
+import ./protocol { Reply, Request }
+
+// If this fails after it has connected, the daemon may still carry out the request.
+pub fn ask(place: Home, request: Request, patience: Duration) -> Reply {
+  tasks.limit_waits(patience, () => {
+    connection = net.connect_at(place.socket()) catch e {
+      fail error.other("can't reach the daemon, which `histkeep serve` starts: {e}")
+    }
+
+    if not home.is_same_user(connection) { fail error.other("the daemon is another user's") }
+
+    connection.add("{json.encode(request)}\n")
+    var lines = streams.LineReader.new(system.no_limit)
+    if not connection.next_line(edit lines) { fail error.other("the daemon didn't answer") }
+    json.decode<Reply>(lines.line()) catch _ {
+      fail error.other("the daemon's answer is unreadable")
+    }
+  })
+}

@@ -1,0 +1,87 @@
+// The event loop. It owns the history, and carries out one request at a time.
+import conns { Conns }
+import error
+import io
+import json
+import net
+import tasks
+import ./history { History }
+import ./home { Home }
+import ./protocol { Reply, Request }
+
+const connection_limits = conns.Limits {
+  max_unsent_bytes: 0,  // A connection gets one reply, which may be of any size.
+  max_connections: 512,
+  idle_timeout: 1m,
+  write_timeout: 1m,
+}
+
+type Daemon {
+  history: History,
+  connections: Conns<Int>,
+  next_key: Int = 0,
+  // What has arrived on each connection that hasn't been answered.
+  received: Map<Int, List<u8>> = Map(),
+}
+
+// Answers requests until the task is canceled.
+pub fn serve(place: Home) {
+  // The system releases the lock however this process ends, so it's never left stale.
+  _lock = io.lock(place.lock(), 0s) catch io.Error { reason: :busy, .. } {
+    fail error.other("a daemon is already running")
+  }
+
+  var daemon = Daemon { history: History.new(), connections: Conns<Int>.new(connection_limits) }
+  listener = net.listen_at(place.socket())
+  while not tasks.is_canceled() {
+    daemon.connections.wait_and_accept([listener.id()])
+    while daemon.connections.next() is some(event) { daemon.handle(event) }
+  }
+}
+
+fn Daemon.handle(edit self, take event: conns.Event<Int>) {
+  match take event {
+    :accepted(connection, _) => @accept(connection)
+    :data(key, bytes) => @receive(key, bytes)
+    :read_closed(key) => @connections.close(key)
+    :closed(key, _) => _ = @received.swap_remove(key)
+    :writable(_) => {}
+  }
+}
+
+fn Daemon.accept(edit self, take connection: net.Conn) {
+  if not home.is_same_user(connection) { return }
+  @next_key += 1
+  if @connections.add(@next_key, connection) { @received[@next_key] = [] }
+}
+
+fn Daemon.receive(edit self, key: Int, bytes: [u8]) {
+  edit line = @received.get(key) else return
+  (piece, rest) = bytes.cut('\n')
+  line.extend(piece)
+
+  reply: Reply = if line.size > protocol.max_request_bytes {
+    :failed("the request is too long")
+  } else if rest is none {
+    return
+  } else if line.utf8() is some(text) and json.try_decode<Request>(text) is some(request) {
+    @answer(request)
+  } else {
+    // The reason isn't given, since it could quote a command.
+    :failed("the request is unreadable")
+  }
+
+  _ = @received.swap_remove(key)
+  _ = @connections.send(key, "{json.encode(reply)}\n")  // The client may have given up and left.
+  @connections.close(key)
+}
+
+fn Daemon.answer(edit self, request: Request) -> Reply {
+  match request {
+    :record(event) => {
+      _ = @history.add(event)
+      :recorded
+    }
+    :list(listing) => :runs(@history.latest_runs(listing.session, listing.limit))
+  }
+}

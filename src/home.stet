@@ -1,0 +1,34 @@
+// The private folder that holds the socket and all of the daemon's files.
+import error
+import file_details
+import io
+import net
+import settings
+import sockets { Sockets }
+import unix { Process }
+
+pub type Home { pub readonly folder: Path }
+
+// Makes the folder if it's missing, and refuses one that another user could get into.
+pub fn Home.open() -> Home {
+  folder = settings.path("HISTKEEP_DIR")
+    else settings.path("XDG_STATE_HOME/histkeep")
+    else settings.path("HOME/.local/state/histkeep")
+    else fail settings.invalid("HOME", "it isn't set")
+  if not io.exists(folder) { io.make_private_folders(folder) }
+
+  details = file_details.metadata(folder, true) else fail io.error(folder, :missing)
+  if details.user != Process.user() or (details.mode & 0o077) != 0 {
+    fail error.other("{folder.display()} has to belong to you, with mode 700")
+  }
+
+  Home { folder }
+}
+
+pub fn Home.socket(self) -> Path { "{@folder}/socket" }
+pub fn Home.lock(self) -> Path { "{@folder}/lock" }
+
+// Both ends of a connection ask this before they send or believe anything.
+pub fn is_same_user(connection: net.Conn) -> Bool {
+  Sockets.peer_credentials(connection) is :known(peer) and peer.user == Process.user()
+}

@@ -1,0 +1,44 @@
+// Steps for the tests that run the real main on a simulated machine.
+import shlex
+import server/scenarios { CommandResult, main_host, run_command, wait }
+import ./main
+
+pub fn with_machine(scene: fn()) {
+  scenarios.run(main.main, autostart: false, settings: ["HISTKEEP_DIR=keep"], scene)
+}
+
+pub fn with_daemon(scene: fn()) {
+  with_machine(() => {
+    start_daemon()
+    scene()
+  })
+}
+
+pub fn start_daemon() { main_host().start_service("serve") }
+
+pub fn report_start(session: Int, number: Int, folder: Str, text: [u8]) -> CommandResult {
+  run_command("start --session {session} --number {number} --folder {shlex.quote(folder)}", text)
+}
+
+pub fn report_finish(session: Int, number: Int, status: Int) -> CommandResult {
+  run_command("finish --session {session} --number {number} --status {status}")
+}
+
+// Reports a command as a prompt hook would.
+pub fn enter(session: Int, number: Int, folder: Str, text: [u8], status: Int = 0) {
+  expect report_start(session, number, folder, text) == CommandResult {}
+  expect report_finish(session, number, status) == CommandResult {}
+  wait(1s)
+}
+
+// Returns the lines that a command prints, and expects it to succeed.
+pub fn output_of(arguments: Str) -> List<Text> {
+  result = run_command(arguments)
+  expect result.exit_code == 0 and result.stderr == ""
+  result.stdout.lines().map(line => copy line)
+}
+
+// Returns the history as lines such as "7 0 /app make", without their times.
+pub fn listed(options: Str = "") -> List<Text> {
+  output_of("list {options}").map(line => line.split('\t').list()[1..].join(" "))
+}
