@@ -4,10 +4,11 @@ import error
 import io
 import json
 import net
+import sockets
 import tasks
-import ./history { History }
 import ./home { Home }
 import ./protocol { Reply, Request }
+import ./store { Store }
 
 const connection_limits = conns.Limits {
   max_unsent_bytes: 0,  // A connection gets one reply, which may be of any size.
@@ -17,25 +18,33 @@ const connection_limits = conns.Limits {
 }
 
 type Daemon {
-  history: History,
+  store: Store,
   connections: Conns<Int>,
   next_key: Int = 0,
   // What has arrived on each connection that hasn't been answered.
   received: Map<Int, List<u8>> = Map(),
 }
 
-// Answers requests until the task is canceled.
+// Answers requests until SIGTERM or SIGINT.
 pub fn serve(place: Home) {
   // The system releases the lock however this process ends, so it's never left stale.
   _lock = io.lock(place.lock(), 0s) catch io.Error { reason: :busy, .. } {
     fail error.other("a daemon is already running")
   }
 
-  var daemon = Daemon { history: History.new(), connections: Conns<Int>.new(connection_limits) }
+  var daemon = Daemon { store: Store.open(place), connections: Conns<Int>.new(connection_limits) }
   listener = net.listen_at(place.socket())
+  _ = sockets.until_signal([:int, :term], 30s, () => daemon.run(listener))
+}
+
+fn Daemon.run(edit self, listener: net.Conn) {
   while not tasks.is_canceled() {
-    daemon.connections.wait_and_accept([listener.id()])
-    while daemon.connections.next() is some(event) { daemon.handle(event) }
+    @connections.wait_and_accept([listener.id()])
+
+    // A signal lets the requests that have arrived finish.
+    tasks.uncanceled(forever, () => {
+      while @connections.next() is some(event) { @handle(event) }
+    })
   }
 }
 
@@ -65,7 +74,10 @@ fn Daemon.receive(edit self, key: Int, bytes: [u8]) {
   } else if rest is none {
     return
   } else if line.utf8() is some(text) and json.try_decode<Request>(text) is some(request) {
-    @answer(request)
+    @answer(request) catch e {
+      Log.line("a request failed: {e}")
+      :failed("{e}")
+    }
   } else {
     // The reason isn't given, since it could quote a command.
     :failed("the request is unreadable")
@@ -79,9 +91,12 @@ fn Daemon.receive(edit self, key: Int, bytes: [u8]) {
 fn Daemon.answer(edit self, request: Request) -> Reply {
   match request {
     :record(event) => {
-      _ = @history.add(event)
+      @store.record([event])
       :recorded
     }
-    :list(listing) => :runs(@history.latest_runs(listing.session, listing.limit))
+    :list(listing) => {
+      @store.refresh()
+      :runs(@store.history.latest_runs(listing.session, listing.limit))
+    }
   }
 }

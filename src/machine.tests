@@ -1,6 +1,6 @@
 // Steps for the tests that run the real main on a simulated machine.
 import shlex
-import server/scenarios { CommandResult, main_host, run_command, wait }
+import server/scenarios { CommandResult, main_host, run_command, start, wait }
 import ./main
 
 pub fn with_machine(scene: fn()) {
@@ -14,7 +14,7 @@ pub fn with_daemon(scene: fn()) {
   })
 }
 
-pub fn start_daemon() { main_host().start_service("serve") }
+pub fn start_daemon() { start(["serve"]) }
 
 pub fn report_start(session: Int, number: Int, folder: Str, text: [u8]) -> CommandResult {
   run_command("start --session {session} --number {number} --folder {shlex.quote(folder)}", text)

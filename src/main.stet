@@ -3,7 +3,6 @@ import cli
 import error
 import io
 import printf
-import sockets
 import system
 import ./client
 import ./daemon
@@ -47,16 +46,11 @@ fn main() -> u8 {
 
 fn perform(action: Action) {
   match action {
-    :serve => serve()
+    :serve => daemon.serve(Home.open())
     :list(options) => list(options)
     :start(options) => start(options)
     :finish(options) => finish(options)
   }
-}
-
-fn serve() {
-  place = Home.open()
-  _ = sockets.until_signal([:int, :term], 30s, () => daemon.serve(place))
 }
 
 fn list(options: ListOptions) {

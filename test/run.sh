@@ -7,6 +7,12 @@ start_daemon
 enter 7 1 /app 'make test' 2
 same "$(histkeep list | cut -f 2-)" "$(printf '7\t2\t/app\tmake test')"
 
+# A kill leaves the socket and the lock behind, and neither stops the next daemon.
+kill -KILL "$daemon"
+wait "$daemon" || true
+start_daemon
+same "$(histkeep list | cut -f 5)" 'make test'
+
 # Nobody else can get at anything.
 same "$(stat -c %a keep)" 700
 same "$(find keep -type f -perm /077)" ''

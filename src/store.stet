@@ -1,0 +1,57 @@
+// Keeps the history in memory, and every event that changed it in the journal.
+import io
+import ./events { Event }
+import ./history { History }
+import ./home { Home }
+import ./records
+
+// How long to wait for another program that has locked the journal.
+const lock_wait = 1s
+
+pub type Store {
+  place: Home,
+  pub readonly history: History,
+  // How the journal was when it last matched the history. Every use of the journal takes this, and
+  // only one that succeeds puts it back. So after a failure, the history is loaded again.
+  bookmark: io.Bookmark?,
+}
+
+// The caller has to hold the daemon's lock.
+pub fn Store.open(place: Home) -> Store {
+  io.sync_parent(place.folder)  // Whoever made the folder may have been killed before its sync.
+  var store = Store { place, history: History.new(), bookmark: none }
+  store.refresh()
+  store
+}
+
+// Loads the history again if it may differ from the journal.
+pub fn Store.refresh(edit self) { @bookmark = @open_journal().into_bookmark() }
+
+// When this returns, the events will survive a power failure.
+pub fn Store.record(edit self, arrived: [Event]) {
+  var journal = @open_journal(), lines = ""
+  for event in arrived {
+    if @history.add(event) { lines.add(records.encode(event)) }
+  }
+
+  if not lines.is_empty() { records.append(edit journal, lines) }
+  @bookmark = journal.into_bookmark()
+}
+
+fn Store.open_journal(edit self) -> io.Appender {
+  var journal = io.open_appender(@place.journal(), @bookmark.take(), lock_wait)
+  if journal.change is not :same { @load(edit journal) }
+  journal
+}
+
+fn Store.load(edit self, edit journal: io.Appender) {
+  @history = History.new()
+  damaged = records.read_each<Event>(journal.file, event => _ = @history.add(event))
+  if damaged > 0 {
+    Log.line("damaged lines in the journal, which were skipped: {damaged}")
+  }
+
+  // A daemon that was killed may have left lines that aren't on the disk yet. They have to be,
+  // before another copy of one is thrown away as a repeat.
+  journal.sync()
+}

@@ -1,0 +1,72 @@
+import server/scenarios {
+  kill, power_loss, read_file, remove_file, set_disk_fault, start, write_file, checkpoint,
+}
+import ./machine { enter, listed, report_start, start_daemon, with_daemon }
+
+with scenarios
+
+fn journal_text() -> Text {
+  read_file("keep/journal") else panic("the journal is missing")
+}
+
+test "what was reported outlasts a power failure, and is written once" {
+  with_daemon(() => {
+    enter(7, 1, "/app", "make", 2)
+    power_loss()
+    start_daemon()
+    expect listed() == ["7 2 /app make"]
+
+    enter(7, 1, "/app", "make", 2)
+    expect journal_text().count("make") == 1
+  })
+}
+
+test "a damaged or torn line costs no other command, and is left in the journal" {
+  with_daemon(() => {
+    enter(7, 1, "/", "first")
+    enter(7, 2, "/", "second")
+    kill()
+    write_file("keep/journal", journal_text().replace("first", "fjrst") + "0a1b torn")
+
+    since = checkpoint()
+    start_daemon()
+    enter(7, 3, "/", "third")
+    start_daemon()
+    expect listed() == ["7 0 / second", "7 0 / third"]
+    expect since.was_logged("damaged lines in the journal, which were skipped: 2")
+    expect journal_text().contains("fjrst")
+  })
+}
+
+test "a command that couldn't be saved isn't taken for a repeat when it comes again" {
+  with_daemon(() => {
+    set_disk_fault(each(:full, :error))
+    expect report_start(7, 1, "/", "make").exit_code == 1
+    set_disk_fault(:ok)
+
+    enter(7, 1, "/", "make")
+    power_loss()
+    start_daemon()
+    expect listed() == ["7 0 / make"]
+  })
+}
+
+test "questions are answered while the disk is full" {
+  with_daemon(() => {
+    enter(7, 1, "/", "make")
+    set_disk_fault(:full)
+    expect report_start(7, 2, "/", "ls").exit_code == 1
+    expect listed() == ["7 0 / make"]
+  })
+}
+
+test "removing the journal clears the history" {
+  with_daemon(() => {
+    enter(7, 1, "/", "make")
+    remove_file("keep/journal")
+    expect listed() == []
+    enter(7, 2, "/", "ls")
+    start_daemon()
+    expect listed() == ["7 0 / ls"]
+  })
+}
