@@ -5,8 +5,20 @@ import net
 import streams
 import system
 import tasks
+import ./events { Event }
 import ./home { Home }
 import ./protocol { Reply, Request }
+import ./spool
+
+// How long a prompt waits for the daemon.
+const hook_patience = 250ms
+
+// Hands an event to the daemon, or else leaves it in the spool. A daemon that was only slow gets it
+// both ways.
+pub fn report(place: Home, event: Event) {
+  is_recorded = (ask(place, :record(event), hook_patience) is :recorded) catch _ { false }
+  if not is_recorded { spool.leave(place, event) }
+}
 
 // If this fails after it has connected, the daemon may still carry out the request.
 pub fn ask(place: Home, request: Request, patience: Duration) -> Reply {

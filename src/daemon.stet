@@ -17,6 +17,9 @@ const connection_limits = conns.Limits {
   write_timeout: 1m,
 }
 
+// How often the spool is emptied if nobody asks a question.
+const sweep_interval = 10s
+
 type Daemon {
   store: Store,
   connections: Conns<Int>,
@@ -38,12 +41,19 @@ pub fn serve(place: Home) {
 }
 
 fn Daemon.run(edit self, listener: net.Conn) {
+  var next_sweep = Clock.monotonic() + sweep_interval
   while not tasks.is_canceled() {
-    @connections.wait_and_accept([listener.id()])
+    tasks.limit_waits(next_sweep - Clock.monotonic(), () => @connections.wait_and_accept([
+      listener.id(),
+    ]))
 
     // A signal lets the requests that have arrived finish.
     tasks.uncanceled(forever, () => {
       while @connections.next() is some(event) { @handle(event) }
+      if Clock.monotonic() >= next_sweep {
+        @store.catch_up() catch e { Log.line("can't read the history: {e}") }
+        next_sweep = Clock.monotonic() + sweep_interval
+      }
     })
   }
 }
@@ -95,7 +105,7 @@ fn Daemon.answer(edit self, request: Request) -> Reply {
       :recorded
     }
     :list(listing) => {
-      @store.refresh()
+      @store.catch_up()
       :runs(@store.history.latest_runs(listing.session, listing.limit))
     }
   }

@@ -66,14 +66,12 @@ fn start(options: StartOptions) {
   if text.is_blank() { return }
 
   id = Id { session: options.session, number: options.number }
-  reply = ask(:record(:started(Command { id, at, folder: options.folder.text(), text })))
-  if reply is not :recorded { fail refusal(reply) }
+  client.report(Home.open(), :started(Command { id, at, folder: options.folder.text(), text }))
 }
 
 fn finish(options: FinishOptions) {
   id = Id { session: options.session, number: options.number }
-  reply = ask(:record(:finished(Exit { id, status: options.status })))
-  if reply is not :recorded { fail refusal(reply) }
+  client.report(Home.open(), :finished(Exit { id, status: options.status }))
 }
 
 fn ask(request: Request) -> Reply { client.ask(Home.open(), request, forever) }

@@ -4,6 +4,7 @@ import ./events { Event }
 import ./history { History }
 import ./home { Home }
 import ./records
+import ./spool
 
 // How long to wait for another program that has locked the journal.
 const lock_wait = 1s
@@ -20,12 +21,23 @@ pub type Store {
 pub fn Store.open(place: Home) -> Store {
   io.sync_parent(place.folder)  // Whoever made the folder may have been killed before its sync.
   var store = Store { place, history: History.new(), bookmark: none }
-  store.refresh()
+  store.catch_up()
   store
 }
 
-// Loads the history again if it may differ from the journal.
-pub fn Store.refresh(edit self) { @bookmark = @open_journal().into_bookmark() }
+// Brings the history up to date with the journal and the spool.
+pub fn Store.catch_up(edit self) {
+  @bookmark = @open_journal().into_bookmark()
+
+  // The spool keeps its events until the next try, so a full disk needn't stop a question.
+  {
+    if spool.has_events(@place) { @drain_spool() }
+  } catch e {
+    Log.line("the spool has to wait: {e}")
+  }
+}
+
+fn Store.drain_spool(edit self) { spool.drain(copy @place, waiting => @record(waiting)) }
 
 // When this returns, the events will survive a power failure.
 pub fn Store.record(edit self, arrived: [Event]) {

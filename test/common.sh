@@ -27,6 +27,12 @@ stop_daemon() {
   daemon=
 }
 
+kill_daemon() {
+  kill -KILL "$daemon"
+  wait "$daemon" || true
+  daemon=
+}
+
 # enter SESSION NUMBER FOLDER TEXT STATUS
 enter() {
   printf %s "$4" | histkeep start --session "$1" --number "$2" --folder "$3"

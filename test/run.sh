@@ -8,8 +8,7 @@ enter 7 1 /app 'make test' 2
 same "$(histkeep list | cut -f 2-)" "$(printf '7\t2\t/app\tmake test')"
 
 # A kill leaves the socket and the lock behind, and neither stops the next daemon.
-kill -KILL "$daemon"
-wait "$daemon" || true
+kill_daemon
 start_daemon
 same "$(histkeep list | cut -f 5)" 'make test'
 
@@ -34,5 +33,28 @@ assert wrong.makefile().read() == '{"failed":"the request is unreadable"}\n'
 stalled.sendall(b'{"limit":0}}\n')
 assert stalled.makefile().read() == '{"runs":[]}\n'
 END
+
+# A hook doesn't hang on a frozen daemon, which then gets the command by both socket and spool.
+kill -STOP "$daemon"
+enter 7 2 /app frozen 0
+same "$(grep -c frozen keep/spool)" 1
+kill -CONT "$daemon"
+same "$(histkeep list | grep -c frozen)" 1
+same "$(grep -c frozen keep/journal)" 1
+
+# Ten terminals keep working while the daemon is killed and started again and again.
+terminals=
+for session in $(seq 10 19); do
+  for number in $(seq 40); do enter "$session" "$number" /app "job $session $number" 0; done &
+  terminals="$terminals $!"
+done
+for _ in 1 2 3 4 5; do
+  kill_daemon
+  start_daemon
+done
+for terminal in $terminals; do wait "$terminal"; done
+histkeep list --limit 1000 | grep job | cut -f 3,5 > jobs
+same "$(wc -l < jobs)" 400
+same "$(sort -u jobs | grep -c ^0)" 400
 
 stop_daemon

@@ -1,0 +1,33 @@
+// The file where a hook leaves an event that the daemon didn't confirm. The hooks and the daemon
+// take turns at it, under a lock.
+import io
+import ./events { Event }
+import ./home { Home }
+import ./records
+
+// A hook that gives up loses its event, while the daemon can try again later.
+const hook_lock_wait = 10s
+const daemon_lock_wait = 1s
+
+// When this returns, the event will survive a power failure.
+pub fn leave(place: Home, event: Event) {
+  io.sync_parent(place.folder)  // Whoever made the folder may have been killed before its sync.
+  var spool = io.open_appender(place.spool(), wait: hook_lock_wait)
+  records.append(edit spool, records.encode(event))
+}
+
+pub fn has_events(place: Home) -> Bool { io.stat(place.spool()) is some(file) and file.size > 0 }
+
+// Passes the events to `save`, and empties the spool only if that succeeds. After a crash between
+// the two, the same events are passed again.
+pub fn drain(place: Home, save: fn([Event]) fails io.Error) {
+  var spool = io.open_appender(place.spool(), wait: daemon_lock_wait), waiting = List<Event>()
+  damaged = records.read_each<Event>(spool.file, event => waiting.push(event))
+  save(waiting)
+
+  spool.cut_to(0)
+  spool.sync()
+  if damaged > 0 {
+    Log.line("damaged lines in the spool, which were dropped: {damaged}")
+  }
+}

@@ -1,0 +1,111 @@
+import tasks
+import server/scenarios {
+  CommandResult, kill, main_host, power_loss, read_file, set_disk_fault, wait, write_file,
+}
+import ./machine {
+  enter, listed, report_finish, report_start, start_daemon, with_daemon, with_machine,
+}
+
+with scenarios
+
+fn spool_text() -> Text { read_file("keep/spool") else "" }
+
+test "commands wait in the spool until the daemon starts, even through a power failure" {
+  with_machine(() => {
+    enter(7, 1, "/app", "make", 2)
+    power_loss()
+    start_daemon()
+    expect listed() == ["7 2 /app make"]
+    expect spool_text() == ""
+  })
+}
+
+test "a command and its status may come by different ways" {
+  with_daemon(() => {
+    expect report_start(7, 1, "/", "make") == CommandResult {}
+    kill()
+    expect report_finish(7, 1, 2) == CommandResult {}
+    expect report_start(7, 2, "/", "ls") == CommandResult {}
+    start_daemon()
+    expect report_finish(7, 2, 0) == CommandResult {}
+    expect listed() == ["7 2 / make", "7 0 / ls"]
+  })
+}
+
+test "a spool that turns up later is taken in without a question, and only once" {
+  with_machine(() => {
+    enter(7, 1, "/", "early")
+    late = spool_text()
+    write_file("keep/spool", "")
+    start_daemon()
+    enter(8, 1, "/", "later")
+
+    for _ in 0..2 {
+      write_file("keep/spool", late)
+      wait(11s)
+      expect spool_text() == ""
+      expect listed() == ["7 0 / early", "8 0 / later"]
+    }
+  })
+}
+
+test "a slow daemon gets a command by both socket and spool, and records it once" {
+  with_daemon(() => {
+    set_disk_fault(:slow(1s))
+    expect report_start(7, 1, "/", "make") == CommandResult {}
+    set_disk_fault(:ok)
+    expect spool_text().count("make") == 1 and read_file("keep/journal")?.count("make") == 1
+
+    expect listed() == ["7 - / make"]
+    expect spool_text() == "" and read_file("keep/journal")?.count("make") == 1
+  })
+}
+
+test "a hook that was killed as it wrote doesn't spoil the next one's line" {
+  with_machine(() => {
+    enter(7, 1, "/", "make")
+    write_file("keep/spool", spool_text() + "0a1b torn")
+    enter(7, 2, "/", "ls")
+    start_daemon()
+    expect listed() == ["7 0 / make", "7 0 / ls"]
+  })
+}
+
+// Each terminal reports a command while `meanwhile` runs. A hook that fails, as when it's killed,
+// promises nothing.
+fn check_reports_under_faults(terminals: Size, meanwhile: concurrent fn()) {
+  (results, _) = simulate(
+    () => tasks.all(
+      () => tasks.map_index(terminals, session => report_start(session, 1, "/", "make")),
+      meanwhile,
+    )
+  )
+
+  start_daemon()
+  enter(9, 1, "/", "after")
+  power_loss()
+  start_daemon()
+
+  lines = listed()
+  expect lines.has("8 0 / before") and lines.has("9 0 / after")
+  for session, result in results {
+    copies = lines.count(line => line == "{session} - / make")
+    expect copies == 1 or (copies == 0 and result.exit_code != 0)
+  }
+
+  expect lines.size == 2 + lines.count(line => line.ends_with("make"))
+}
+
+test "whatever fails while the daemon runs, no command is lost or recorded twice" {
+  with_daemon(() => {
+    enter(8, 1, "/", "before")
+    check_reports_under_faults(2, () => {})
+  })
+}
+
+test "whatever fails while the daemon starts, no command is lost or recorded twice" {
+  with_machine(() => {
+    enter(8, 1, "/", "before")
+    check_reports_under_faults(2, start_daemon)
+  })
+}
