@@ -1,0 +1,106 @@
+// Ranks the earlier commands that begin with what has been typed. It uses no clock and no floats,
+// so the answer depends on nothing but the history and the query.
+import ./events { Command, Id, Session }
+import ./history { History }
+
+pub data Query { prefix: Text, folder: Text?, session: Session?, limit: Size }
+
+type Outcome = worked | failed | unknown
+type Closeness = same | nearby | elsewhere
+
+// What the history says about one text.
+type Tally {
+  text: Str,
+  age: Size = 0,  // how many commands have been run since it last was
+  runs_here: Size = 0,
+  runs_nearby: Size = 0,
+  runs_in_sequence: Size = 0,  // how often it came straight after the terminal's last command
+  successes: Size = 0,
+  failures: Size = 0,
+}
+
+// Returns the best texts, best first.
+pub fn suggest(history: History, query: Query) -> List<Text> {
+  var tallies = tally_matches(history, query)
+  all_in_sequence = tallies.sum(tally => tally.runs_in_sequence)
+
+  // No two texts have the same age, so there are no ties.
+  tallies.sort_by(tally => (tally.has_only_failed(), -tally.points(all_in_sequence), tally.age))
+  tallies.first_items(query.limit).map(tally => copy tally.text)
+}
+
+fn tally_matches(history: History, query: Query) -> List<Tally> {
+  precedents = runs_of_last_command(history.commands, query.session)
+  var tallies = Map<Str, Tally>()
+  for position, command in history.commands {
+    if not command.text.starts_with(query.prefix) { continue }
+
+    edit tally = tallies.get_or_insert(command.text, Tally { text: command.text })
+    tally.age = history.commands.size - 1 - position
+    if precedents.has((command.id.session, command.id.number - 1)) { tally.runs_in_sequence += 1 }
+
+    match closeness(command.folder, query.folder) {
+      :same => tally.runs_here += 1
+      :nearby => tally.runs_nearby += 1
+      :elsewhere => {}
+    }
+
+    match outcome(history.statuses.get(command.id)) {
+      :worked => tally.successes += 1
+      :failed => tally.failures += 1
+      :unknown => {}
+    }
+  }
+
+  tallies.values()
+}
+
+// Returns the session and number of each run, in any terminal, of this terminal's last command.
+// A terminal's order comes from its numbers, which stay right when the clock is changed.
+fn runs_of_last_command(commands: [Command], session: Session?) -> Set<(Int, Int)> {
+  var last: read Command? = none
+  for command in commands {
+    if session == command.id.session and command.id.number > (last?.id.number else 0) {
+      last = command
+    }
+  }
+
+  var runs = Set<(Int, Int)>()
+  previous = last else return runs
+  for command in commands {
+    if command.text == previous.text { runs.add((command.id.session, command.id.number)) }
+  }
+
+  runs
+}
+
+fn closeness(folder: Str, asked: Str?) -> Closeness {
+  here = asked else return :elsewhere
+  if folder == here { return :same }
+  if is_inside(folder, here) or is_inside(here, folder) { :nearby } else { :elsewhere }
+}
+
+fn is_inside(inner: Str, outer: Str) -> Bool {
+  inner.strip_prefix(outer) is some(rest) and (rest.starts_with("/") or outer == "/")
+}
+
+table outcome(status: u8?) -> Outcome {
+  none              => :unknown
+  0                 => :worked
+  // Ctrl-C, a closed pager and Ctrl-Z are how people leave a command, and say nothing against it.
+  130 or 141 or 148 => :unknown
+  else              => :failed
+}
+
+// These are mostly typing mistakes, so they come after everything else.
+fn Tally.has_only_failed(self) -> Bool { @failures > 0 and @successes == 0 }
+
+// Each part has a ceiling, so that a command that's run all day can't drown out the others.
+fn Tally.points(self, all_in_sequence: Int) -> Int {
+  sequence = 600 * @runs_in_sequence / (all_in_sequence + 1)
+  nearby = if @runs_nearby > 0 { 75 } else { 0 }
+  location = max(300 * @runs_here / (@runs_here + 1), nearby)
+  recency = 200 * 50 / (50 + @age)
+  success = 200 * (@successes + 1) / (@successes + @failures + 2)
+  sequence + location + recency + success
+}
