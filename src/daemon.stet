@@ -8,6 +8,7 @@ import sockets
 import tasks
 import ./home { Home }
 import ./protocol { Reply, Request }
+import ./ranking
 import ./store { Store }
 
 const connection_limits = conns.Limits {
@@ -99,14 +100,16 @@ fn Daemon.receive(edit self, key: Int, bytes: [u8]) {
 }
 
 fn Daemon.answer(edit self, request: Request) -> Reply {
+  // An answer covers everything that the hooks have handed over, by either way.
+  if request is not :record(_) { @store.catch_up() }
+
   match request {
     :record(event) => {
       @store.record([event])
       :recorded
     }
-    :list(listing) => {
-      @store.catch_up()
-      :runs(@store.history.latest_runs(listing.session, listing.limit))
-    }
+    :suggest(query) => :suggestions(ranking.suggest(@store.history, query))
+    :list(listing) => :runs(@store.history.latest_runs(listing.session, listing.limit))
+    :sessions => :sessions(@store.history.sessions())
   }
 }

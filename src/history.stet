@@ -23,6 +23,15 @@ pub type History {
 // A command, with its exit status if that's known.
 pub data Run { command: Command, status: u8? }
 
+// `first` and `last` are when commands began, and `folder` is where the last one did.
+pub data SessionSummary {
+  session: Session,
+  commands: Size,
+  first: Moment,
+  last: Moment,
+  folder: Text,
+}
+
 fn is_earlier(a: Command, b: Command) -> Bool {
   (a.at, a.id.session, a.id.number) < (b.at, b.id.session, b.id.number)
 }
@@ -71,4 +80,26 @@ pub fn History.latest_runs(self, session: Session?, limit: Size) -> List<Run> {
 
   runs.reverse()
   runs
+}
+
+// Returns the sessions in the order that they began.
+pub fn History.sessions(self) -> List<SessionSummary> {
+  var summaries = Map<Session, SessionSummary>()
+  for Command { id, at, folder, .. } in @commands {
+    (commands, first) = if summaries.get(id.session) is some(so_far) {
+      (so_far.commands + 1, so_far.first)
+    } else {
+      (1, at)
+    }
+
+    summaries[id.session] = SessionSummary {
+      session: id.session,
+      commands,
+      first,
+      last: at,
+      folder,
+    }
+  }
+
+  summaries.values()
 }

@@ -51,3 +51,14 @@ test "repeats and reordering don't change the history" (typed: List<Typed>, seed
   expect runs.size == typed.size
   expect runs == history_of(reported).latest_runs(none, arrived.size)
 }
+
+test "a session is summed up from its commands" {
+  merged = history_of([
+    started(7, 2, 30, "/b", "c"),
+    started(8, 1, 20, "/", "b"),
+    started(7, 1, 10, "/a", "a"),
+  ])
+  expect merged.sessions()
+      .map(s => (s.session, s.commands, s.first.seconds(), s.last.seconds(), copy s.folder))
+    == [(7, 2, 10, 30, "/b"), (8, 1, 20, 20, "/")]
+}

@@ -7,16 +7,29 @@ import system
 import ./client
 import ./daemon
 import ./events { Command, Exit, Id, Number, Session }
-import ./history { Run }
+import ./history { Run, SessionSummary }
 import ./home { Home }
 import ./protocol { Listing, Reply, Request }
+import ./ranking { Query }
+
+// A key that asks for a suggestion mustn't freeze the terminal for longer than this.
+const suggestion_patience = 3s
 
 // Gathers the command history of every terminal, and suggests earlier commands.
 type Action =
-  | serve                  // run the daemon
-  | list(ListOptions)      // print the latest commands
-  | start(StartOptions)    // for a hook: report the command that's on standard input
+  | serve  // run the daemon
+  | suggest(prefix: cli.AnyText?, SuggestOptions)  // print earlier commands, best first
+  | list(ListOptions)  // print the latest commands
+  | sessions  // print a line for each terminal
+  | start(StartOptions)  // for a hook: report the command that's on standard input
   | finish(FinishOptions)  // for a hook: report a command's exit status
+
+data SuggestOptions {
+  folder: cli.AnyText?,  // where you are, if it isn't $PWD
+  session: Session?,     // the terminal, whose last command counts
+  limit: Size = 10,      // how many to print
+  null: Bool,            // print their exact bytes, with a NUL after each
+}
 
 data ListOptions {
   session: Session?,  // only this terminal's
@@ -47,16 +60,38 @@ fn main() -> u8 {
 fn perform(action: Action) {
   match action {
     :serve => daemon.serve(Home.open())
+    :suggest(prefix, options) => suggest(prefix?.text() else "", options)
     :list(options) => list(options)
+    :sessions => sessions()
     :start(options) => start(options)
     :finish(options) => finish(options)
   }
+}
+
+fn suggest(prefix: Str, options: SuggestOptions) {
+  folder = options.folder?.text() else Env.get("PWD").map(path => "{path}")
+  query = Query { prefix, folder, session: options.session, limit: options.limit }
+  reply = ask(:suggest(query), suggestion_patience)
+  :suggestions(texts) = reply else fail refusal(reply)
+  io.with_stdout(
+    add => for text in texts {
+      if options.null { add(system.raw_name_bytes("{text}\0")) } else { add("{printable(text)}\n") }
+    }
+  )
 }
 
 fn list(options: ListOptions) {
   reply = ask(:list(Listing { session: options.session, limit: options.limit }))
   :runs(runs) = reply else fail refusal(reply)
   for run in runs { Console.print(describe_run(run)) }
+}
+
+fn sessions() {
+  reply = ask(:sessions)
+  :sessions(summaries) = reply else fail refusal(reply)
+  for SessionSummary { session, commands, first, last, folder } in summaries {
+    Console.print("{session}\t{commands}\t{first}\t{last}\t{printable(folder)}")
+  }
 }
 
 // The text comes on standard input, since any user can see a process's arguments.
@@ -74,7 +109,9 @@ fn finish(options: FinishOptions) {
   client.report(Home.open(), :finished(Exit { id, status: options.status }))
 }
 
-fn ask(request: Request) -> Reply { client.ask(Home.open(), request, forever) }
+fn ask(request: Request, patience: Duration = forever) -> Reply {
+  client.ask(Home.open(), request, patience)
+}
 
 fn refusal(reply: Reply) -> error.Error {
   :failed(reason) = reply else return error.other("the daemon answered another question")

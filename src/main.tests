@@ -1,9 +1,9 @@
 // What a user sees of each command.
 import file_details
 import tasks
-import server/scenarios { CommandResult, main_host, run_command }
+import server/scenarios { CommandResult, day, main_host, move_clock, run_command, start_command }
 import ./machine {
-  enter, listed, output_of, report_finish, report_start, with_daemon, with_machine,
+  enter, listed, output_of, report_finish, report_start, start_daemon, with_daemon, with_machine,
 }
 
 with scenarios
@@ -66,5 +66,55 @@ test "a folder that others can enter is refused" {
       exit_code: 1,
       stderr: "histkeep: \"keep\" has to belong to you, with mode 700\n",
     }
+  })
+}
+
+fn enter_a_day() {
+  enter(7, 1, "/app", "git add .")
+  enter(7, 2, "/app", "git commit")
+  enter(7, 3, "/app", "git status")
+  enter(8, 1, "/notes", "git pull")
+  enter(8, 2, "/notes", "git psuh", 1)
+  enter(8, 3, "/app", "git add .")
+}
+
+test "suggestions depend on the prefix, the folder and the terminal" {
+  with_daemon(() => {
+    enter_a_day()
+    expect output_of("suggest 'git p'") == ["git pull", "git psuh"]
+    expect output_of("PWD=/notes suggest --limit 1") == ["git pull"]
+    expect output_of("PWD=/notes suggest --limit 1 --folder /app") == ["git add ."]
+    expect output_of("suggest git --limit 1 --folder /app --session 8") == ["git commit"]
+    expect output_of("suggest -- --nothing") == []
+  })
+}
+
+test "the ranking is the same after a restart and a year" {
+  with_daemon(() => {
+    enter_a_day()
+    ranked = output_of("suggest --folder /app --session 8")
+    expect ranked.size == 5
+    move_clock(day * 365)
+    start_daemon()
+    expect output_of("suggest --folder /app --session 8") == ranked
+  })
+}
+
+test "--null gives a command back byte for byte" {
+  with_daemon(() => {
+    text = concat(["echo 'é\n", [0xff], "'"])
+    enter(7, 1, "/", text)
+    process = start_command("suggest --null")
+    expect process.wait_for_exit(1s) == 0
+    expect process.stdout_bytes() == concat([text, [0]])
+    expect output_of("suggest") == ["echo 'é��'"]
+  })
+}
+
+test "each terminal is a session" {
+  with_daemon(() => {
+    enter_a_day()
+    rows = output_of("sessions").map(line => line.split('\t').map(cell => copy cell))
+    expect rows.map(row => "{row[0]} {row[1]} {row[4]}") == ["7 3 /app", "8 3 /app"]
   })
 }

@@ -1,13 +1,19 @@
 // A connection carries one request and its reply, each as a line of JSON.
 import json { Json }
 import ./events { Event, Session }
-import ./history { Run }
+import ./history { Run, SessionSummary }
+import ./ranking { Query }
 
-pub type Request = record(Event) | list(Listing)
+pub type Request = record(Event) | suggest(Query) | list(Listing) | sessions
 
 pub data Listing { session: Session?, limit: Size }
 
-pub type Reply = recorded | runs(List<Run>) | failed(Text)
+pub type Reply =
+  | recorded
+  | suggestions(List<Text>)
+  | runs(List<Run>)
+  | sessions(List<SessionSummary>)
+  | failed(Text)
 
 pub Request is Json
 pub Reply is Json
