@@ -1,11 +1,14 @@
 // Merges the events from every terminal into one history.
 import ./events { Command, Event, Exit, Id, Session }
+import ./fingerprints { Fingerprint, is_forgotten }
 
 pub type History {
   // Oldest first. The order doesn't depend on how the commands arrived.
   pub readonly commands: List<Command> = [],
   // A status is kept apart from its command, since it may arrive first.
   pub readonly statuses: Map<Id, u8> = Map(),
+  // No command that matches one of these is let in.
+  pub readonly forgotten: List<Fingerprint>,
   ids: Set<Id> = Set(),
 }
   // Each command is recorded once.
@@ -15,10 +18,13 @@ pub type History {
   claim every i in 0..@commands.size {
     every j in 0..i { is_earlier(@commands[j], @commands[i]) }
   }
+  claim every command in @commands { not is_forgotten(command, @forgotten) }
   claim every command in @commands { @ids.has(command.id) }
   claim every id in @ids {
     any command in @commands { command.id == id }
   }
+
+pub type Verdict = added | repeated | forgotten
 
 // A command, with its exit status if that's known.
 pub data Run { command: Command, status: u8? }
@@ -36,19 +42,24 @@ fn is_earlier(a: Command, b: Command) -> Bool {
   (a.at, a.id.session, a.id.number) < (b.at, b.id.session, b.id.number)
 }
 
-pub fn History.new() -> History { History {} }
+pub fn History.new(take forgotten: List<Fingerprint> = []) -> History { History { forgotten } }
 
-// Returns whether the event changed the history. If two reports disagree, the first one stands.
-pub fn History.add(edit self, event: Event) -> Bool {
-  // A command is recorded unless it's there already. Nothing else is added, and nothing is lost.
+// If two reports disagree, the first one stands.
+pub fn History.add(edit self, event: Event) -> Verdict {
+  // A command is recorded unless it's forgotten or there already. Nothing else is added, and
+  // nothing is lost.
   claim if event is :started(command) {
-    result == not (old @commands).any(other => other.id == command.id)
+    (result is :added)
+      == (not is_forgotten(command, @forgotten)
+        and not (old @commands).any(other => other.id == command.id))
   }
 
   claim every command: Command {
     @commands.has(command)
-      == ((old @commands).has(command) or (result and event == :started(command)))
+      == ((old @commands).has(command) or (result is :added and event == :started(command)))
   }
+
+  claim @forgotten == old @forgotten
 
   match event {
     :started(command) => @add_command(command)
@@ -56,16 +67,17 @@ pub fn History.add(edit self, event: Event) -> Bool {
   }
 }
 
-fn History.add_command(edit self, command: Command) -> Bool {
-  if not @ids.add(command.id) { return false }
+fn History.add_command(edit self, command: Command) -> Verdict {
+  if is_forgotten(command, @forgotten) { return :forgotten }
+  if not @ids.add(command.id) { return :repeated }
   @commands.insert(@commands.partition_point(other => is_earlier(other, command)), command)
-  true
+  :added
 }
 
-fn History.add_exit(edit self, exit: Exit) -> Bool {
-  if @statuses.has(exit.id) { return false }
+fn History.add_exit(edit self, exit: Exit) -> Verdict {
+  if @statuses.has(exit.id) { return :repeated }
   @statuses[exit.id] = exit.status
-  true
+  :added
 }
 
 // Returns the latest commands of one session or of all, oldest first.

@@ -7,10 +7,10 @@ fn summary(runs: [Run]) -> List<(Text, u8?)> {
 
 test "a command that arrives twice is recorded once, and one that's run twice is recorded twice" {
   var merged = History.new()
-  expect merged.add(started(7, 1, 10, "/", "make"))
-  expect not merged.add(started(7, 1, 10, "/", "make"))
-  expect merged.add(started(7, 2, 10, "/", "make"))
-  expect merged.add(started(8, 1, 10, "/", "make"))
+  expect merged.add(started(7, 1, 10, "/", "make")) is :added
+  expect merged.add(started(7, 1, 10, "/", "make")) is :repeated
+  expect merged.add(started(7, 2, 10, "/", "make")) is :added
+  expect merged.add(started(8, 1, 10, "/", "make")) is :added
   expect merged.commands.size == 3
 }
 
@@ -27,7 +27,7 @@ test "the first report stands" {
 test "a status may arrive before its command" {
   var merged = history_of([finished(7, 1, 2)])
   expect merged.latest_runs(none, 9).is_empty()
-  expect merged.add(started(7, 1, 10, "/", "make"))
+  expect merged.add(started(7, 1, 10, "/", "make")) is :added
   expect summary(merged.latest_runs(none, 9)) == [("make", 2)]
 }
 
@@ -61,4 +61,12 @@ test "a session is summed up from its commands" {
   expect merged.sessions()
       .map(s => (s.session, s.commands, s.first.seconds(), s.last.seconds(), copy s.folder))
     == [(7, 2, 10, 30, "/b"), (8, 1, 20, 20, "/")]
+}
+
+test "a command is kept out if its text or its folder has a forgotten text" {
+  var merged = History.new([Fingerprint.of("hunter2", [0; 16]), Fingerprint.of("acme", [1; 16])])
+  expect merged.add(started(7, 1, 10, "/", "login hunter2")) is :forgotten
+  expect merged.add(started(7, 2, 11, "/clients/acme", "ls")) is :forgotten
+  expect merged.add(started(7, 3, 12, "/", "login hunter")) is :added
+  expect summary(merged.latest_runs(none, 9)) == [("login hunter", none)]
 }

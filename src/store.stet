@@ -43,7 +43,7 @@ fn Store.drain_spool(edit self) { spool.drain(copy @place, waiting => @record(wa
 pub fn Store.record(edit self, arrived: [Event]) {
   var journal = @open_journal(), lines = ""
   for event in arrived {
-    if @history.add(event) { lines.add(records.encode(event)) }
+    if @history.add(event) is :added { lines.add(records.encode(event)) }
   }
 
   if not lines.is_empty() { records.append(edit journal, lines) }

@@ -1,0 +1,55 @@
+// Recognizes a forgotten text without keeping it.
+import json { Json }
+import sha256 { Sha256 }
+import ./events { Command }
+
+pub type Salt = [u8; 16]
+type TextSize = Int where 1 <= it <= 1 << 48
+
+pub data Fingerprint {
+  size: TextSize,
+  // The sum of the text's bytes, modulo 256. It spares a search nearly all of its hashing.
+  byte_sum: u8,
+  salt: Salt,
+  digest: [u8; 32],
+}
+
+pub Fingerprint is Json { is_saved = true }
+
+pub fn Fingerprint.of(secret: [u8], salt: Salt) -> Fingerprint {
+  require secret.size > 0
+
+  Fingerprint {
+    size: secret.size,
+    byte_sum: u8(sum_of(secret) % 256),
+    salt,
+    digest: digest_of(secret, salt),
+  }
+}
+
+fn sum_of(bytes: [u8]) -> Int { bytes.sum(byte => Int(byte)) }
+
+fn digest_of(bytes: [u8], salt: Salt) -> [u8; 32] {
+  var hash = Sha256.new()
+  hash.add(salt)
+  hash.digest_with(bytes)
+}
+
+// Returns whether the text that this was made from is anywhere in `text`.
+pub fn Fingerprint.is_in(self, text: [u8]) -> Bool {
+  if text.size < @size { return false }
+
+  var sum = sum_of(text[..@size - 1])
+  for at in 0..text.size - @size + 1 {
+    sum += text[at + @size - 1]
+    if sum % 256 == @byte_sum and digest_of(text[at..at + @size], @salt) == @digest { return true }
+    sum -= text[at]
+  }
+
+  false
+}
+
+// A folder's name is saved with the command, so it has to be free of the text too.
+pub fn is_forgotten(command: Command, forgotten: [Fingerprint]) -> Bool {
+  forgotten.any(print => print.is_in(command.text) or print.is_in(command.folder))
+}
