@@ -111,5 +111,6 @@ fn Daemon.answer(edit self, request: Request) -> Reply {
     :suggest(query) => :suggestions(ranking.suggest(@store.history, query))
     :list(listing) => :runs(@store.history.latest_runs(listing.session, listing.limit))
     :sessions => :sessions(@store.history.sessions())
+    :forget(secret) => :forgot(@store.forget(secret))
   }
 }

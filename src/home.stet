@@ -29,6 +29,7 @@ pub fn Home.socket(self) -> Path { "{@folder}/socket" }
 pub fn Home.lock(self) -> Path { "{@folder}/lock" }
 pub fn Home.journal(self) -> Path { "{@folder}/journal" }
 pub fn Home.spool(self) -> Path { "{@folder}/spool" }
+pub fn Home.forgotten(self) -> Path { "{@folder}/forgotten" }
 
 // Both ends of a connection ask this before they send or believe anything.
 pub fn is_same_user(connection: net.Conn) -> Bool {

@@ -4,9 +4,12 @@ import error
 import io
 import printf
 import system
+import terminal
+import unix { Terminal }
 import ./client
 import ./daemon
 import ./events { Command, Exit, Id, Number, Session }
+import ./forgotten { Secret }
 import ./history { Run, SessionSummary }
 import ./home { Home }
 import ./protocol { Listing, Reply, Request }
@@ -21,6 +24,7 @@ type Action =
   | suggest(prefix: cli.AnyText?, SuggestOptions)  // print earlier commands, best first
   | list(ListOptions)  // print the latest commands
   | sessions  // print a line for each terminal
+  | forget(text: cli.AnyText?)  // erase the commands that contain a text, which it can ask for
   | start(StartOptions)  // for a hook: report the command that's on standard input
   | finish(FinishOptions)  // for a hook: report a command's exit status
 
@@ -63,6 +67,7 @@ fn perform(action: Action) {
     :suggest(prefix, options) => suggest(prefix?.text() else "", options)
     :list(options) => list(options)
     :sessions => sessions()
+    :forget(text) => forget(text?.text() else ask_for_secret())
     :start(options) => start(options)
     :finish(options) => finish(options)
   }
@@ -92,6 +97,22 @@ fn sessions() {
   for SessionSummary { session, commands, first, last, folder } in summaries {
     Console.print("{session}\t{commands}\t{first}\t{last}\t{printable(folder)}")
   }
+}
+
+fn forget(text: Str) {
+  secret = Secret.of(text) else fail error.other("the text to forget can't be blank")
+  reply = ask(:forget(secret))
+  :forgot(count) = reply else fail refusal(reply)
+  Console.print(
+    "Forgot {count.with_noun("command", "commands")}. That text won't be recorded again."
+  )
+}
+
+// This keeps the text off the command line, and so out of the shell's own history.
+fn ask_for_secret() -> Text {
+  if not Terminal.is_terminal(:input) { return read_text_input() }
+  typed = terminal.read_secret("Text to forget: ") else fail error.other("nothing was forgotten")
+  system.decode_file_name(typed)
 }
 
 // The text comes on standard input, since any user can see a process's arguments.

@@ -1,10 +1,11 @@
 // A connection carries one request and its reply, each as a line of JSON.
 import json { Json }
 import ./events { Event, Session }
+import ./forgotten { Secret }
 import ./history { Run, SessionSummary }
 import ./ranking { Query }
 
-pub type Request = record(Event) | suggest(Query) | list(Listing) | sessions
+pub type Request = record(Event) | suggest(Query) | list(Listing) | sessions | forget(Secret)
 
 pub data Listing { session: Session?, limit: Size }
 
@@ -13,6 +14,7 @@ pub type Reply =
   | suggestions(List<Text>)
   | runs(List<Run>)
   | sessions(List<SessionSummary>)
+  | forgot(commands: Int)
   | failed(Text)
 
 pub Request is Json

@@ -2,6 +2,8 @@
 // take turns at it, under a lock.
 import io
 import ./events { Event }
+import ./fingerprints { is_forgotten }
+import ./forgotten
 import ./home { Home }
 import ./records
 
@@ -9,10 +11,14 @@ import ./records
 const hook_lock_wait = 10s
 const daemon_lock_wait = 1s
 
-// When this returns, the event will survive a power failure.
+// When this returns, the event will survive a power failure, unless it has a forgotten text.
 pub fn leave(place: Home, event: Event) {
   io.sync_parent(place.folder)  // Whoever made the folder may have been killed before its sync.
   var spool = io.open_appender(place.spool(), wait: hook_lock_wait)
+
+  // This has to be inside the turn. The daemon drains the spool after it saves a fingerprint, so
+  // either that fingerprint is read here or this line is drained.
+  if event is :started(command) and is_forgotten(command, forgotten.read(place)) { return }
   records.append(edit spool, records.encode(event))
 }
 
@@ -20,7 +26,7 @@ pub fn has_events(place: Home) -> Bool { io.stat(place.spool()) is some(file) an
 
 // Passes the events to `save`, and empties the spool only if that succeeds. After a crash between
 // the two, the same events are passed again.
-pub fn drain(place: Home, save: fn([Event]) fails io.Error) {
+pub fn drain<E>(place: Home, save: fn([Event]) fails E) {
   var spool = io.open_appender(place.spool(), wait: daemon_lock_wait), waiting = List<Event>()
   damaged = records.read_each<Event>(spool.file, event => waiting.push(event))
   save(waiting)

@@ -1,6 +1,8 @@
 // Keeps the history in memory, and every event that changed it in the journal.
+import file_changes
 import io
-import ./events { Event }
+import ./events { Event, Exit }
+import ./forgotten { Secret }
 import ./history { History }
 import ./home { Home }
 import ./records
@@ -50,20 +52,57 @@ pub fn Store.record(edit self, arrived: [Event]) {
   @bookmark = journal.into_bookmark()
 }
 
-fn Store.open_journal(edit self) -> io.Appender {
-  var journal = io.open_appender(@place.journal(), @bookmark.take(), lock_wait)
-  if journal.change is not :same { @load(edit journal) }
-  journal
+// Returns how many commands were removed. Saving the fingerprint decides the matter: whatever fails
+// after that, the next load removes them.
+pub fn Store.forget(edit self, secret: Secret) -> Int {
+  commands_before = @history.commands.size
+  @bookmark = none
+  forgotten.add(@place, secret)
+
+  // The text may also be in a damaged line, so the journal is rewritten even if no command has it.
+  @bookmark = @open_journal(always_rewrite: true).into_bookmark()
+  removed = commands_before - @history.commands.size
+  @drain_spool()
+  removed
 }
 
-fn Store.load(edit self, edit journal: io.Appender) {
-  @history = History.new()
-  damaged = records.read_each<Event>(journal.file, event => _ = @history.add(event))
-  if damaged > 0 {
-    Log.line("damaged lines in the journal, which were skipped: {damaged}")
+fn Store.open_journal(edit self, always_rewrite: Bool = false) -> io.Appender {
+  var journal = io.open_appender(@place.journal(), @bookmark.take(), lock_wait)
+  if journal.change is :same { return journal }
+
+  // A rewrite that was killed leaves a hidden copy, whose commands may be forgotten later.
+  _ = file_changes.remove_temps(@place.folder)
+
+  has_forgotten_text = @load(journal.file)
+  if has_forgotten_text or always_rewrite {
+    @rewrite_journal()
+    journal = io.open_appender(@place.journal(), wait: lock_wait)
   }
 
   // A daemon that was killed may have left lines that aren't on the disk yet. They have to be,
   // before another copy of one is thrown away as a repeat.
   journal.sync()
+  journal
+}
+
+// Returns whether the journal has any command that's been forgotten.
+fn Store.load(edit self, journal: io.File) -> Bool {
+  @history = History.new(forgotten.read(@place))
+  var has_forgotten_text = false
+  damaged = records.read_each<Event>(journal, event => {
+    if @history.add(event) is :forgotten { has_forgotten_text = true }
+  })
+
+  if damaged > 0 {
+    Log.line("damaged lines in the journal, which were skipped: {damaged}")
+  }
+
+  has_forgotten_text
+}
+
+fn Store.rewrite_journal(self) {
+  io.save_with(@place.journal(), add => {
+    for command in @history.commands { add(records.encode(Event.started(command))) }
+    for id, status in @history.statuses { add(records.encode(Event.finished(Exit { id, status }))) }
+  })
 }

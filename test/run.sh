@@ -57,4 +57,17 @@ histkeep list --limit 1000 | grep job | cut -f 3,5 > jobs
 same "$(wc -l < jobs)" 400
 same "$(sort -u jobs | grep -c ^0)" 400
 
+# A forgotten text leaves the files, and an old copy of the spool doesn't bring it back.
+stop_daemon
+enter 7 3 /app 'login hunter2' 0
+cp keep/spool late
+start_daemon
+same "$(histkeep suggest log)" 'login hunter2'
+echo hunter2 | histkeep forget > /dev/null
+same "$(grep -rl hunter2 keep daemon.log)" ''
+cp late keep/spool
+same "$(histkeep suggest log)" ''
+same "$(grep -rl hunter2 keep daemon.log)" ''
+same "$(find keep -type f -perm /077)" ''
+
 stop_daemon

@@ -1,0 +1,31 @@
+// The file that has a fingerprint of each forgotten text. Only the daemon writes it, and always as
+// a whole.
+import arrays
+import error
+import io
+import ./fingerprints { Fingerprint, Salt }
+import ./home { Home }
+import ./records
+
+// A blank text would match nearly every command.
+pub type Secret = Text where not it.is_blank(), "can't be blank"
+
+pub fn read(place: Home) -> List<Fingerprint> {
+  file = io.open(place.forgotten()) catch io.Error { reason: :missing, .. } { return [] }
+  var prints = List<Fingerprint>()
+  damaged = records.read_each<Fingerprint>(file, print => prints.push(print))
+
+  // To carry on without a line would let its text back in.
+  if damaged > 0 { fail error.other("{place.forgotten().display()} is damaged") }
+  prints
+}
+
+pub fn add(place: Home, secret: Secret) {
+  var prints = read(place)
+  if not prints.any(print => print.size == secret.size and print.is_in(secret)) {
+    salt: Salt = arrays.filled_by(_ => u8(Random.below(256)))
+    prints.push(Fingerprint.of(secret, salt))
+  }
+
+  io.save(place.forgotten(), prints.map(print => records.encode(print)).join(""))
+}

@@ -1,0 +1,168 @@
+import sim
+import tasks
+import server/scenarios {
+  CommandResult, checkpoint, count_files_containing, count_writes_containing, kill, power_loss,
+  read_file, run_command, set_disk_fault, start_command, wait, write_file,
+}
+import ./machine { enter, listed, output_of, report_start, start_daemon, with_daemon, with_machine }
+
+with scenarios
+
+fn file_text(name: Str) -> Text { read_file("keep/{name}") else panic("the file is missing") }
+
+test "forgetting removes the commands with that text from every file, and no others" {
+  with_daemon(() => {
+    since = checkpoint()
+    enter(7, 1, "/", "mysql -phunter2")
+    enter(7, 2, "/", "echo hunter", 3)
+    enter(8, 1, "/home/hunter2", "ls")
+    expect count_files_containing("hunter2") > 0
+
+    expect output_of("forget hunter2") == ["Forgot 2 commands. That text won't be recorded again."]
+    expect count_files_containing("hunter2") == 0
+    expect output_of("suggest") == ["echo hunter"]
+
+    enter(7, 3, "/", "make")
+    power_loss()
+    start_daemon()
+    expect listed() == ["7 3 / echo hunter", "7 0 / make"]
+    expect not since.log_lines().any(line => line.contains("hunter2"))
+  })
+}
+
+test "a late spool doesn't bring the text back, even in a command that was never seen" {
+  with_machine(() => {
+    enter(7, 1, "/", "login hunter2")
+    seen = file_text("spool")
+    enter(7, 2, "/", "curl -u me:hunter2")
+    enter(7, 3, "/", "make")
+    late = file_text("spool")
+    write_file("keep/spool", seen)
+    start_daemon()
+    expect output_of("forget hunter2")[0].starts_with("Forgot 1 command.")
+
+    is_restarted = each(false, true)
+    if is_restarted { kill() }
+    write_file("keep/spool", late)
+    if is_restarted { start_daemon() }
+    expect listed() == ["7 0 / make"]
+    expect count_files_containing("hunter2") == 0
+  })
+}
+
+test "a forgotten text is never written again, whether or not the daemon is running" {
+  with_daemon(() => {
+    _ = output_of("forget hunter2")
+    enter(7, 1, "/", "login hunter2")
+    kill()
+    enter(7, 2, "/", "login hunter2")
+    start_daemon()
+    expect listed() == [] and count_writes_containing("hunter2") == 0
+  })
+}
+
+test "the text also goes from damaged lines, and from a journal that's put back" {
+  with_daemon(() => {
+    enter(7, 1, "/", "login hunter2")
+    backup = file_text("journal")
+    write_file("keep/journal", backup.replace("login", "logjn"))
+    write_file("keep/spool", "0a1b torn hunter2")
+    _ = output_of("forget hunter2")
+    expect count_files_containing("hunter2") == 0
+
+    write_file("keep/journal", backup)
+    expect listed() == [] and count_files_containing("hunter2") == 0
+  })
+}
+
+test "the text can come on standard input, and can't be blank" {
+  with_daemon(() => {
+    enter(7, 1, "/", "echo 'one\ntwo'")
+    enter(7, 2, "/", "echo one")
+    expect run_command("forget ' '").exit_code == 1
+    expect run_command("forget", "\n").exit_code == 1
+    expect run_command("forget", "one\ntwo\n").exit_code == 0
+    expect listed() == ["7 0 / echo one"]
+  })
+}
+
+test "at a terminal, the text is asked for and isn't shown" {
+  with_daemon(() => {
+    enter(7, 1, "/", "login hunter2")
+    process = start_command("forget", has_terminal: true)
+    wait(1s)
+    process.type_text("hunter2\r")
+    expect process.wait_for_exit(5s) == 0
+    expect not process.terminal_output().contains("hunter2") and listed() == []
+  })
+}
+
+test "a forget that didn't finish says so" {
+  with_daemon(() => {
+    enter(7, 1, "/", "login hunter2")
+    set_disk_fault(each(:full, :error))
+    expect run_command("forget hunter2").exit_code == 1
+    set_disk_fault(:ok)
+    kill()
+    expect run_command("forget hunter2").exit_code == 1
+  })
+}
+
+test "nothing is recorded while the fingerprints are damaged" {
+  with_daemon(() => {
+    _ = output_of("forget hunter2")
+    kill()
+    write_file("keep/forgotten", file_text("forgotten").replace("size", "sjze"))
+    refusal = CommandResult { exit_code: 1, stderr: "histkeep: \"keep/forgotten\" is damaged\n" }
+    expect run_command("serve") == refusal
+    expect report_start(7, 1, "/", "login hunter2") == refusal
+  })
+}
+
+test "whatever fails, a text is gone once that's reported, and other commands stay" {
+  with_daemon(() => {
+    enter(7, 1, "/", "login hunter2")
+    enter(7, 2, "/", "make")
+    (forgetting, _, innocent) = simulate(
+      () => tasks.all(
+        () => run_command("forget hunter2"),
+        () => report_start(8, 1, "/", "echo hunter2"),
+        () => report_start(9, 1, "/", "ls"),
+      )
+    )
+
+    if forgetting.exit_code != 0 { _ = output_of("forget hunter2") }
+    expect count_files_containing("hunter2") == 0
+
+    power_loss()
+    start_daemon()
+    enter(7, 1, "/", "login hunter2")
+    lines = listed()
+    expect lines == ["7 0 / make", "9 - / ls"]
+      or (innocent.exit_code != 0 and lines == ["7 0 / make"])
+  })
+}
+
+test "a hook that stalls at any point can't write a text after it's been forgotten" {
+  with_machine(() => {
+    enter(7, 1, "/", "make")
+    operation = each(1..=40)
+    (_, forgetting) = sim.pause_at_file_operation(
+      operation,
+      1m,
+      () => report_start(7, 2, "/", "login hunter2"),
+      _ => {
+        start_daemon()
+        run_command("forget hunter2")
+      },
+    )
+
+    if operation == 40 { expect forgetting is none }  // So no operation was left out.
+    if forgetting?.exit_code == 0 { expect count_files_containing("hunter2") == 0 }
+
+    // A hook that stalls during its turn at the spool makes the first try fail.
+    start_daemon()
+    _ = output_of("forget hunter2")
+    expect count_files_containing("hunter2") == 0 and listed() == ["7 0 / make"]
+  })
+}
