@@ -15,6 +15,8 @@ import ./home { Home }
 import ./protocol { Listing, Reply, Request }
 import ./ranking { Query }
 
+const bash_hook: [u8] = embed "hook.bash"
+
 // A key that asks for a suggestion mustn't freeze the terminal for longer than this.
 const suggestion_patience = 3s
 
@@ -25,6 +27,8 @@ type Action =
   | list(ListOptions)  // print the latest commands
   | sessions  // print a line for each terminal
   | forget(text: cli.AnyText?)  // erase the commands that contain a text, which it can ask for
+  | bash_hook  // print the prompt hooks for bash
+  | new_session  // for a hook: print a number for a new terminal
   | start(StartOptions)  // for a hook: report the command that's on standard input
   | finish(FinishOptions)  // for a hook: report a command's exit status
 
@@ -68,6 +72,8 @@ fn perform(action: Action) {
     :list(options) => list(options)
     :sessions => sessions()
     :forget(text) => forget(text?.text() else ask_for_secret())
+    :bash_hook => io.write_stdout(bash_hook)
+    :new_session => Console.print("{Random.below(events.id_limit)}")
     :start(options) => start(options)
     :finish(options) => finish(options)
   }
