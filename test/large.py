@@ -1,0 +1,80 @@
+#!/usr/bin/env python3
+"""Runs each of $PROGRAM's commands on a long history, and prints how long it took.
+
+COMMANDS sets the length. The default is a few years of heavy use.
+"""
+import json
+import os
+import subprocess
+import time
+import zlib
+
+COUNT = int(os.environ.get("COMMANDS", 100_000))
+os.environ["HISTKEEP_DIR"] = "keep"
+
+
+def histkeep(*arguments, input=b""):
+    began = time.monotonic()
+    output = subprocess.check_output([os.environ["PROGRAM"], *arguments], input=input)
+    print(f"{time.monotonic() - began:7.3f} s  {' '.join(arguments)}")
+    return output
+
+
+def record(event):
+    body = json.dumps(event).encode()
+    return b"%08x %s\n" % (zlib.crc32(body), body)
+
+
+def write_spool():
+    with open("keep/spool", "wb") as spool:
+        for index in range(COUNT):
+            id = {"session": index // 1000 * 10 + index % 10, "number": index % 1000 // 10 + 1}
+            at = time.strftime("%Y-%m-%dT%H:%M:%SZ", time.gmtime(1_600_000_000 + index * 60))
+            text = f"login --password hunter2 {index}" if index % 100 == 0 else f"make target-{index // 3}"
+            folder = f"/home/ann/project-{index % 37}"
+            spool.write(record({"started": {"id": id, "at": at, "folder": folder, "text": text}}))
+            spool.write(record({"finished": {"id": id, "status": index % 7 // 6}}))
+
+
+def start_daemon():
+    began = time.monotonic()
+    daemon = subprocess.Popen([os.environ["PROGRAM"], "serve"])
+    while subprocess.run([os.environ["PROGRAM"], "list"], capture_output=True).returncode != 0:
+        assert daemon.poll() is None, "the daemon didn't start"
+        time.sleep(0.05)
+    print(f"{time.monotonic() - began:7.3f} s  serve")
+    return daemon
+
+
+def has_secret():
+    return subprocess.run(["grep", "-rq", "hunter2", "keep"]).returncode != 1
+
+
+os.mkdir("keep", 0o700)
+write_spool()
+daemon = start_daemon()
+try:
+    assert histkeep("list", "--limit", str(COUNT + 1)).count(b"\n") == COUNT
+    assert histkeep("sessions").count(b"\n") == COUNT // 100
+    assert histkeep("suggest", "--session", "3", "--folder", "/home/ann").count(b"\n") == 10
+    assert histkeep("suggest", "login").count(b"\n") == 10
+
+    histkeep("finish", "--session", "0", "--number", "101", "--status", "0")
+    pasted = b"cat <<END\n" + b"a long pasted line\n" * 500_000 + b"END"
+    histkeep("start", "--session", "0", "--number", "101", "--folder", "/", input=pasted)
+    assert histkeep("suggest", "--null", "cat") == pasted + b"\0"
+
+    assert has_secret()
+    assert histkeep("forget", "hunter2").startswith(f"Forgot {COUNT // 100:,} commands.".encode())
+    assert not has_secret()
+    print(*(line for line in open(f"/proc/{daemon.pid}/status") if "VmHWM" in line or "VmRSS" in line), sep="", end="")
+
+    daemon.kill()
+    daemon.wait()
+    write_spool()
+    daemon = start_daemon()
+    assert not has_secret()
+    assert histkeep("list", "--limit", str(COUNT + 1)).count(b"\n") == COUNT - COUNT // 100 + 1
+finally:
+    daemon.kill()
+    daemon.wait()
