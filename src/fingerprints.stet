@@ -27,7 +27,11 @@ pub fn Fingerprint.of(secret: [u8], salt: Salt) -> Fingerprint {
   }
 }
 
-fn sum_of(bytes: [u8]) -> Int { bytes.sum(byte => Int(byte)) }
+fn sum_of(bytes: [u8]) -> Int {
+  claim result == bytes.sum()
+
+  bytes.sum(byte => Int(byte))
+}
 
 fn digest_of(bytes: [u8], salt: Salt) -> [u8; 32] {
   var hash = Sha256.new()
@@ -35,12 +39,21 @@ fn digest_of(bytes: [u8], salt: Salt) -> [u8; 32] {
   hash.digest_with(bytes)
 }
 
+spec fn Fingerprint.is_of(self, bytes: [u8]) -> Bool {
+  bytes.sum() % 256 == @byte_sum and digest_of(bytes, @salt) == @digest
+}
+
 // Returns whether the text that this was made from is anywhere in `text`.
 pub fn Fingerprint.is_in(self, text: [u8]) -> Bool {
+  claim result == any at in 0..text.size - @size + 1 { @is_of(text[at..at + @size]) }
+
   if text.size < @size { return false }
 
   var sum = sum_of(text[..@size - 1])
   for at in 0..text.size - @size + 1 {
+    invariant sum == text[at..at + @size - 1].sum()
+    invariant every before in 0..at { not @is_of(text[before..before + @size]) }
+
     sum += text[at + @size - 1]
     if sum % 256 == @byte_sum and digest_of(text[at..at + @size], @salt) == @digest { return true }
     sum -= text[at]
@@ -52,4 +65,11 @@ pub fn Fingerprint.is_in(self, text: [u8]) -> Bool {
 // A folder's name is saved with the command, so it has to be free of the text too.
 pub fn is_forgotten(command: Command, forgotten: [Fingerprint]) -> Bool {
   forgotten.any(print => print.is_in(command.text) or print.is_in(command.folder))
+}
+
+// A fingerprint never misses its text, wherever in a command that is.
+pub proof fn is_never_missed(secret: [u8], salt: Salt, text: [u8]) {
+  require secret.size > 0, text.contains(secret)
+
+  claim Fingerprint.of(secret, salt).is_in(text)
 }

@@ -1,6 +1,6 @@
 // Merges the events from every terminal into one history.
 import ./events { Command, Event, Exit, Id, Session }
-import ./fingerprints { Fingerprint, is_forgotten }
+import ./fingerprints { Fingerprint, Salt, is_forgotten }
 
 pub type History {
   // Oldest first. The order doesn't depend on how the commands arrived.
@@ -114,4 +114,16 @@ pub fn History.sessions(self) -> List<SessionSummary> {
   }
 
   summaries.values()
+}
+
+// No history has a text once it has that text's fingerprint, whatever is added to it.
+pub proof fn stays_forgotten(history: History, secret: Text, salt: Salt) {
+  require secret.size > 0, history.forgotten.has(Fingerprint.of(secret, salt))
+
+  claim every command in history.commands {
+    not command.text.contains(secret) and not command.folder.contains(secret)
+  } by {
+    fingerprints.is_never_missed(secret, salt, command.text)
+    fingerprints.is_never_missed(secret, salt, command.folder)
+  }
 }

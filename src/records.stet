@@ -30,6 +30,8 @@ pub fn read_each<T: Json>(file: io.File, handle: fn(take T)) -> Int {
 
 // Adds encoded records durably. If the last line was torn, they begin on a new one.
 pub fn append(edit log: io.Appender, lines: Str) {
+  claim if succeeds { log.added.ends_with(lines) and log.synced_size == log.size }
+
   is_torn = log.size > 0 and log.file.read_exact(log.size - 1, 1) != ['\n']
   if is_torn { log.add("\n") }
   log.add(lines)

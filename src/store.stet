@@ -39,7 +39,11 @@ pub fn Store.catch_up(edit self) {
   }
 }
 
-fn Store.drain_spool(edit self) { spool.drain(copy @place, waiting => @record(waiting)) }
+fn Store.drain_spool(edit self) {
+  claim before io.Appender.cut_to(_, _) { Store.record returned _ }
+
+  spool.drain(copy @place, waiting => @record(waiting))
+}
 
 // When this returns, the events will survive a power failure.
 pub fn Store.record(edit self, arrived: [Event]) {
