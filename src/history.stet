@@ -127,3 +127,11 @@ pub proof fn stays_forgotten(history: History, secret: Text, salt: Salt) {
     fingerprints.is_never_missed(secret, salt, command.folder)
   }
 }
+
+pub proof fn same_commands_same_order(a: History, b: History) {
+  require every command: Command { a.commands.has(command) == b.commands.has(command) }
+
+  claim identical(a.commands, b.commands)
+
+  same_members_sorted(a.commands, b.commands, (x, y) => is_earlier(x, y))
+}

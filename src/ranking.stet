@@ -20,8 +20,24 @@ type Tally {
 }
 
 // Returns the best texts, best first.
-pub fn suggest(history: History, query: Query) -> List<Text> {
-  var tallies = tally_matches(history, query)
+pub fn suggest(history: History, query: Query) -> List<Text> uses nothing {
+  // Only commands that were run are offered, and only if they begin with what's been typed.
+  claim every text in result {
+    text.starts_with(query.prefix) and history.commands.any(command => command.text == text)
+  }
+
+  // None is left out while there's room for it.
+  claim result.size <= query.limit
+  claim result.size == query.limit or every command in history.commands {
+    if command.text.starts_with(query.prefix) { result.has(command.text) }
+  }
+
+  outcomes = history.commands.map(command => outcome(history.statuses.get(command.id)))
+  rank(history.commands, outcomes, query)
+}
+
+fn rank(commands: [Command], outcomes: [Outcome], query: Query) -> List<Text> {
+  var tallies = tally_matches(commands, outcomes, query)
   all_in_sequence = tallies.sum(tally => tally.runs_in_sequence)
 
   // No two texts have the same age, so there are no ties.
@@ -29,14 +45,32 @@ pub fn suggest(history: History, query: Query) -> List<Text> {
   tallies.first_items(query.limit).map(tally => copy tally.text)
 }
 
-fn tally_matches(history: History, query: Query) -> List<Tally> {
-  precedents = runs_of_last_command(history.commands, query.session)
+fn tally_matches(commands: [Command], outcomes: [Outcome], query: Query) -> List<Tally> {
+  claim every tally in result {
+    tally.text.starts_with(query.prefix) and commands.any(command => command.text == tally.text)
+  }
+
+  claim every command in commands {
+    if command.text.starts_with(query.prefix) { result.any(tally => tally.text == command.text) }
+  }
+
+  precedents = runs_of_last_command(commands, query.session)
   var tallies = Map<Str, Tally>()
-  for position, command in history.commands {
+  for position, command in commands {
+    invariant every text, tally in tallies {
+      tally.text == text
+        and text.starts_with(query.prefix)
+        and commands.any(other => other.text == text)
+    }
+
+    invariant every other in commands[..position] {
+      if other.text.starts_with(query.prefix) { tallies.has(other.text) }
+    }
+
     if not command.text.starts_with(query.prefix) { continue }
 
     edit tally = tallies.get_or_insert(command.text, Tally { text: command.text })
-    tally.age = history.commands.size - 1 - position
+    tally.age = commands.size - 1 - position
     if precedents.has((command.id.session, command.id.number - 1)) { tally.runs_in_sequence += 1 }
 
     match closeness(command.folder, query.folder) {
@@ -45,7 +79,7 @@ fn tally_matches(history: History, query: Query) -> List<Tally> {
       :elsewhere => {}
     }
 
-    match outcome(history.statuses.get(command.id)) {
+    match outcomes[position] {
       :worked => tally.successes += 1
       :failed => tally.failures += 1
       :unknown => {}
@@ -103,4 +137,14 @@ fn Tally.points(self, all_in_sequence: Int) -> Int {
   recency = 200 * 50 / (50 + @age)
   success = 200 * (@successes + 1) / (@successes + @failures + 2)
   sequence + location + recency + success
+}
+
+// The ranking depends only on which commands and statuses there are, and not on how they arrived.
+pub proof fn same_history_same_ranking(a: History, b: History, query: Query) {
+  require every command: Command { a.commands.has(command) == b.commands.has(command) }
+  require a.statuses == b.statuses
+
+  claim suggest(a, query) == suggest(b, query)
+
+  history.same_commands_same_order(a, b)
 }
