@@ -80,7 +80,8 @@ fn perform(action: Action) {
 }
 
 fn suggest(prefix: Str, options: SuggestOptions) {
-  folder = options.folder?.text() else Env.get("PWD").map(path => "{path}")
+  folder = options.folder.map(path => folder_name(path.text()))
+    else Env.get("PWD").map(path => folder_name(path))
   query = Query { prefix, folder, session: options.session, limit: options.limit }
   reply = ask(:suggest(query), suggestion_patience)
   :suggestions(texts) = reply else fail refusal(reply)
@@ -128,7 +129,8 @@ fn start(options: StartOptions) {
   if text.is_blank() { return }
 
   id = Id { session: options.session, number: options.number }
-  client.report(Home.open(), :started(Command { id, at, folder: options.folder.text(), text }))
+  folder = folder_name(options.folder.text())
+  client.report(Home.open(), :started(Command { id, at, folder, text }))
 }
 
 fn finish(options: FinishOptions) {
@@ -143,6 +145,11 @@ fn ask(request: Request, patience: Duration = forever) -> Reply {
 fn refusal(reply: Reply) -> error.Error {
   :failed(reason) = reply else return error.other("the daemon answered another question")
   error.other(system.unquoted_line(reason))
+}
+
+// Folders are compared as text, and tab completion adds a slash that $PWD doesn't have.
+fn folder_name(path: Str) -> Text {
+  if path == "/" { path } else { path.trim_suffix("/") }
 }
 
 // Reads all of standard input, apart from one final newline.

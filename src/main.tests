@@ -118,3 +118,12 @@ test "each terminal is a session" {
     expect rows.map(row => "{row[0]} {row[1]} {row[4]}") == ["7 3 /app", "8 3 /app"]
   })
 }
+
+test "a folder is the same with a slash at its end" {
+  with_daemon(() => {
+    enter(7, 1, "/app/", "here")
+    enter(7, 2, "/", "above")
+    expect listed() == ["7 0 /app here", "7 0 / above"]
+    expect output_of("suggest --folder /app/") == ["here", "above"]
+  })
+}
