@@ -1,6 +1,6 @@
 // Steps for the tests that run the real main on a simulated machine.
 import shlex
-import server/scenarios { CommandResult, main_host, run_command, start, wait }
+import server/scenarios { CommandResult, main_host, read_file, run_command, start, wait }
 import ./main
 
 pub fn with_machine(scene: fn()) {
@@ -42,3 +42,5 @@ pub fn output_of(arguments: Str) -> List<Text> {
 pub fn listed(options: Str = "") -> List<Text> {
   output_of("list {options}").map(line => line.split('\t').list()[1..].join(" "))
 }
+
+pub fn spool_text() -> Text { read_file("keep/spool") else "" }

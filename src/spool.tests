@@ -3,12 +3,10 @@ import server/scenarios {
   CommandResult, kill, main_host, power_loss, read_file, set_disk_fault, wait, write_file,
 }
 import ./machine {
-  enter, listed, report_finish, report_start, start_daemon, with_daemon, with_machine,
+  enter, listed, report_finish, report_start, spool_text, start_daemon, with_daemon, with_machine,
 }
 
 with scenarios
-
-fn spool_text() -> Text { read_file("keep/spool") else "" }
 
 test "commands wait in the spool until the daemon starts, even through a power failure" {
   with_machine(() => {

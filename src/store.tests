@@ -1,7 +1,8 @@
 import server/scenarios {
-  kill, power_loss, read_file, remove_file, set_disk_fault, start, write_file, checkpoint,
+  count_files_containing, kill, main_host, power_loss, program_is_running, read_file, remove_file,
+  set_disk_fault, start, write_file, checkpoint,
 }
-import ./machine { enter, listed, report_start, start_daemon, with_daemon }
+import ./machine { enter, listed, output_of, spool_text, report_start, start_daemon, with_daemon }
 
 with scenarios
 
@@ -68,5 +69,57 @@ test "removing the journal clears the history" {
     enter(7, 2, "/", "ls")
     start_daemon()
     expect listed() == ["7 0 / ls"]
+  })
+}
+
+type Word = crimson | emerald | sapphire
+
+type Step =
+  | run(Word)
+  | run_into_lost_spool(Word)  // The spool is taken away, and may come back later.
+  | bring_back_spools
+  | forget(Word)
+  | stop
+  | cut_power
+  | restart
+
+type Steps = List<Step> where it.size <= 12
+
+// The model is a list of what was run, and a list of what was forgotten.
+test "any mix of spools, restarts and forgetting leaves each other command once" (steps: Steps) {
+  with_daemon(() => {
+    var ran = List<Text>(), missing = List<Text>(), secrets = List<Word>(), old_spools = ""
+    for index, step in steps + [:bring_back_spools, :restart] {
+      match step {
+        :run(word) => {
+          enter(7, index + 1, "/", "{index.zero_pad(2)} {word.name}")
+          ran.push("7 0 / {index.zero_pad(2)} {word.name}")
+        }
+        :run_into_lost_spool(word) => {
+          if program_is_running() { kill() }
+          before = spool_text()
+          enter(7, index + 1, "/", "{index.zero_pad(2)} {word.name}")
+          missing.push("7 0 / {index.zero_pad(2)} {word.name}")
+          old_spools.add(spool_text())
+          write_file("keep/spool", before)
+        }
+        :bring_back_spools => {
+          write_file("keep/spool", spool_text() + old_spools)
+          ran.append(replace(edit missing, []))
+        }
+        :forget(word) => {
+          start_daemon()
+          _ = output_of("forget {word.name}")
+          secrets.push(word)
+        }
+        :stop => if program_is_running() { kill() }
+        :cut_power => power_loss()
+        :restart => start_daemon()
+      }
+    }
+
+    expect listed()
+      == ran.filter(line => not secrets.any(word => line.contains(word.name))).sorted()
+    for word in secrets { expect count_files_containing(word.name) == 0 }
   })
 }

@@ -16,7 +16,7 @@ same "$(histkeep list | cut -f 5)" 'make test'
 same "$(stat -c %a keep)" 700
 same "$(find keep -type f -perm /077)" ''
 
-# A client that stalls or talks nonsense holds nobody up.
+# A client that stalls, talks nonsense or never stops holds nobody up.
 python3 - <<'END'
 import socket
 
@@ -30,6 +30,9 @@ stalled, wrong = connect(), connect()
 stalled.sendall(b'{"list":')
 wrong.sendall(b"\xff nonsense\n")
 assert wrong.makefile().read() == '{"failed":"the request is unreadable"}\n'
+endless = connect()
+endless.sendall(b"x" * ((64 << 20) + 1))
+assert endless.makefile().read() == '{"failed":"the request is too long"}\n'
 stalled.sendall(b'{"limit":0}}\n')
 assert stalled.makefile().read() == '{"runs":[]}\n'
 END
