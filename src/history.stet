@@ -59,6 +59,10 @@ pub fn History.add(edit self, event: Event) -> Verdict {
       == ((old @commands).has(command) or (result is :added and event == :started(command)))
   }
 
+  claim if event is :finished(exit) {
+    @statuses.get(exit.id) == ((old @statuses).get(exit.id) else exit.status)
+  }
+
   claim @forgotten == old @forgotten
 
   match event {
