@@ -3,7 +3,8 @@
 ## Open questions
 - **Does forgetting cover commands that are typed later?** The spec only says that a late spool
   never brings the text back. Telling a late command from a new one would mean trusting the clock,
-  so a forgotten text is refused for good.
+  so a forgotten text is refused for good. To lift a mistaken one, stop the daemon and delete its
+  line from the file `forgotten`, where the newest is last. That restores no command.
 - **May the daemon keep a fingerprint of a forgotten text?** It needs something to recognize the
   text by, so it keeps a salted hash. Someone who can read the user's private files can test guesses
   against that.
@@ -18,3 +19,27 @@
    never brings it back.
 6. Forgetting a text costs me no other command.
 7. No other user can read my history or add to it.
+
+## Other rules
+- A command is known by its session and number. If two reports of one disagree, the first stands.
+- A hook waits 250 ms for the daemon, and then uses the spool. If that fails too, as on a full disk
+  or after 10 s of waiting for its lock, it prints why and exits with 1.
+- The daemon empties the spool when it starts, before each question and every 10 s. A spool or a
+  journal that's put back by hand keeps a forgotten text on the disk until then.
+- `suggest`, `list`, `sessions` and `forget` need the daemon. `suggest` gives up after 3 s. A failure
+  exits with 1, and a wrong command line with 2.
+- A `forget` that fails may still take effect. Run it again to be sure. It needs room on the disk
+  for a copy of the journal, and until it has that, the daemon answers nothing.
+- Prefixes, folders and forgotten texts are compared exactly, with case. A slash at a folder's end
+  is ignored, but links aren't resolved. A blank text can't be forgotten.
+- Forgetting leaves a command's session, number and exit status in the journal. It replaces files,
+  and doesn't overwrite the disk's freed blocks or reach backups.
+- A blank command isn't recorded, and nor is a line that bash keeps out of its own history, as with
+  `ignorespace` or `HISTIGNORE`. A repeat is recorded even under `ignoredups`: the hook takes that
+  word out of `HISTCONTROL`, and drops the repeat from bash's history itself.
+- A command that's unrecorded or forgotten breaks a sequence, so its neighbors don't count as one.
+- Control characters and bytes that aren't UTF-8 are printed as U+FFFD, except by `suggest --null`.
+- A damaged line of the journal is skipped and logged, and stays until the next `forget`. One in the
+  spool is dropped and logged. One in `forgotten` stops the daemon from starting and the hooks from
+  spooling commands, since its text could otherwise come back.
+- Nothing expires. Removing the file `journal` clears the history.
