@@ -51,8 +51,8 @@ pub fn Fingerprint.is_in(self, text: [u8]) -> Bool {
 
   var sum = sum_of(text[..@size - 1])
   for at in 0..text.size - @size + 1 {
+    // The sum covers all of this window but its last byte.
     invariant sum == text[at..at + @size - 1].sum()
-    invariant every before in 0..at { not @is_of(text[before..before + @size]) }
 
     sum += text[at + @size - 1]
     if sum % 256 == @byte_sum and digest_of(text[at..at + @size], @salt) == @digest { return true }

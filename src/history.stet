@@ -128,6 +128,8 @@ pub proof fn stays_forgotten(history: History, secret: Text, salt: Salt) {
     not command.text.contains(secret) and not command.folder.contains(secret)
   } by {
     fingerprints.is_never_missed(secret, salt, command.text)
+
+    // The same argument covers the folder.
     fingerprints.is_never_missed(secret, salt, command.folder)
   }
 }
