@@ -1,6 +1,5 @@
 // The file that has a fingerprint of each forgotten text. Only the daemon writes it, and always as
 // a whole.
-import arrays
 import error
 import io
 import ./fingerprints { Fingerprint, Salt }
@@ -23,7 +22,8 @@ pub fn read(place: Home) -> List<Fingerprint> {
 pub fn add(place: Home, secret: Secret) {
   var prints = read(place)
   if not prints.any(print => print.size == secret.size and print.is_in(secret)) {
-    salt: Salt = arrays.filled_by(_ => u8(Random.below(256)))
+    var salt: Salt = [0; 16]
+    for edit byte in salt { byte = u8(Random.below(256)) }
     prints.push(Fingerprint.of(secret, salt))
   }
 
