@@ -72,4 +72,4 @@ Ctrl-C, Ctrl-Z and a closed pipe (statuses 130, 148 and 141) count as neither su
 socket belong to you.
 
 With a million commands, a hook takes about 3 ms, a suggestion 0.1 to 0.3 s, and starting or
-forgetting about 2 s. The daemon then holds about 350 MB.
+forgetting 2 to 3 s. The daemon then holds about 350 MB, after a peak of 630 MB.
