@@ -44,3 +44,10 @@ pub fn listed(options: Str = "") -> List<Text> {
 }
 
 pub fn spool_text() -> Text { read_file("keep/spool") else "" }
+
+// A hook succeeds silently, except to say why it has been waiting for over 10 s.
+pub fn is_accepted(result: CommandResult) -> Bool {
+  result.exit_code == 0
+    and result.stdout == ""
+    and result.stderr.lines().all(line => line.starts_with("waiting for the lock on keep/spool"))
+}

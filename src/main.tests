@@ -3,7 +3,8 @@ import file_details
 import tasks
 import server/scenarios { CommandResult, day, main_host, move_clock, run_command, start_command }
 import ./machine {
-  enter, listed, output_of, report_finish, report_start, start_daemon, with_daemon, with_machine,
+  enter, is_accepted, listed, output_of, report_finish, report_start, start_daemon, with_daemon,
+  with_machine,
 }
 
 with scenarios
@@ -23,7 +24,11 @@ test "the commands of several terminals are listed in the order that they were r
 
 test "ten terminals can report at once, and each of them twice" {
   with_daemon(() => {
-    _ = simulate(only: [], () => tasks.map_index(20, i => enter(i / 2, 1, "/", "make")))
+    _ = simulate(only: [], () => tasks.map_index(20, i => {
+      expect is_accepted(report_start(i / 2, 1, "/", "make"))
+      expect is_accepted(report_finish(i / 2, 1, 0))
+    }))
+
     expect listed().sorted() == List.filled_by(10, session => "{session} 0 / make")
   })
 }

@@ -7,8 +7,8 @@ import ./forgotten
 import ./home { Home }
 import ./records
 
-// A hook that gives up loses its event, while the daemon can try again later.
-const hook_lock_wait = 10s
+// The daemon can try again later, but a hook that gave up would lose its event.
+const hook_lock_wait = forever
 const daemon_lock_wait = 1s
 
 // When this returns, the event will survive a power failure, unless it has a forgotten text.

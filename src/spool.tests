@@ -1,9 +1,11 @@
 import tasks
 import server/scenarios {
-  CommandResult, kill, main_host, power_loss, read_file, set_disk_fault, wait, write_file,
+  CommandResult, becomes_true, kill, main_host, power_loss, read_file, run_command, set_disk_fault,
+  start_command, wait, write_file,
 }
 import ./machine {
-  enter, listed, report_finish, report_start, spool_text, start_daemon, with_daemon, with_machine,
+  enter, is_accepted, listed, report_finish, report_start, spool_text, start_daemon, with_daemon,
+  with_machine,
 }
 
 with scenarios
@@ -66,6 +68,32 @@ test "a hook that was killed as it wrote doesn't spoil the next one's line" {
     enter(7, 2, "/", "ls")
     start_daemon()
     expect listed() == ["7 0 / make", "7 0 / ls"]
+  })
+}
+
+test "hooks that queue for the spool on a slow disk lose nothing" {
+  with_machine(() => {
+    set_disk_fault(:slow(2s))
+    results = tasks.map_index(10, session => report_start(session, 1, "/", "make"))
+    set_disk_fault(:ok)
+    expect results.all(is_accepted)
+    start_daemon()
+    expect listed().size == 10
+  })
+}
+
+test "two copies of a command that race with the daemon's start are recorded once" {
+  with_machine(() => {
+    (results, _) = simulate(
+      only: [],
+      () => tasks.all(
+        () => tasks.map_index(2, _ => report_start(7, 1, "/", "make")),
+        () => start_command("serve"),
+      ),
+    )
+    expect results.all(is_accepted)
+    expect becomes_true(1m, () => run_command("list").exit_code == 0)  // It may still be starting.
+    expect listed() == ["7 - / make"]
   })
 }
 
