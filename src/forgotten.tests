@@ -131,7 +131,11 @@ test "whatever fails, a text is gone once that's reported, and other commands st
       )
     )
 
-    if forgetting.exit_code != 0 { _ = output_of("forget hunter2") }
+    if forgetting.exit_code != 0 {
+      start_daemon()
+      _ = output_of("forget hunter2")
+    }
+
     expect count_files_containing("hunter2") == 0
 
     power_loss()
