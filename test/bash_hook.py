@@ -1,5 +1,6 @@
 #!/usr/bin/env python3
 """Types into a real bash that has the prompt hooks, and checks what $PROGRAM records."""
+import contextlib
 import os
 import pty
 import select
@@ -8,6 +9,7 @@ import time
 
 TOP = os.getcwd()
 PROMPT = b"ready> "
+SHARING = "shopt -s histappend; PROMPT_COMMAND='history -a; history -c; history -r'"
 os.mkdir("bin")
 os.symlink(os.environ["PROGRAM"], "bin/histkeep")
 os.environ.update(
@@ -20,12 +22,12 @@ class Shell:
     def __init__(self, settings):
         with open("bashrc", "w") as bashrc:
             bashrc.write(f'set -u; PS1="ready> "; {settings}\neval "$(histkeep bash-hook)"\n')
+            bashrc.write("echo =$__histkeep_session=\n")
         self.pid, self.terminal = pty.fork()
         if self.pid == 0:
             os.execvp("bash", ["bash", "--rcfile", "bashrc"])
         os.set_inheritable(self.terminal, False)  # Or the next shell would keep this one open.
-        self.read_until(lambda shown: shown.endswith(PROMPT))
-        self.session = self.enter(" echo =$__histkeep_session=").split(b"=")[-2].decode()
+        self.session = self.read_until(lambda shown: shown.endswith(PROMPT)).split(b"=")[-2].decode()
 
     def read_until(self, is_done):
         shown = b""
@@ -41,6 +43,15 @@ class Shell:
         # Readline turns bracketed paste off when it has a line, and on again at the next prompt.
         return self.read_until(lambda shown: shown.endswith(b"\x1b[?2004h" + PROMPT) and b"\x1b[?2004l" in shown)
 
+    def paste(self, lines):
+        return self.enter("\x1b[200~" + "\n".join(lines) + "\x1b[201~")
+
+    def own_history(self):
+        """Returns bash's history, without the line that asks for it."""
+        self.enter("history -w ~/shown")
+        with open("shown") as shown:
+            return shown.read().splitlines()[:-1]
+
     def recorded(self):
         listing = subprocess.check_output(["histkeep", "list", "--session", self.session], text=True)
         rows = [line.split("\t") for line in listing.splitlines()]
@@ -49,6 +60,13 @@ class Shell:
     def close(self):
         os.close(self.terminal)
         os.waitpid(self.pid, 0)
+
+
+def fresh_shell(settings, earlier=()):
+    """Starts a shell whose own history has just the earlier lines."""
+    with open(".bash_history", "w") as history:
+        history.writelines(f"{line}\n" for line in earlier)
+    return contextlib.closing(Shell(settings))
 
 
 def same(actual, expected):
@@ -60,7 +78,7 @@ def check_recording(shell):
     for line in ["cd app", "false", "", "false", " echo private", "# a comment", "(exit 3)"]:
         shell.enter(line)
     assert b"was 3" in shell.enter("echo was $? é")
-    shell.enter("\x1b[200~(exit 4)\n echo private\n(exit 5)\x1b[201~")
+    shell.paste(["(exit 4)", " echo private", "(exit 5)"])
     same(shell.recorded(), [
         ("0", "", "cd app"), ("1", "/app", "false"), ("1", "/app", "false"), ("3", "/app", "(exit 3)"),
         ("0", "/app", "echo was $? é"), ("4", "/app", "(exit 4)"), ("5", "/app", "(exit 5)"),
@@ -88,6 +106,33 @@ def check_shared_history(first, second):
     same(second.recorded(), [("0", "", "echo second"), ("0", "", "source bashrc"), ("1", "", "false")])
 
 
+def check_erasedups():
+    """Bash erases the earlier copy of a line, so the newest entry's number stays the same."""
+    lines = ["echo build", "(exit 3)", "echo ship"]
+    for settings in ["HISTCONTROL=erasedups", f"HISTCONTROL=ignoredups:erasedups; {SHARING}"]:
+        for pastes in [[lines * 2], [lines, lines]]:
+            with fresh_shell(settings) as shell:
+                for paste in pastes:
+                    shell.paste(paste)
+                same(shell.recorded(), [("0", "", "echo build"), ("3", "", "(exit 3)"), ("0", "", "echo ship")] * 2)
+                if SHARING not in settings:
+                    same(shell.own_history(), lines)
+
+    with fresh_shell("HISTCONTROL=ignoreboth:erasedups", earlier=["echo old", "echo other"]) as shell:
+        shell.paste(["echo new", "echo old"])
+        same(shell.recorded(), [("0", "", "echo new"), ("0", "", "echo old")])
+        same(subprocess.check_output(["histkeep", "suggest", "echo ol"]), b"echo old\n")
+
+    with fresh_shell("HISTCONTROL=ignoreboth:erasedups") as shell:
+        for line in ["echo a", "echo b"] * 2:
+            shell.enter(line)
+        same(shell.recorded(), [("0", "", "echo a"), ("0", "", "echo b")] * 2)
+
+    with fresh_shell("HISTCONTROL=ignoreboth:erasedups; HISTIGNORE=pwd") as shell:
+        shell.paste(["echo a", " (exit 7)", "false", "pwd", "echo a", "false"])
+        same(shell.recorded(), [("0", "", "echo a"), ("1", "", "false")] * 2)
+
+
 daemon = subprocess.Popen(["histkeep", "serve"])
 try:
     deadline = time.monotonic() + 60
@@ -105,6 +150,8 @@ try:
     check_shared_history(*pair)
     for shell in pair:
         shell.close()
+
+    check_erasedups()
 finally:
     daemon.terminate()
 same(daemon.wait(), 0)
