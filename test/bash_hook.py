@@ -133,6 +133,13 @@ def check_erasedups():
         same(shell.recorded(), [("0", "", "echo a"), ("1", "", "false")] * 2)
 
 
+def check_private_lines():
+    """Bash's newest entry changes just before a private line, and mustn't be taken for it."""
+    with fresh_shell("HISTCONTROL=ignorespace", earlier=["echo old"]) as shell:
+        shell.paste(["echo a", " history -d 1", " (exit 7)", "# a comment", " (exit 8)"])
+        same(shell.recorded(), [("0", "", "echo a")])
+
+
 daemon = subprocess.Popen(["histkeep", "serve"])
 try:
     deadline = time.monotonic() + 60
@@ -151,6 +158,7 @@ try:
     for shell in pair:
         shell.close()
 
+    check_private_lines()
     check_erasedups()
 finally:
     daemon.terminate()
