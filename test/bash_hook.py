@@ -1,8 +1,12 @@
 #!/usr/bin/env python3
-"""Types into a real bash that has the prompt hooks, and checks what $PROGRAM records."""
+"""Types into a real bash that has the prompt hooks, and checks what $PROGRAM records.
+
+SESSIONS sets how many random sessions it tries.
+"""
 import contextlib
 import os
 import pty
+import random
 import select
 import subprocess
 import time
@@ -69,8 +73,8 @@ def fresh_shell(settings, earlier=()):
     return contextlib.closing(Shell(settings))
 
 
-def same(actual, expected):
-    assert actual == expected, f"expected {expected}, but got {actual}"
+def same(actual, expected, context=""):
+    assert actual == expected, f"{context}expected {expected}, but got {actual}"
 
 
 def check_recording(shell):
@@ -140,6 +144,55 @@ def check_private_lines():
         same(shell.recorded(), [("0", "", "echo a")])
 
 
+# Each is what's typed, what's listed if that differs, and the exit status.
+COMMON = [("echo a", None, 0), ("false", None, 1), ("(exit 3)", None, 3)]
+RARE = [
+    ("echo old", None, 0), ("pwd", None, 0), ("cd ~/app", None, 0), ("cd ~", None, 0), ("two_lines", None, 4),
+    ("for x in 1 2\ndo false\ndone", "for x in 1 2; do false; done", 1), ("echo 'a\nb'", "echo 'a\ufffdb'", 0),
+    ("history -d 1 2>&- || :", None, 0), ("history -c", None, 0), ("history -r", None, 0),
+    ("history -s other", None, 0), ("set +o history", None, 0), ("set -o history", None, 0),
+]
+
+
+def draw_session(draw):
+    """Returns settings, the lines to enter at each prompt, and what has to be recorded."""
+    words = [word for word in ["ignorespace", "ignoredups", "ignoreboth", "erasedups"] if draw.random() < 0.5]
+    ignored = draw.choice(["", "pwd", "false"])
+    settings = "; ".join([
+        f"HISTCONTROL={':'.join(words)}", f"HISTIGNORE={ignored}", "alias two_lines=$'true\\n(exit 4)'",
+        draw.choice([":", ":", "HISTSIZE=2", SHARING]),
+    ])
+
+    prompts, expected, folder, is_history_on = [[]], [], "", True
+    for _ in range(30):
+        if draw.random() < 0.1:
+            prompts[-1].append(draw.choice(["", "# a comment"]))
+        if prompts[-1] and draw.random() < 0.3:
+            prompts.append([])
+
+        typed, listed, status = draw.choice(draw.choice([COMMON, COMMON, RARE]))
+        if not is_history_on and draw.random() < 0.5:
+            typed, listed, status = "set -o history", None, 0
+        space = " " if draw.random() < 0.2 else ""
+        prompts[-1].append(space + typed)
+
+        is_private = space + typed == ignored or space and ("ignorespace" in words or "ignoreboth" in words)
+        if is_history_on and not is_private:
+            expected.append((str(status), folder, space + (listed or typed)))
+        folder = {"cd ~/app": "/app", "cd ~": ""}.get(typed, folder)
+        is_history_on = {"set +o history": False, "set -o history": True}.get(typed, is_history_on)
+    return settings, prompts, expected
+
+
+def check_random_session(seed):
+    """Every command that isn't private is recorded once, in order, with its own folder and status."""
+    settings, prompts, expected = draw_session(random.Random(seed))
+    with fresh_shell(settings, earlier=["echo old", "echo other"]) as shell:
+        for lines in prompts:
+            shell.paste(lines)
+        same(shell.recorded(), expected, f"session {seed} has {settings} and {prompts}: ")
+
+
 daemon = subprocess.Popen(["histkeep", "serve"])
 try:
     deadline = time.monotonic() + 60
@@ -160,6 +213,8 @@ try:
 
     check_private_lines()
     check_erasedups()
+    for seed in range(int(os.environ.get("SESSIONS", 40))):
+        check_random_session(seed)
 finally:
     daemon.terminate()
 same(daemon.wait(), 0)
