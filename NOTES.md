@@ -1,13 +1,7 @@
 # Notes
 
 ## Open questions
-- **Does forgetting cover commands that are typed later?** The spec only says that a late spool
-  never brings the text back. Telling a late command from a new one would mean trusting the clock,
-  so a forgotten text is refused for good. To lift a mistaken one, stop the daemon and delete its
-  line from the file `forgotten`, where the newest is last. That restores no command.
-- **May the daemon keep a fingerprint of a forgotten text?** It needs something to recognize the
-  text by, so it keeps a salted hash. Someone who can read the user's private files can test guesses
-  against that.
+None.
 
 ## Rules that must always hold
 1. Each command is recorded once, even if it arrives by both socket and spool.
@@ -19,6 +13,10 @@
    never brings it back.
 6. Forgetting a text costs me no other command.
 7. No other user can read my history or add to it.
+8. Every command that I run and don't keep private is recorded once with its own status, whether
+   typed or pasted, under any `HISTCONTROL`, apart from forgotten texts and README.md's limits.
+9. A private line is never recorded, never makes another command be recorded twice, and never gives
+   its status to another command.
 
 ## Other rules
 - A command is known by its session and number. If two reports of one disagree, the first stands.
@@ -32,6 +30,10 @@
   for a copy of the journal, and until it has that, the daemon answers nothing.
 - Prefixes, folders and forgotten texts are compared exactly, with case. A slash at a folder's end
   is ignored, but links aren't resolved. A blank text can't be forgotten.
+- To lift a text that was forgotten by mistake, stop the daemon and delete its line from the file
+  `forgotten`, where the newest is last. That restores no command.
+- The daemon keeps a salted hash of each forgotten text. Someone who can read the user's private
+  files can test guesses against that.
 - Forgetting leaves a command's session, number and exit status in the journal. It replaces files,
   and doesn't overwrite the disk's freed blocks or reach backups.
 - A blank command isn't recorded, and nor is a line that bash keeps out of its own history, as with

@@ -26,6 +26,12 @@ next one. While the daemon is down, commands wait in a spool file.
 own history, which histkeep doesn't touch. **It's permanent:** a command with that text in it or in
 its folder's name is never recorded again.
 
+A line that you keep out of bash's history, by `ignorespace`, `HISTIGNORE` or `set +o history`, is
+never recorded. Every other command is, even a repeat within the same second under `ignoredups` or
+`erasedups`. Bash shows no prompt between pasted lines, which leaves two limits within one paste:
+- If the paste itself turns on `ignoredups`, a later line that repeats the one just before is left out.
+- A command that's straight before a line with a syntax error gets that error's status, 2.
+
 Hooks for another shell need three commands:
 
     session=$(histkeep new-session)                                                # once
@@ -66,7 +72,9 @@ Ctrl-C, Ctrl-Z and a closed pipe (statuses 130, 148 and 141) count as neither su
   journal, that fingerprints are saved and loaded, and that forgetting clears every file and spares
   the other commands. These run the real program under simulated kills, power failures, full disks
   and races.
-- The bash hooks, in a real bash, and the files' permissions.
+- The bash hooks, in a real bash 5.2, by examples and by random sessions of typed, pasted and private
+  lines under each `HISTCONTROL`.
+- The files' permissions.
 
 **Checked at run time, and not tested with a second user:** that the folder and the other end of the
 socket belong to you.

@@ -1,13 +1,32 @@
 # Prompt hooks for bash 5.1 or later. End ~/.bashrc with: eval "$(histkeep bash-hook)"
 
-# Reads the newest line of bash's own history into `text`. `mark` is made of its number and its
-# time, so it changes when bash accepts a line, and not when bash is told to ignore one.
+# Reads the newest entry of bash's own history into `text`, and its number, or 0, into `entry`.
 __histkeep_read_entry() {
-  local LC_ALL=C pattern='^ *([0-9]+)[ *] ([0-9]+) (.*)$'
-  mark=0 text=
-  if [[ $(HISTTIMEFORMAT='%s ' builtin history 1) =~ $pattern ]]; then
-    mark=$((BASH_REMATCH[1] << 34 | BASH_REMATCH[2])) text=${BASH_REMATCH[3]}
+  local LC_ALL=C pattern='^ *([0-9]+)[ *] (.*)$'
+  entry=0 text=
+  if [[ $(HISTTIMEFORMAT= builtin history 1) =~ $pattern ]]; then
+    entry=${BASH_REMATCH[1]} text=${BASH_REMATCH[2]}
   fi
+}
+
+# Sets `is_kept` if the newest entry, number $1, is the command that's about to run, and `is_long` if
+# that took several lines. Comparing entries can't tell, since erasedups reuses numbers and commands
+# can edit the history. But `history -p` and `history -s` each begin by removing the current
+# command's entry, if it has one. So this must only run in a subshell.
+__histkeep_ask_bash() {
+  local entry text
+  [[ -o history ]] && (($1)) || return 0
+
+  builtin history -p '' > /dev/null
+  __histkeep_read_entry
+  if ((entry != $1)); then is_kept=1; return; fi
+
+  # Only -s removes a command of several lines, and only once history is on again and a whole line
+  # has been read. The entry that it adds then gets the same number, if no setting interferes.
+  local HISTFILE= HISTSIZE= HISTCONTROL= HISTIGNORE= 2> /dev/null
+  builtin eval $'builtin set -o history; builtin history -s __histkeep_probe; builtin set +o history\n'
+  __histkeep_read_entry
+  if ((entry == $1)); then is_kept=1 is_long=1; fi
 }
 
 __histkeep_report_status() {
@@ -16,23 +35,29 @@ __histkeep_report_status() {
 
 # Runs just before each command. That's in a subshell, so it prints assignments for PS0 to make.
 __histkeep_start() {
-  local status=$? number=$((__histkeep_number + 1)) mark text is_new
+  local status=$? number=$((__histkeep_number + 1)) entry text is_kept=0 is_long=0 mark
+  __histkeep_read_entry
+  __histkeep_ask_bash "$entry"
+
+  # An alias of several lines gets here once for each, and is still one command. Its line number
+  # alone won't show that, since an error in a long command winds LINENO back.
+  mark=$((__histkeep_line << 32 | (is_long ? entry : 0)))
+  if ((__histkeep_is_running && mark == __histkeep_mark)); then echo 0; return; fi
 
   # There's no prompt between commands that are pasted together.
   if ((__histkeep_is_running)); then __histkeep_report_status "$status"; fi
 
-  __histkeep_read_entry
-  is_new=$((mark != 0 && mark != __histkeep_mark))
-  if ((is_new)); then
+  if ((is_kept)); then
     printf '%s\n' "$text" |
       command histkeep start --session "$__histkeep_session" --number "$number" --folder "$PWD"
   fi
-  echo "__histkeep_number = $number, __histkeep_mark = $mark, __histkeep_is_running = $is_new"
+  echo "__histkeep_number = $number, __histkeep_mark = $mark, __histkeep_is_running = $is_kept,"
+  echo "__histkeep_entry = $entry"
 }
 
 # Runs at each prompt, before any hook that saves bash's history.
 __histkeep_finish() {
-  local status=$? mark text
+  local status=$? entry text
   ((__histkeep_is_running)) || return 0
   __histkeep_is_running=0
   __histkeep_report_status "$status"
@@ -40,7 +65,7 @@ __histkeep_finish() {
   # This stands in for ignoredups. With erasedups, bash has dropped the earlier line itself.
   if ((__histkeep_drops_repeats)) && [[ ${HISTCONTROL-} != *erasedups* ]]; then
     __histkeep_read_entry
-    if ((mark == __histkeep_mark)) && [[ $text == "$__histkeep_text" ]]; then
+    if ((entry == __histkeep_entry)) && [[ $text == "$__histkeep_text" ]]; then
       builtin history -d -1
     fi
   fi
@@ -48,9 +73,9 @@ __histkeep_finish() {
 
 # Runs last at each prompt, after any hook that brings in other terminals' lines.
 __histkeep_prepare() {
-  local mark text
+  local entry text
   __histkeep_read_entry
-  __histkeep_mark=$mark __histkeep_text=$text __histkeep_offers=()
+  __histkeep_text=$text __histkeep_offers=()
 
   # Under ignoredups, a command that's run again would look like a line to keep private.
   if [[ ${HISTCONTROL-} == *ignoredups* || ${HISTCONTROL-} == *ignoreboth* ]]; then
@@ -87,7 +112,8 @@ if [[ $- == *i* ]]; then
     PROMPT_COMMAND=('' __histkeep_finish "${PROMPT_COMMAND[@]}" __histkeep_prepare)
   fi
 
-  # This expands to nothing, but its offset is arithmetic, which makes the assignments.
+  # These expand to nothing, but their offsets are arithmetic, which makes the assignments.
+  if [[ ${PS0-} != *__histkeep_line* ]]; then PS0='${__histkeep_session:(__histkeep_line = LINENO):0}'${PS0-}; fi
   if [[ ${PS0-} != *__histkeep_start* ]]; then PS0+='${__histkeep_session:($(__histkeep_start)):0}'; fi
   bind -x '"\es": __histkeep_suggest'
 fi

@@ -144,6 +144,16 @@ def check_private_lines():
         same(shell.recorded(), [("0", "", "echo a")])
 
 
+def check_unusual_shells():
+    """The hook asks bash about each line, and its answer has to hold in these states too."""
+    for settings in ["readonly HISTFILE HISTSIZE HISTCONTROL HISTIGNORE", "HISTTIMEFORMAT='%F '", "set +H"]:
+        with fresh_shell(f"HISTCONTROL=ignorespace:erasedups; {settings}", earlier=["echo old"]) as shell:
+            # The error leaves LINENO a line behind.
+            shell.paste([" (exit 7)", "{ for x in 1; do : $((1/0))\ndone; } 2>&-", "echo old", " (exit 8)"])
+            shell.enter("\x1b[A\x1b[A\x01 \x0b(exit 9)")  # This recalls a line, and makes it a private one.
+            same(shell.recorded(), [("1", "", "{ for x in 1; do : $((1/0)); done; } 2>&-"), ("0", "", "echo old")])
+
+
 # Each is what's typed, what's listed if that differs, and the exit status.
 COMMON = [("echo a", None, 0), ("false", None, 1), ("(exit 3)", None, 3)]
 RARE = [
@@ -213,6 +223,7 @@ try:
 
     check_private_lines()
     check_erasedups()
+    check_unusual_shells()
     for seed in range(int(os.environ.get("SESSIONS", 40))):
         check_random_session(seed)
 finally:
