@@ -154,6 +154,19 @@ def check_unusual_shells():
             same(shell.recorded(), [("1", "", "{ for x in 1; do : $((1/0)); done; } 2>&-"), ("0", "", "echo old")])
 
 
+def check_dropping_repeats():
+    """The hook stands in for ignoredups, so it has to drop just the lines that bash would."""
+    with fresh_shell("HISTCONTROL=ignoreboth") as shell:
+        shell.enter("echo a")
+        shell.paste(["echo b", "echo b", "echo a"])
+        same(shell.own_history(), ["echo a", "echo b", "echo a"])
+
+    with fresh_shell("HISTCONTROL=ignoreboth") as shell:
+        for line in ["HISTCONTROL=ignorespace", "echo a", "echo a"]:
+            shell.enter(line)
+        same(shell.own_history(), ["HISTCONTROL=ignorespace", "echo a", "echo a"])
+
+
 # Each is what's typed, what's listed if that differs, and the exit status.
 COMMON = [("echo a", None, 0), ("false", None, 1), ("(exit 3)", None, 3)]
 RARE = [
@@ -224,6 +237,7 @@ try:
     check_private_lines()
     check_erasedups()
     check_unusual_shells()
+    check_dropping_repeats()
     for seed in range(int(os.environ.get("SESSIONS", 40))):
         check_random_session(seed)
 finally:
