@@ -13,6 +13,7 @@ import time
 
 TOP = os.getcwd()
 PROMPT = b"ready> "
+HOOKS = 'eval "$(histkeep bash-hook)"'
 SHARING = "shopt -s histappend; PROMPT_COMMAND='history -a; history -c; history -r'"
 os.mkdir("bin")
 os.symlink(os.environ["PROGRAM"], "bin/histkeep")
@@ -23,10 +24,10 @@ os.environ.update(
 
 
 class Shell:
-    def __init__(self, settings):
+    def __init__(self, settings, hooks=HOOKS):
         with open("bashrc", "w") as bashrc:
-            bashrc.write(f'set -u; PS1="ready> "; {settings}\neval "$(histkeep bash-hook)"\n')
-            bashrc.write("echo =$__histkeep_session=\n")
+            bashrc.write(f'set -u; PS1="ready> "; {settings}\n{hooks}\n')
+            bashrc.write("echo =${__histkeep_session-}=\n")
         self.pid, self.terminal = pty.fork()
         if self.pid == 0:
             os.execvp("bash", ["bash", "--rcfile", "bashrc"])
@@ -66,11 +67,11 @@ class Shell:
         os.waitpid(self.pid, 0)
 
 
-def fresh_shell(settings, earlier=()):
+def fresh_shell(settings, earlier=(), hooks=HOOKS):
     """Starts a shell whose own history has just the earlier lines."""
     with open(".bash_history", "w") as history:
         history.writelines(f"{line}\n" for line in earlier)
-    return contextlib.closing(Shell(settings))
+    return contextlib.closing(Shell(settings, hooks))
 
 
 def same(actual, expected, context=""):
@@ -216,6 +217,25 @@ def check_random_session(seed):
         same(shell.recorded(), expected, f"session {seed} has {settings} and {prompts}: ")
 
 
+def check_own_history(seed):
+    """Bash's history ends up as it does with no hooks, apart from what README.md says of ignoredups."""
+    settings, prompts, _ = draw_session(random.Random(seed))
+    plain = settings
+    if "ignoredups" in settings or "ignoreboth" in settings:
+        prompts = [[line for line in lines if not line.lstrip().startswith(("history", "#"))] for lines in prompts]
+        prompts.append(["set -o history", "echo last"])  # This refills a history that a repeat left short.
+        if "erasedups" in settings and SHARING in settings:
+            plain = settings.replace("ignoredups", "").replace("ignoreboth", "ignorespace")
+
+    def history_after(settings, hooks):
+        with fresh_shell(settings, ["echo old", "echo other"], hooks) as shell:
+            for lines in prompts:
+                shell.paste(lines)
+            return shell.own_history()
+
+    same(history_after(settings, HOOKS), history_after(plain, ""), f"session {seed} has {settings} and {prompts}: ")
+
+
 daemon = subprocess.Popen(["histkeep", "serve"])
 try:
     deadline = time.monotonic() + 60
@@ -240,6 +260,7 @@ try:
     check_dropping_repeats()
     for seed in range(int(os.environ.get("SESSIONS", 40))):
         check_random_session(seed)
+        check_own_history(seed)
 finally:
     daemon.terminate()
 same(daemon.wait(), 0)
