@@ -1,7 +1,12 @@
 # Notes
 
 ## Open questions
-None.
+- **May bash's history differ under `ignoredups`, in the ways that README.md lists?** Bash treats an
+  ignored repeat just like a private line, so the hook has to let it in to record it. Rule 8 wins
+  where that can't be undone. The most common case is `ignoredups:erasedups` with `history -a`.
+- **Are README.md's two limits within a paste acceptable?** They fall short of rules 8 and 9. Bash
+  runs no prompt hook between pasted lines. Catching a status before a syntax error replaces it
+  would mean editing the user's PS1 or traps, which other tools manage.
 
 ## Rules that must always hold
 1. Each command is recorded once, even if it arrives by both socket and spool.
@@ -16,7 +21,8 @@ None.
 8. Every command that I run and don't keep private is recorded once with its own status, whether
    typed or pasted, under any `HISTCONTROL`, apart from forgotten texts and README.md's limits.
 9. A private line is never recorded, never makes another command be recorded twice, and never gives
-   its status to another command.
+   its status to another command, apart from README.md's limit on syntax errors.
+10. Bash's own history ends up as it would without histkeep, except where rule 8 prevents it.
 
 ## Other rules
 - A command is known by its session and number. If two reports of one disagree, the first stands.
@@ -37,8 +43,8 @@ None.
 - Forgetting leaves a command's session, number and exit status in the journal. It replaces files,
   and doesn't overwrite the disk's freed blocks or reach backups.
 - A blank command isn't recorded, and nor is a line that bash keeps out of its own history, as with
-  `ignorespace` or `HISTIGNORE`. A repeat is recorded even under `ignoredups`: the hook takes that
-  word out of `HISTCONTROL`, and drops the repeat from bash's history itself.
+  `ignorespace` or `HISTIGNORE`. A repeat is recorded even under `ignoredups`: the hook changes that
+  word in `HISTCONTROL` to `histkeepdups`, and drops the repeat from bash's history itself.
 - A command that's unrecorded or forgotten breaks a sequence, so its neighbors don't count as one.
 - Control characters and bytes that aren't UTF-8 are printed as U+FFFD, except by `suggest --null`.
 - A damaged line of the journal is skipped and logged, and stays until the next `forget`. One in the

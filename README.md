@@ -32,6 +32,14 @@ never recorded. Every other command is, even a repeat within the same second und
 - If the paste itself turns on `ignoredups`, a later line that repeats the one just before is left out.
 - A command that's straight before a line with a syntax error gets that error's status, 2.
 
+Bash's own history ends up as it would without histkeep, except that under `ignoredups` or
+`ignoreboth` a repeat is let in, and only dropped at the next prompt. So:
+- A repeat stays if the shell exits, or a command edits or saves the history, before that prompt. So
+  does a repeated comment, syntax error or `history -s`.
+- A repeat pushes the oldest line out of a full history.
+- With `erasedups` as well, bash acts as under `erasedups` alone, so each repeat adds a line to what
+  it appends to the history file.
+
 Hooks for another shell need three commands:
 
     session=$(histkeep new-session)                                                # once
@@ -73,7 +81,7 @@ Ctrl-C, Ctrl-Z and a closed pipe (statuses 130, 148 and 141) count as neither su
   the other commands. These run the real program under simulated kills, power failures, full disks
   and races.
 - The bash hooks, in a real bash 5.2, by examples and by random sessions of typed, pasted and private
-  lines under each `HISTCONTROL`.
+  lines under each `HISTCONTROL`. Bash's own history is compared with that of a bash with no hooks.
 - The files' permissions.
 
 **Checked at run time, and not tested with a second user:** that the folder and the other end of the

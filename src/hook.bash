@@ -9,17 +9,23 @@ __histkeep_read_entry() {
   fi
 }
 
-# Sets `is_kept` if the newest entry, number $1, is the command that's about to run, and `is_long` if
-# that took several lines. Comparing entries can't tell, since erasedups reuses numbers and commands
-# can edit the history. But `history -p` and `history -s` each begin by removing the current
-# command's entry, if it has one. So this must only run in a subshell.
+# Sets `is_kept` if the newest entry, with number $1 and text $2, is the command that's about to run.
+# Then it sets `is_long` if that took several lines, or else `is_repeat` if it follows a copy of itself.
+#
+# Comparing entries can't tell what was kept, since erasedups reuses numbers and commands can edit
+# the history. But `history -p` and `history -s` each begin by removing the current command's entry,
+# if it has one. So this must only run in a subshell.
 __histkeep_ask_bash() {
   local entry text
   [[ -o history ]] && (($1)) || return 0
 
   builtin history -p '' > /dev/null
   __histkeep_read_entry
-  if ((entry != $1)); then is_kept=1; return; fi
+  if ((entry != $1)); then
+    is_kept=1
+    if [[ $text == "$2" ]]; then is_repeat=1; fi
+    return
+  fi
 
   # Only -s removes a command of several lines, and only once history is on again and a whole line
   # has been read. The entry that it adds then gets the same number, if no setting interferes.
@@ -35,9 +41,10 @@ __histkeep_report_status() {
 
 # Runs just before each command. That's in a subshell, so it prints assignments for PS0 to make.
 __histkeep_start() {
-  local status=$? number=$((__histkeep_number + 1)) entry text is_kept=0 is_long=0 mark
+  local status=$? number=$((__histkeep_number + 1)) entry text mark
+  local is_kept=0 is_long=0 is_repeat=0
   __histkeep_read_entry
-  __histkeep_ask_bash "$entry"
+  __histkeep_ask_bash "$entry" "$text"
 
   # An alias of several lines gets here once for each, and is still one command. Its line number
   # alone won't show that, since an error in a long command winds LINENO back.
@@ -51,37 +58,48 @@ __histkeep_start() {
     printf '%s\n' "$text" |
       command histkeep start --session "$__histkeep_session" --number "$number" --folder "$PWD"
   fi
-  echo "__histkeep_number = $number, __histkeep_mark = $mark, __histkeep_is_running = $is_kept,"
-  echo "__histkeep_entry = $entry"
+
+  # With erasedups, bash has dropped the earlier line itself.
+  if ((is_repeat)) && [[ ${HISTCONTROL-} == *histkeepdups* && $HISTCONTROL != *erasedups* ]]; then
+    echo "__histkeep_repeats[$number] = $entry,"
+  fi
+  echo "__histkeep_number = $number, __histkeep_mark = $mark, __histkeep_is_running = $is_kept"
 }
+
+# Succeeds if bash's history has an entry number $1, and it's the same as the one before.
+__histkeep_is_repeat() (
+  local entry text later
+  while builtin history -d $(($1 + 1)) 2> /dev/null; do :; done
+  __histkeep_read_entry
+  later=$text
+  builtin history -d "$1" 2> /dev/null && __histkeep_read_entry && [[ $text == "$later" ]]
+)
 
 # Runs at each prompt, before any hook that saves bash's history.
 __histkeep_finish() {
-  local status=$? entry text
-  ((__histkeep_is_running)) || return 0
-  __histkeep_is_running=0
-  __histkeep_report_status "$status"
-
-  # This stands in for ignoredups. With erasedups, bash has dropped the earlier line itself.
-  if ((__histkeep_drops_repeats)) && [[ ${HISTCONTROL-} != *erasedups* ]]; then
-    __histkeep_read_entry
-    if ((entry == __histkeep_entry)) && [[ $text == "$__histkeep_text" ]]; then
-      builtin history -d -1
-    fi
+  local status=$? entry
+  if ((__histkeep_is_running)); then
+    __histkeep_is_running=0
+    __histkeep_report_status "$status"
   fi
+
+  # This stands in for ignoredups. It looks again, in case a command has edited the history.
+  while [[ ${__histkeep_repeats[*]-} ]]; do
+    entry=${__histkeep_repeats[-1]}
+    unset '__histkeep_repeats[-1]'
+    if __histkeep_is_repeat "$entry"; then builtin history -d "$entry"; fi
+  done
 }
 
-# Runs last at each prompt, after any hook that brings in other terminals' lines.
+# Runs last at each prompt, after any hook that sets HISTCONTROL.
 __histkeep_prepare() {
-  local entry text
-  __histkeep_read_entry
-  __histkeep_text=$text __histkeep_offers=()
+  __histkeep_offers=()
 
-  # Under ignoredups, a command that's run again would look like a line to keep private.
+  # Under ignoredups, a command that's run again would look like a line to keep private. Bash skips
+  # the word that takes its place, which lasts until the user sets HISTCONTROL anew.
   if [[ ${HISTCONTROL-} == *ignoredups* || ${HISTCONTROL-} == *ignoreboth* ]]; then
-    HISTCONTROL=${HISTCONTROL//ignoredups/}
-    HISTCONTROL=${HISTCONTROL//ignoreboth/ignorespace}
-    __histkeep_drops_repeats=1
+    HISTCONTROL=${HISTCONTROL//ignoredups/histkeepdups}
+    HISTCONTROL=${HISTCONTROL//ignoreboth/ignorespace:histkeepdups}
   fi
 }
 
@@ -105,8 +123,8 @@ __histkeep_suggest() {
 if [[ $- == *i* ]]; then
   if [[ -z ${__histkeep_session-} ]]; then
     __histkeep_session=$(command histkeep new-session)
-    __histkeep_number=0 __histkeep_is_running=0 __histkeep_drops_repeats=0
-    __histkeep_mark=0 __histkeep_text= __histkeep_offers=()
+    __histkeep_number=0 __histkeep_is_running=0 __histkeep_mark=0
+    __histkeep_repeats=() __histkeep_offers=()
 
     # An assignment to PROMPT_COMMAND replaces its first item, so that one is left to the user.
     PROMPT_COMMAND=('' __histkeep_finish "${PROMPT_COMMAND[@]}" __histkeep_prepare)
