@@ -1,10 +1,11 @@
 # Prompt hooks for bash 5.1 or later. End ~/.bashrc with: eval "$(histkeep bash-hook)"
 
 # Reads the newest entry of bash's own history into `text`, and its number, or 0, into `entry`.
+# The colon shows that the format took effect, so that a time is never taken for part of the text.
 __histkeep_read_entry() {
-  local LC_ALL=C pattern='^ *([0-9]+)[ *] (.*)$'
+  local LC_ALL=C pattern='^ *([0-9]+)[ *] :(.*)$'
   entry=0 text=
-  if [[ $(HISTTIMEFORMAT= builtin history 1) =~ $pattern ]]; then
+  if [[ $(HISTTIMEFORMAT=: builtin history 1) =~ $pattern ]]; then
     entry=${BASH_REMATCH[1]} text=${BASH_REMATCH[2]}
   fi
 }
