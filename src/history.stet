@@ -59,9 +59,18 @@ pub fn History.add(edit self, event: Event) -> Verdict {
       == ((old @commands).has(command) or (result is :added and event == :started(command)))
   }
 
+  // A status goes to its own command, and every other command's is left alone.
   claim if event is :finished(exit) {
     @statuses.get(exit.id) == ((old @statuses).get(exit.id) else exit.status)
   }
+
+  claim every id: Id {
+    (event is :finished(exit) and exit.id == id) or @statuses.get(id) == (old @statuses).get(id)
+  }
+
+  // The verdict decides what's written to the journal, and whether that's cleared of a text.
+  claim if event is :finished(exit) { (result is :added) == not (old @statuses).has(exit.id) }
+  claim (result is :forgotten) == (event is :started(command) and is_forgotten(command, @forgotten))
 
   claim @forgotten == old @forgotten
 
