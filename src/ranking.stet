@@ -26,6 +26,11 @@ pub fn suggest(history: History, query: Query) -> List<Text> uses nothing {
     text.starts_with(query.prefix) and history.commands.any(command => command.text == text)
   }
 
+  // None is offered twice.
+  claim every i in 0..result.size {
+    every j in 0..i { result[j] != result[i] }
+  }
+
   // None is left out while there's room for it.
   claim result.size <= query.limit
   claim result.size == query.limit or every command in history.commands {
@@ -52,6 +57,10 @@ fn tally_matches(commands: [Command], outcomes: [Outcome], query: Query) -> List
 
   claim every command in commands {
     if command.text.starts_with(query.prefix) { result.any(tally => tally.text == command.text) }
+  }
+
+  claim every i in 0..result.size {
+    every j in 0..i { result[j].text != result[i].text }
   }
 
   precedents = runs_of_last_command(commands, query.session)
