@@ -1,5 +1,7 @@
 // Ranks the earlier commands that begin with what has been typed. It uses no clock and no floats,
 // so the answer depends on nothing but the history and the query.
+part ranking_rules
+
 import ./events { Command, Id, Session }
 import ./history { History }
 
@@ -42,6 +44,8 @@ pub fn suggest(history: History, query: Query) -> List<Text> uses nothing {
 }
 
 fn rank(commands: [Command], outcomes: [Outcome], query: Query) -> List<Text> {
+  proved require outcomes.size == commands.size
+
   var tallies = tally_matches(commands, outcomes, query)
   all_in_sequence = tallies.sum(tally => tally.runs_in_sequence)
 
@@ -51,6 +55,8 @@ fn rank(commands: [Command], outcomes: [Outcome], query: Query) -> List<Text> {
 }
 
 fn tally_matches(commands: [Command], outcomes: [Outcome], query: Query) -> List<Tally> {
+  proved require outcomes.size == commands.size
+
   claim every tally in result {
     tally.text.starts_with(query.prefix) and commands.any(command => command.text == tally.text)
   }
@@ -61,6 +67,11 @@ fn tally_matches(commands: [Command], outcomes: [Outcome], query: Query) -> List
 
   claim every i in 0..result.size {
     every j in 0..i { result[j].text != result[i].text }
+  }
+
+  claim every tally in result { tally.age == age_of(commands, tally.text) }
+  claim every tally in result {
+    tally.agrees_with(counts_of(commands, outcomes, query, tally.text, commands.size))
   }
 
   precedents = runs_of_last_command(commands, query.session)
@@ -76,9 +87,24 @@ fn tally_matches(commands: [Command], outcomes: [Outcome], query: Query) -> List
       if other.text.starts_with(query.prefix) { tallies.has(other.text) }
     }
 
+    invariant every text, tally in tallies {
+      tally.age == age_of(commands[..position], text) + commands.size - position
+    }
+
+    invariant every text, tally in tallies {
+      tally.agrees_with(counts_of(commands, outcomes, query, text, position))
+    }
+
+    prove every text, tally in tallies {
+      if text != command.text {
+        tally.agrees_with(counts_of(commands, outcomes, query, text, position + 1))
+      }
+    }
+
     if not command.text.starts_with(query.prefix) { continue }
 
     edit tally = tallies.get_or_insert(command.text, Tally { text: command.text })
+    prove tally.agrees_with(counts_of(commands, outcomes, query, command.text, position))
     tally.age = commands.size - 1 - position
     if precedents.has((command.id.session, command.id.number - 1)) { tally.runs_in_sequence += 1 }
 
@@ -93,6 +119,8 @@ fn tally_matches(commands: [Command], outcomes: [Outcome], query: Query) -> List
       :failed => tally.failures += 1
       :unknown => {}
     }
+
+    prove tally.agrees_with(counts_of(commands, outcomes, query, command.text, position + 1))
   }
 
   tallies.values()
@@ -101,16 +129,48 @@ fn tally_matches(commands: [Command], outcomes: [Outcome], query: Query) -> List
 // Returns the session and number of each run, in any terminal, of this terminal's last command.
 // A terminal's order comes from its numbers, which stay right when the clock is changed.
 fn runs_of_last_command(commands: [Command], session: Session?) -> Set<(Int, Int)> {
+  claim every run in commands {
+    result.has((run.id.session, run.id.number - 1)) == is_in_sequence(commands, session, run)
+  }
+
   var last: read Command? = none
-  for command in commands {
+  spec var last_position = 0
+  for position, command in commands {
+    invariant every other in commands[..position] {
+      if session == other.id.session { other.id.number <= (last?.id.number else 0) }
+    }
+
+    invariant if last is some(found) {
+      0 <= last_position < position
+        and commands[last_position] == found
+        and session == found.id.session
+        and every other in commands[..last_position] {
+          if session == other.id.session { other.id.number < found.id.number }
+        }
+    }
+
     if session == command.id.session and command.id.number > (last?.id.number else 0) {
       last = command
+      spec last_position = position
     }
   }
 
+  prove if last is some(found) { is_last_of(commands, session, found) }
+  prove last == last_command(commands, session)
+
   var runs = Set<(Int, Int)>()
   previous = last else return runs
-  for command in commands {
+  for position, command in commands {
+    invariant every key in runs {
+      any other in commands {
+        other.text == previous.text and other.id.session == key.0 and other.id.number == key.1
+      }
+    }
+
+    invariant every other in commands[..position] {
+      if other.text == previous.text { runs.has((other.id.session, other.id.number)) }
+    }
+
     if command.text == previous.text { runs.add((command.id.session, command.id.number)) }
   }
 
@@ -118,12 +178,17 @@ fn runs_of_last_command(commands: [Command], session: Session?) -> Set<(Int, Int
 }
 
 fn closeness(folder: Str, asked: Str?) -> Closeness {
+  claim (result is :same) == (asked == folder)
+  claim (result is :nearby) == is_nearby(folder, asked)
+
   here = asked else return :elsewhere
   if folder == here { return :same }
   if is_inside(folder, here) or is_inside(here, folder) { :nearby } else { :elsewhere }
 }
 
 fn is_inside(inner: Str, outer: Str) -> Bool {
+  claim inner == outer or result == is_below(inner, outer)
+
   inner.strip_prefix(outer) is some(rest) and (rest.starts_with("/") or outer == "/")
 }
 
