@@ -21,6 +21,26 @@ type Tally {
   failures: Size = 0,
 }
 
+spec fn Tally.counts(self) -> Counts {
+  Counts {
+    in_sequence: @runs_in_sequence,
+    here: @runs_here,
+    nearby: @runs_nearby,
+    successes: @successes,
+    failures: @failures,
+  }
+}
+
+spec fn Tally.standing(self, all_in_sequence: Int) -> Standing {
+  require all_in_sequence >= 0
+
+  Standing {
+    has_only_failed: @has_only_failed(),
+    points: points_for(@counts(), @age, all_in_sequence),
+    age: @age,
+  }
+}
+
 // Returns the best texts, best first.
 pub fn suggest(history: History, query: Query) -> List<Text> uses nothing {
   // Only commands that were run are offered, and only if they begin with what's been typed.
@@ -39,7 +59,19 @@ pub fn suggest(history: History, query: Query) -> List<Text> uses nothing {
     if command.text.starts_with(query.prefix) { result.has(command.text) }
   }
 
+  // They come in README.md's order, and any text that the limit cuts off would come after them all.
+  claim every i in 0..result.size {
+    every j in 0..i { comes_before(history, query, result[j], result[i]) }
+  }
+
+  claim every command in history.commands {
+    if command.text.starts_with(query.prefix) and not result.has(command.text) {
+      every text in result { comes_before(history, query, text, command.text) }
+    }
+  }
+
   outcomes = history.commands.map(command => outcome(history.statuses.get(command.id)))
+  prove outcomes == outcomes_of(history)
   rank(history.commands, outcomes, query)
 }
 
@@ -48,10 +80,39 @@ fn rank(commands: [Command], outcomes: [Outcome], query: Query) -> List<Text> {
 
   var tallies = tally_matches(commands, outcomes, query)
   all_in_sequence = tallies.sum(tally => tally.runs_in_sequence)
+  prove every tally in tallies {
+    tally.standing(all_in_sequence) == standing_of(commands, outcomes, query, tally.text)
+  }
 
-  // No two texts have the same age, so there are no ties.
-  tallies.sort_by(tally => (tally.has_only_failed(), -tally.points(all_in_sequence), tally.age))
+  sort_best_first(edit tallies, all_in_sequence)
+  prove every tally in tallies {
+    tally.standing(all_in_sequence) == standing_of(commands, outcomes, query, tally.text)
+  }
+
   tallies.first_items(query.limit).map(tally => copy tally.text)
+}
+
+fn sort_best_first(edit tallies: List<Tally>, all_in_sequence: Size) {
+  // No two texts have the same age, so there are no ties.
+  proved require every i in 0..tallies.size {
+    every j in 0..i { tallies[j].age != tallies[i].age }
+  }
+
+  claim is_permutation(tallies, old tallies)
+  claim every i in 0..tallies.size {
+    every j in 0..i {
+      tallies[j].standing(all_in_sequence).beats(tallies[i].standing(all_in_sequence))
+    }
+  }
+
+  tallies.sort_by(tally => (tally.has_only_failed(), -tally.points(all_in_sequence), tally.age))
+  prove every i in 0..tallies.size {
+    every j in 0..i { tallies[j].age != tallies[i].age }
+  }
+
+  prove every i in 0..tallies.size {
+    every j in 0..i { tallies[j].has_only_failed() <= tallies[i].has_only_failed() }
+  }
 }
 
 fn tally_matches(commands: [Command], outcomes: [Outcome], query: Query) -> List<Tally> {
@@ -71,8 +132,11 @@ fn tally_matches(commands: [Command], outcomes: [Outcome], query: Query) -> List
 
   claim every tally in result { tally.age == age_of(commands, tally.text) }
   claim every tally in result {
-    tally.agrees_with(counts_of(commands, outcomes, query, tally.text, commands.size))
+    tally.counts() == counts_of(commands, outcomes, query, tally.text, commands.size)
   }
+
+  claim result.sum(tally => tally.runs_in_sequence)
+    == matches_in_sequence(commands, query, commands.size)
 
   precedents = runs_of_last_command(commands, query.session)
   var tallies = Map<Str, Tally>()
@@ -92,19 +156,22 @@ fn tally_matches(commands: [Command], outcomes: [Outcome], query: Query) -> List
     }
 
     invariant every text, tally in tallies {
-      tally.agrees_with(counts_of(commands, outcomes, query, text, position))
+      tally.counts() == counts_of(commands, outcomes, query, text, position)
     }
+
+    invariant tallies.values().sum(tally => tally.runs_in_sequence)
+      == matches_in_sequence(commands, query, position)
 
     prove every text, tally in tallies {
       if text != command.text {
-        tally.agrees_with(counts_of(commands, outcomes, query, text, position + 1))
+        tally.counts() == counts_of(commands, outcomes, query, text, position + 1)
       }
     }
 
     if not command.text.starts_with(query.prefix) { continue }
 
     edit tally = tallies.get_or_insert(command.text, Tally { text: command.text })
-    prove tally.agrees_with(counts_of(commands, outcomes, query, command.text, position))
+    prove tally.counts() == counts_of(commands, outcomes, query, command.text, position)
     tally.age = commands.size - 1 - position
     if precedents.has((command.id.session, command.id.number - 1)) { tally.runs_in_sequence += 1 }
 
@@ -120,7 +187,7 @@ fn tally_matches(commands: [Command], outcomes: [Outcome], query: Query) -> List
       :unknown => {}
     }
 
-    prove tally.agrees_with(counts_of(commands, outcomes, query, command.text, position + 1))
+    prove tally.counts() == counts_of(commands, outcomes, query, command.text, position + 1)
   }
 
   tallies.values()
@@ -204,7 +271,9 @@ table outcome(status: u8?) -> Outcome {
 fn Tally.has_only_failed(self) -> Bool { @failures > 0 and @successes == 0 }
 
 // Each part has a ceiling, so that a command that's run all day can't drown out the others.
-fn Tally.points(self, all_in_sequence: Int) -> Int {
+fn Tally.points(self, all_in_sequence: Size) -> Int {
+  claim result == points_for(@counts(), @age, all_in_sequence)
+
   sequence = 600 * @runs_in_sequence / (all_in_sequence + 1)
   nearby = if @runs_nearby > 0 { 75 } else { 0 }
   location = max(300 * @runs_here / (@runs_here + 1), nearby)

@@ -65,10 +65,71 @@ spec fn counts_of(
   }
 }
 
-spec fn Tally.agrees_with(self, counts: Counts) -> Bool {
-  @runs_in_sequence == counts.in_sequence
-    and @runs_here == counts.here
-    and @runs_nearby == counts.nearby
-    and @successes == counts.successes
-    and @failures == counts.failures
+// Counts the runs in sequence of all the texts that match, among the first `end` commands.
+spec fn matches_in_sequence(commands: [Command], query: Query, end: Int) -> Int {
+  require 0 <= end <= commands.size
+
+  commands[..end].count(
+    run => run.text.starts_with(query.prefix) and is_in_sequence(commands, query.session, run)
+  )
+}
+
+spec fn points_for(counts: Counts, age: Int, all_in_sequence: Int) -> Int {
+  opaque
+
+  require counts.here >= 0,
+    counts.successes >= 0,
+    counts.failures >= 0,
+    age >= 0,
+    all_in_sequence >= 0
+
+  sequence = 600 * counts.in_sequence / (all_in_sequence + 1)
+  location = if counts.here > 0 {
+    300 * counts.here / (counts.here + 1)
+  } else if counts.nearby > 0 {
+    75
+  } else {
+    0
+  }
+
+  recency = 10_000 / (50 + age)
+  success = 200 * (counts.successes + 1) / (counts.successes + counts.failures + 2)
+  sequence + location + recency + success
+}
+
+// All that decides a text's place.
+spec data Standing { has_only_failed: Bool, points: Int, age: Int }
+
+spec fn standing_of(commands: [Command], outcomes: [Outcome], query: Query, text: Str) -> Standing {
+  opaque
+
+  require outcomes.size == commands.size
+
+  counts = counts_of(commands, outcomes, query, text, commands.size)
+  age = age_of(commands, text)
+  Standing {
+    has_only_failed: counts.failures > 0 and counts.successes == 0,
+    points: points_for(counts, age, matches_in_sequence(commands, query, commands.size)),
+    age,
+  }
+}
+
+spec fn Standing.beats(self, other: Standing) -> Bool {
+  if @has_only_failed != other.has_only_failed { return other.has_only_failed }
+  if @points != other.points { @points > other.points } else { @age < other.age }
+}
+
+spec fn outcomes_of(history: History) -> [Outcome] {
+  history.commands.map(command => outcome_of(history.statuses.get(command.id)))
+}
+
+spec fn outcome_of(status: u8?) -> Outcome {
+  code = status else return :unknown
+  if code == 0 { :worked } else if code is 130 | 148 | 141 { :unknown } else { :failed }
+}
+
+spec fn comes_before(history: History, query: Query, first: Str, second: Str) -> Bool {
+  outcomes = outcomes_of(history)
+  standing_of(history.commands, outcomes, query, first)
+    .beats(standing_of(history.commands, outcomes, query, second))
 }
