@@ -73,3 +73,19 @@ pub proof fn is_never_missed(secret: [u8], salt: Salt, text: [u8]) {
 
   claim Fingerprint.of(secret, salt).is_in(text)
 }
+
+// Says whether `text` has other bytes with the secret's salted SHA-256. Nobody has ever found such
+// a pair, but no proof can rule one out.
+pub spec fn has_collision(text: [u8], secret: [u8], salt: Salt) -> Bool {
+  any at in 0..text.size - secret.size + 1 {
+    text[at..at + secret.size] != secret
+      and digest_of(text[at..at + secret.size], salt) == digest_of(secret, salt)
+  }
+}
+
+// A fingerprint matches nothing but its text, short of a collision.
+pub proof fn is_never_mistaken(secret: [u8], salt: Salt, text: [u8]) {
+  require secret.size > 0, not text.contains(secret), not has_collision(text, secret, salt)
+
+  claim not Fingerprint.of(secret, salt).is_in(text)
+}

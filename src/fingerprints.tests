@@ -1,3 +1,5 @@
+import codec
+
 const salt: Salt = [7; 16]
 
 test "a text is found at the start, in the middle and at the end" {
@@ -8,6 +10,13 @@ test "a text is found at the start, in the middle and at the end" {
 
 test "the same text has another digest under another salt" {
   expect Fingerprint.of("hunter2", salt).digest != Fingerprint.of("hunter2", [8; 16]).digest
+}
+
+// The claims share `digest_of` with the code, so they can't see a slip in it. This digest came from
+// Python's hashlib.
+test "the digest is the SHA-256 of the salt and the text" {
+  expect codec.hex(Fingerprint.of("hunter2", salt).digest)
+    == "c29e364d7fa88fc0b6e023f81ef53a2ce2985724a4614559b66c8ce6b8525668"
 }
 
 // With two letters, many wrong places have the right sum.

@@ -150,3 +150,61 @@ pub proof fn same_commands_same_order(a: History, b: History) {
 
   same_members_sorted(a.commands, b.commands, (x, y) => is_earlier(x, y))
 }
+
+spec fn is_free_of(command: Command, secret: Str, salt: Salt) -> Bool {
+  not command.text.contains(secret)
+    and not command.folder.contains(secret)
+    and not fingerprints.has_collision(command.text, secret, salt)
+    and not fingerprints.has_collision(command.folder, secret, salt)
+}
+
+// Forgetting a text costs no other command, and no status. The store forgets by adding its events
+// to a new history that has one more fingerprint, so this compares the two. Nothing calls it.
+pub fn forgetting_spares_others(
+  journal: [Event],
+  earlier: List<Fingerprint>,
+  secret: Text,
+  salt: Salt,
+) -> ProofOnly<Bool> {
+  require secret.size > 0
+
+  claim result
+
+  print = Fingerprint.of(secret, salt)
+  var before = History.new(earlier), after = History.new(earlier + [print])
+  for event in journal {
+    invariant before.forgotten == earlier and after.forgotten == earlier + [print]
+    invariant every command in before.commands {
+      if is_free_of(command, secret, salt) { after.commands.has(command) }
+    }
+
+    invariant every command in after.commands {
+      before.commands.any(other => other.id == command.id)
+    }
+
+    invariant every id: Id { after.statuses.get(id) == before.statuses.get(id) }
+
+    if event is :started(command) {
+      prove if is_free_of(command, secret, salt) {
+        not print.is_in(command.text) and not print.is_in(command.folder)
+      } by {
+        fingerprints.is_never_mistaken(secret, salt, command.text)
+        fingerprints.is_never_mistaken(secret, salt, command.folder)
+      }
+
+      prove is_forgotten(command, after.forgotten)
+        == (is_forgotten(command, before.forgotten)
+          or print.is_in(command.text)
+          or print.is_in(command.folder))
+    }
+
+    _ = before.add(event)
+    _ = after.add(event)
+  }
+
+  proof_only(
+    (every command in before.commands {
+      if is_free_of(command, secret, salt) { after.commands.has(command) }
+    }) and every id: Id { after.statuses.get(id) == before.statuses.get(id) }
+  )
+}
