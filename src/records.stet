@@ -3,6 +3,8 @@
 import crc
 import io
 import json { Json }
+import ./events { Event }
+import ./fingerprints { Fingerprint }
 
 pub fn encode<T: Json>(record: T) -> Text {
   body = json.encode(record)
@@ -36,4 +38,17 @@ pub fn append(edit log: io.Appender, lines: Str) {
   if is_torn { log.add("\n") }
   log.add(lines)
   log.sync()
+}
+
+// Whatever is saved takes one line, and reads back the same.
+pub proof fn event_reads_back(event: Event) {
+  claim encode(event).bytes.strip_suffix("\n") is some(line)
+    and not line.has('\n')
+    and decode<Event>(line) == event
+}
+
+pub proof fn fingerprint_reads_back(print: Fingerprint) {
+  claim encode(print).bytes.strip_suffix("\n") is some(line)
+    and not line.has('\n')
+    and decode<Fingerprint>(line) == print
 }
