@@ -16,6 +16,10 @@ const hook_patience = 250ms
 // Hands an event to the daemon, or else leaves it in the spool. A daemon that was only slow gets it
 // both ways.
 pub fn report(place: Home, event: Event) {
+  claim if succeeds {
+    ask(place, :record(event), _) returned :recorded or spool.leave(place, event) returned _
+  }
+
   is_recorded = (ask(place, :record(event), hook_patience) is :recorded) catch _ { false }
   if not is_recorded { spool.leave(place, event) }
 }

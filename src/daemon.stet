@@ -100,6 +100,15 @@ fn Daemon.receive(edit self, key: Int, bytes: [u8]) {
 }
 
 fn Daemon.answer(edit self, request: Request) -> Reply {
+  // Nothing is confirmed until the store has done it.
+  claim if succeeds and result is :recorded {
+    request is :record(event) and any Store.record(_, arrived) returned _ { arrived.has(event) }
+  }
+
+  claim if succeeds and result is :forgot(_) {
+    request is :forget(secret) and Store.forget(_, secret) returned _
+  }
+
   // An answer covers everything that the hooks have handed over, by either way.
   if request is not :record(_) { @store.catch_up() }
 

@@ -20,6 +20,11 @@ pub fn read(place: Home) -> List<Fingerprint> {
 }
 
 pub fn add(place: Home, secret: Secret) {
+  // Forgetting one text never lifts another.
+  claim before io.save(_, saved, _) {
+    last read returned earlier and every print in earlier { saved.contains(records.encode(print)) }
+  }
+
   var prints = read(place)
   if not prints.any(print => print.size == secret.size and print.is_in(secret)) {
     var salt: Salt = [0; 16]

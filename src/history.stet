@@ -44,6 +44,15 @@ fn is_earlier(a: Command, b: Command) -> Bool {
 
 pub fn History.new(take forgotten: List<Fingerprint> = []) -> History { History { forgotten } }
 
+// Says whether this has the event, or an earlier report of it, or has to keep it out.
+pub spec fn History.covers(self, event: Event) -> Bool {
+  match event {
+    :started(command) =>
+      is_forgotten(command, @forgotten) or @commands.any(other => other.id == command.id)
+    :finished(exit) => @statuses.has(exit.id)
+  }
+}
+
 // If two reports disagree, the first one stands.
 pub fn History.add(edit self, event: Event) -> Verdict {
   // A command is recorded unless it's forgotten or there already. Nothing else is added, and

@@ -13,6 +13,20 @@ const daemon_lock_wait = 1s
 
 // When this returns, the event will survive a power failure, unless it has a forgotten text.
 pub fn leave(place: Home, event: Event) {
+  claim if succeeds {
+    (any records.append(_, lines) returned _ { lines == records.encode(event) })
+      or (event is :started(command)
+        and last forgotten.read returned prints
+        and is_forgotten(command, prints))
+  }
+
+  claim before forgotten.read(_) { io.open_appender returned _ }
+  claim before records.append(_, _) {
+    if event is :started(command) {
+      last forgotten.read returned prints and not is_forgotten(command, prints)
+    }
+  }
+
   io.sync_parent(place.folder)  // Whoever made the folder may have been killed before its sync.
   var spool = io.open_appender(place.spool(), wait: hook_lock_wait)
 

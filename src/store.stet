@@ -2,6 +2,7 @@
 import file_changes
 import io
 import ./events { Event, Exit }
+import ./fingerprints { is_forgotten }
 import ./forgotten { Secret }
 import ./history { History }
 import ./home { Home }
@@ -41,24 +42,65 @@ pub fn Store.catch_up(edit self) {
 
 fn Store.drain_spool(edit self) {
   claim before io.Appender.cut_to(_, _) { Store.record returned _ }
+  claim before Store.record(_, arrived) {
+    every records.decode<Event>(_) returned decoded {
+      if decoded is some(event) { arrived.has(event) }
+    }
+  }
 
   spool.drain(copy @place, waiting => @record(waiting))
 }
 
 // When this returns, the events will survive a power failure.
 pub fn Store.record(edit self, arrived: [Event]) {
-  var journal = @open_journal(), lines = ""
-  for event in arrived {
-    if @history.add(event) is :added { lines.add(records.encode(event)) }
+  claim if succeeds {
+    every event in arrived { @history.covers(event) }
   }
 
+  claim if succeeds {
+    last add_events returned lines and (lines.is_empty() or records.append(_, lines) returned _)
+  }
+
+  // What's only in memory is dropped, so that its next copy isn't taken for a repeat.
+  claim if fails { @bookmark is none }
+
+  var journal = @open_journal()
+  lines = add_events(edit @history, arrived)
   if not lines.is_empty() { records.append(edit journal, lines) }
   @bookmark = journal.into_bookmark()
+}
+
+// Returns the journal's lines for the events that were new.
+fn add_events(edit merged: History, arrived: [Event]) -> Text {
+  claim every event in arrived { merged.covers(event) }
+  claim every History.add(_, event) returned verdict {
+    if verdict is :added { result.contains(records.encode(event)) }
+  }
+
+  // A forgotten command gets no line.
+  claim before records.encode<Event>(event) {
+    if event is :started(command) { not is_forgotten(command, (old merged).forgotten) }
+  }
+
+  var lines = ""
+  for event in arrived {
+    if merged.add(event) is :added { lines.add(records.encode(event)) }
+  }
+
+  lines
 }
 
 // Returns how many commands were removed. Saving the fingerprint decides the matter: whatever fails
 // after that, the next load removes them.
 pub fn Store.forget(edit self, secret: Secret) -> Int {
+  // Both files are cleared, and only once the fingerprint has been saved.
+  claim if succeeds {
+    Store.rewrite_journal returned _ and Store.drain_spool returned _
+  }
+
+  claim before Store.rewrite_journal(_) { forgotten.add(_, secret) returned _ }
+  claim before Store.drain_spool(_) { forgotten.add(_, secret) returned _ }
+
   commands_before = @history.commands.size
   @bookmark = none
   forgotten.add(@place, secret)
@@ -72,7 +114,7 @@ pub fn Store.forget(edit self, secret: Secret) -> Int {
 
 fn Store.open_journal(edit self, always_rewrite: Bool = false) -> io.Appender {
   var journal = io.open_appender(@place.journal(), @bookmark.take(), lock_wait)
-  if journal.change is :same { return journal }
+  if journal.change is :same and not always_rewrite { return journal }
 
   // A rewrite that was killed leaves a hidden copy, whose commands may be forgotten later.
   _ = file_changes.remove_temps(@place.folder)
@@ -91,6 +133,17 @@ fn Store.open_journal(edit self, always_rewrite: Bool = false) -> io.Appender {
 
 // Returns whether the journal has any command that's been forgotten.
 fn Store.load(edit self, journal: io.File) -> Bool {
+  claim if succeeds {
+    last forgotten.read returned prints and @history.forgotten == prints
+  }
+
+  // Nothing that was read is left out, unless it's forgotten.
+  claim if succeeds {
+    every records.decode<Event>(_) returned decoded {
+      if decoded is some(event) { @history.covers(event) }
+    }
+  }
+
   @history = History.new(forgotten.read(@place))
   var has_forgotten_text = false
   damaged = records.read_each<Event>(journal, event => {
