@@ -26,6 +26,9 @@ pub fn report(place: Home, event: Event) {
 
 // If this fails after it has connected, the daemon may still carry out the request.
 pub fn ask(place: Home, request: Request, patience: Duration) -> Reply {
+  claim before net.Conn.add(connection, _) { home.is_same_user(connection) returned true }
+  claim if succeeds { home.is_same_user returned true }
+
   tasks.limit_waits(patience, () => {
     connection = net.connect_at(place.socket()) catch e {
       fail error.other("can't reach the daemon, which `histkeep serve` starts: {e}")

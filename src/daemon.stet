@@ -31,6 +31,9 @@ type Daemon {
 
 // Answers requests until SIGTERM or SIGINT.
 pub fn serve(place: Home) {
+  // Only the connections that are added here are ever read or answered.
+  claim before Conns<Int>.add(_, _, connection) { last home.is_same_user(connection) returned true }
+
   // The system releases the lock however this process ends, so it's never left stale.
   _lock = io.lock(place.lock(), 0s) catch io.Error { reason: :busy, .. } {
     fail error.other("a daemon is already running")

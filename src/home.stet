@@ -11,6 +11,16 @@ pub type Home { pub readonly folder: Path }
 
 // Makes the folder if it's missing, and refuses one that another user could get into.
 pub fn Home.open() -> Home {
+  claim if succeeds {
+    any file_details.metadata(path, _) returned found {
+      path == result.folder
+        and found is some(details)
+        and details.mode % 0o100 == 0
+        and last Process.user returned user
+        and details.user == user
+    }
+  }
+
   folder = settings.path("HISTKEEP_DIR")
     else settings.path("XDG_STATE_HOME/histkeep")
     else settings.path("HOME/.local/state/histkeep")
@@ -33,5 +43,11 @@ pub fn Home.forgotten(self) -> Path { "{@folder}/forgotten" }
 
 // Both ends of a connection ask this before they send or believe anything.
 pub fn is_same_user(connection: net.Conn) -> Bool {
+  claim if result {
+    last Sockets.peer_credentials(connection) returned :known(peer)
+      and last Process.user returned user
+      and peer.user == user
+  }
+
   Sockets.peer_credentials(connection) is :known(peer) and peer.user == Process.user()
 }

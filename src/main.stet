@@ -15,6 +15,9 @@ import ./home { Home }
 import ./protocol { Listing, Reply, Request }
 import ./ranking { Query }
 
+// These two check who is at the other end, and nothing else talks to anyone.
+claim never uses network except [client.ask, daemon.serve]
+
 const bash_hook: [u8] = embed "hook.bash"
 
 // A key that asks for a suggestion mustn't freeze the terminal for longer than this.

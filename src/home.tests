@@ -1,0 +1,138 @@
+// Where the history is kept, and that no other user can read it or add to it.
+import file_details
+import net
+import sockets { Credentials, Sockets }
+import server/scenarios {
+  CommandResult, count_writes_containing, main_host, read_file, run_command, start_command, wait,
+}
+import ./machine { enter, listed, report_start, spool_text, start_daemon, with_daemon }
+import ./main
+
+with scenarios
+
+const every_command: List<Text> = [
+  "serve",
+  "suggest",
+  "list",
+  "sessions",
+  "forget make",
+  "start --session 7 --number 2 --folder /",
+  "finish --session 7 --number 2 --status 0",
+]
+
+fn folder_refusal() -> CommandResult {
+  CommandResult { exit_code: 1, stderr: "histkeep: \"keep\" has to belong to you, with mode 700\n" }
+}
+
+test "every command refuses a folder that belongs to another user" {
+  with_daemon(() => {
+    enter(7, 1, "/", "make")
+    main_host().run_function(() => file_details.chown("keep", 1000, none) catch e { panic("{e}") })
+    for command in every_command { expect run_command(command, "private") == folder_refusal() }
+    expect count_writes_containing("private") == 0
+  })
+}
+
+test "every command refuses a folder that gives others any access" {
+  with_daemon(() => {
+    mode = 0o700 | (1 << each(0..6))
+    main_host().run_function(() => file_details.chmod("keep", mode) catch e { panic("{e}") })
+    for command in every_command { expect run_command(command, "private") == folder_refusal() }
+  })
+}
+
+// Reports that this user is at the other end of every socket, or with none, that it can't tell.
+type StrangePeers { user: Int? }
+
+StrangePeers is Sockets {
+  forward open,
+    pair,
+    set_option,
+    get_option,
+    bind,
+    listen,
+    connect,
+    peer_address,
+    local_address,
+    original_destination,
+    peer_namespaces,
+    set_permissions,
+    send_descriptors,
+    receive_descriptors,
+    inherited,
+    inherited_input,
+    interfaces
+
+  fn peer_credentials(self, _connection: net.Conn) -> Sockets.peer_credentials {
+    user = @user else return :unknown
+    :known(Credentials { process: 99, user, group: 0 })
+  }
+}
+
+// The program "visited" is the real main, but whoever it talks to seems to be `peer`. The program
+// "main" sees nothing amiss, so it plays a stranger who makes no check of their own.
+fn with_stranger(peer: Int?, scene: fn()) {
+  scenarios.run(
+    main.main,
+    autostart: false,
+    settings: ["HISTKEEP_DIR=keep"],
+    other_programs: _ => with Sockets = StrangePeers { user: peer } { main.main() },
+    scene,
+  )
+}
+
+fn run_visited(arguments: Str, input: Str = "") -> CommandResult {
+  run_command("HISTKEEP_DIR=keep {arguments}", input, "visited")
+}
+
+test "the daemon tells another user nothing, and takes nothing from them" {
+  with_stranger(each(some(1000), none), () => {
+    enter(7, 1, "/", "make")
+    _ = start_command("HISTKEEP_DIR=keep serve", program: "visited")
+    wait(1s)
+    journal = read_file("keep/journal")
+    expect journal?.count("make") == 1
+
+    for question in ["suggest", "list", "sessions", "forget make"] {
+      expect run_command(question)
+        == CommandResult { exit_code: 1, stderr: "histkeep: the connection was lost\n" }
+    }
+
+    // The hook falls back on the spool, which the folder's mode would deny to a real stranger.
+    expect report_start(8, 1, "/", "planted") == CommandResult {}
+    expect spool_text().count("planted") == 1
+    expect read_file("keep/journal") == journal and read_file("keep/forgotten") is none
+  })
+}
+
+test "a client sends nothing to another user's daemon" {
+  with_stranger(each(some(1000), none), () => {
+    start_daemon()
+    enter(7, 1, "/", "make")
+    journal = read_file("keep/journal")
+
+    for question in ["suggest", "list", "sessions", "forget make"] {
+      expect run_visited(question)
+        == CommandResult { exit_code: 1, stderr: "histkeep: the daemon is another user's\n" }
+    }
+
+    expect run_visited("start --session 7 --number 2 --folder /", "private") == CommandResult {}
+    wait(1s)
+    expect spool_text().count("private") == 1
+    expect read_file("keep/journal") == journal and read_file("keep/forgotten") is none
+  })
+}
+
+test "the folder comes from the first variable that's set" {
+  scenarios.run(main.main, autostart: false, () => {
+    (variables, folder) = each(
+      ("HISTKEEP_DIR=/keep XDG_STATE_HOME=/state HOME=/ann", "/keep"),
+      ("XDG_STATE_HOME=/state HOME=/ann", "/state/histkeep"),
+      ("HOME=/ann", "/ann/.local/state/histkeep"),
+      ("HISTKEEP_DIR= XDG_STATE_HOME= HOME=/ann", "/ann/.local/state/histkeep"),
+    )
+    expect run_command("{variables} start --session 7 --number 1 --folder /", "make")
+      == CommandResult {}
+    expect read_file("{folder}/spool")?.count("make") == 1
+  })
+}
