@@ -1,6 +1,8 @@
 // Steps for the tests that run the real main on a simulated machine.
 import shlex
-import server/scenarios { CommandResult, main_host, read_file, run_command, start, wait }
+import server/scenarios {
+  CommandResult, main_host, read_file, run_command, start, start_command, wait,
+}
 import ./main
 
 pub fn with_machine(scene: fn()) {
@@ -14,7 +16,14 @@ pub fn with_daemon(scene: fn()) {
   })
 }
 
+// This first ends every process on the machine, and not just a daemon.
 pub fn start_daemon() { start(["serve"]) }
+
+// Starts a daemon beside the hooks that are running, and gives it time to listen.
+pub fn start_daemon_beside_hooks() {
+  _ = start_command("serve")
+  wait(2s)
+}
 
 pub fn report_start(session: Int, number: Int, folder: Str, text: [u8]) -> CommandResult {
   run_command("start --session {session} --number {number} --folder {shlex.quote(folder)}", text)

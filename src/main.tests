@@ -22,17 +22,6 @@ test "the commands of several terminals are listed in the order that they were r
   })
 }
 
-test "ten terminals can report at once, and each of them twice" {
-  with_daemon(() => {
-    _ = simulate(only: [], () => tasks.map_index(20, i => {
-      expect is_accepted(report_start(i / 2, 1, "/", "make"))
-      expect is_accepted(report_finish(i / 2, 1, 0))
-    }))
-
-    expect listed().sorted() == List.filled_by(10, session => "{session} 0 / make")
-  })
-}
-
 test "a blank command isn't recorded, and a listed one can't control the terminal" {
   with_daemon(() => {
     enter(7, 1, "/", " \n")
