@@ -4,7 +4,10 @@ import server/scenarios {
   CommandResult, checkpoint, count_files_containing, count_writes_containing, kill, power_loss,
   read_file, run_command, set_disk_fault, start_command, wait, write_file,
 }
-import ./machine { enter, listed, output_of, report_start, start_daemon, with_daemon, with_machine }
+import ./machine {
+  enter, is_accepted, start_daemon_beside_hooks, listed, output_of, report_start, start_daemon,
+  with_daemon, with_machine,
+}
 
 with scenarios
 
@@ -139,6 +142,7 @@ test "whatever fails, a text is gone once that's reported, and other commands st
     expect count_files_containing("hunter2") == 0
 
     power_loss()
+    expect count_files_containing("hunter2") == 0
     start_daemon()
     enter(7, 1, "/", "login hunter2")
     lines = listed()
@@ -151,22 +155,48 @@ test "a hook that stalls at any point can't write a text after it's been forgott
   with_machine(() => {
     enter(7, 1, "/", "make")
     operation = each(1..=40)
-    (_, forgetting) = sim.pause_at_file_operation(
+    (hook, forgetting) = sim.pause_at_file_operation(
       operation,
       1m,
       () => report_start(7, 2, "/", "login hunter2"),
       _ => {
-        start_daemon()
+        start_daemon_beside_hooks()
         run_command("forget hunter2")
       },
     )
 
+    expect is_accepted(hook)
     if operation == 40 { expect forgetting is none }  // So no operation was left out.
+    if operation == 1 { expect forgetting?.exit_code == 0 }
     if forgetting?.exit_code == 0 { expect count_files_containing("hunter2") == 0 }
 
     // A hook that stalls during its turn at the spool makes the first try fail.
     start_daemon()
     _ = output_of("forget hunter2")
     expect count_files_containing("hunter2") == 0 and listed() == ["7 0 / make"]
+  })
+}
+
+test "hooks that report at any point of a forget lose nothing, and leave no copy of the text" {
+  with_daemon(() => {
+    enter(7, 1, "/", "login hunter2")
+    enter(7, 2, "/", "make", 2)
+    operation = each(1..=150)
+    (forgetting, hooks) = sim.pause_at_file_operation(
+      operation,
+      1m,
+      () => run_command("forget hunter2"),
+      _ => [report_start(8, 1, "/", "echo hunter2"), report_start(9, 1, "/", "ls")],
+    )
+
+    expect forgetting.exit_code == 0
+    if operation == 150 { expect hooks is none }  // So no operation was left out.
+    if hooks is some(results) {
+      expect results.all(is_accepted)
+      power_loss()
+      expect count_files_containing("hunter2") == 0
+      start_daemon()
+      expect listed() == ["7 2 / make", "9 - / ls"]
+    }
   })
 }

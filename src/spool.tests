@@ -4,8 +4,8 @@ import server/scenarios {
   start_command, wait, write_file,
 }
 import ./machine {
-  enter, is_accepted, listed, report_finish, report_start, spool_text, start_daemon, with_daemon,
-  with_machine,
+  enter, is_accepted, listed, report_finish, report_start, spool_text, start_daemon,
+  start_daemon_beside_hooks, with_daemon, with_machine,
 }
 
 with scenarios
@@ -133,5 +133,12 @@ test "whatever fails while the daemon starts, no command is lost or recorded twi
   with_machine(() => {
     enter(8, 1, "/", "before")
     check_reports_under_faults(2, start_daemon)
+  })
+}
+
+test "whatever fails while a new daemon and the hooks share the spool, each command is kept once" {
+  with_machine(() => {
+    enter(8, 1, "/", "before")
+    check_reports_under_faults(2, start_daemon_beside_hooks)
   })
 }
