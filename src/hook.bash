@@ -1,4 +1,6 @@
 # Prompt hooks for bash 5.1 or later. End ~/.bashrc with: eval "$(histkeep bash-hook)"
+#
+# Any user can read a process's arguments, so texts go by standard input, and the folder by $PWD.
 
 # Reads the newest entry of bash's own history into `text`, and its number, or 0, into `entry`.
 # The colon shows that the format took effect, so that a time is never taken for part of the text.
@@ -57,7 +59,7 @@ __histkeep_start() {
 
   if ((is_kept)); then
     printf '%s\n' "$text" |
-      command histkeep start --session "$__histkeep_session" --number "$number" --folder "$PWD"
+      PWD=$PWD command histkeep start --session "$__histkeep_session" --number "$number"
   fi
 
   # With erasedups, bash has dropped the earlier line itself.
@@ -112,7 +114,8 @@ __histkeep_suggest() {
     __histkeep_offer=$(((__histkeep_offer + 1) % ${#__histkeep_offers[@]}))
   else
     mapfile -d '' __histkeep_offers < <(
-      command histkeep suggest --null --session "$__histkeep_session" --folder "$PWD" -- "$READLINE_LINE"
+      printf '%s\n' "$READLINE_LINE" |
+        PWD=$PWD command histkeep suggest --stdin --null --session "$__histkeep_session"
     )
     __histkeep_offers+=("$READLINE_LINE")
     __histkeep_offer=0

@@ -40,6 +40,7 @@ data SuggestOptions {
   session: Session?,     // the terminal, whose last command counts
   limit: Size = 10,      // how many to print
   null: Bool,            // print their exact bytes, with a NUL after each
+  stdin: Bool,           // with no PREFIX, read it from standard input, which others can't see
 }
 
 data ListOptions {
@@ -48,9 +49,9 @@ data ListOptions {
 }
 
 data StartOptions {
-  session: Session,     // the terminal
-  number: Number,       // which of the terminal's commands it is, counting from 1
-  folder: cli.AnyText,  // where it's run
+  session: Session,      // the terminal
+  number: Number,        // which of the terminal's commands it is, counting from 1
+  folder: cli.AnyText?,  // where it's run, if it isn't $PWD
 }
 
 data FinishOptions {
@@ -71,7 +72,7 @@ fn main() -> u8 {
 fn perform(action: Action) {
   match action {
     :serve => daemon.serve(Home.open())
-    :suggest(prefix, options) => suggest(prefix?.text() else "", options)
+    :suggest(prefix, options) => suggest(prefix?.text(), options)
     :list(options) => list(options)
     :sessions => sessions()
     :forget(text) => forget(text?.text() else ask_for_secret())
@@ -82,9 +83,9 @@ fn perform(action: Action) {
   }
 }
 
-fn suggest(prefix: Str, options: SuggestOptions) {
-  folder = options.folder.map(path => folder_name(path.text()))
-    else Env.get("PWD").map(path => folder_name(path))
+fn suggest(given_prefix: Str?, options: SuggestOptions) {
+  prefix: Text = given_prefix else if options.stdin { read_text_input() } else { "" }
+  folder = current_folder(options.folder)
   query = Query { prefix, folder, session: options.session, limit: options.limit }
   reply = ask(:suggest(query), suggestion_patience)
   :suggestions(texts) = reply else fail refusal(reply)
@@ -132,7 +133,7 @@ fn start(options: StartOptions) {
   if text.is_blank() { return }
 
   id = Id { session: options.session, number: options.number }
-  folder = folder_name(options.folder.text())
+  folder = current_folder(options.folder) else fail error.other("it needs --folder or $PWD")
   client.report(Home.open(), :started(Command { id, at, folder, text }))
 }
 
@@ -148,6 +149,10 @@ fn ask(request: Request, patience: Duration = forever) -> Reply {
 fn refusal(reply: Reply) -> error.Error {
   :failed(reason) = reply else return error.other("the daemon answered another question")
   error.other(system.unquoted_line(reason))
+}
+
+fn current_folder(given: cli.AnyText?) -> Text? {
+  given.map(path => folder_name(path.text())) else Env.get("PWD").map(path => folder_name(path))
 }
 
 // Folders are compared as text, and tab completion adds a slash that $PWD doesn't have.

@@ -121,3 +121,14 @@ test "a folder is the same with a slash at its end" {
     expect output_of("suggest --folder /app/") == ["here", "above"]
   })
 }
+
+test "a folder and a prefix can be kept off the command line" {
+  with_daemon(() => {
+    expect run_command("PWD=/app/ start --session 7 --number 1", "git add") == CommandResult {}
+    enter(7, 2, "/", "gitk")
+    expect listed() == ["7 - /app git add", "7 0 / gitk"]
+    expect run_command("suggest --stdin", "git \n") == CommandResult { stdout: "git add\n" }
+    expect run_command("start --session 7 --number 3", "ls")
+      == CommandResult { exit_code: 1, stderr: "histkeep: it needs --folder or $PWD\n" }
+  })
+}

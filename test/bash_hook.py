@@ -168,6 +168,26 @@ def check_dropping_repeats():
         same(shell.own_history(), ["HISTCONTROL=ignorespace", "echo a", "echo a"])
 
 
+def check_arguments():
+    """Any user can read a process's arguments, so no command or folder may be among them."""
+    os.mkdir("spy")
+    with open("spy/histkeep", "w") as spy:
+        spy.write('#!/bin/sh\necho "$@" >> ~/arguments\nexec "$PROGRAM" "$@"\n')
+    os.chmod("spy/histkeep", 0o700)
+    os.mkdir(b"secret \xff")
+
+    with fresh_shell("PATH=~/spy:$PATH; cd secret*; export -n PWD") as shell:
+        for line in ["echo secret here", "cd ..", "echo secret above", "cd secret*"]:
+            shell.enter(line)
+        shell.enter("echo secret\x1bs")
+        same(shell.recorded()[-1], ("0", "/secret \ufffd", "echo secret here"))
+
+    with open("arguments", "rb") as log:
+        calls = log.read().splitlines()
+    same({call.split()[0] for call in calls}, {b"bash-hook", b"new-session", b"start", b"finish", b"suggest"})
+    same([call for call in calls if b"secret" in call], [])
+
+
 # Each is what's typed, what's listed if that differs, and the exit status.
 COMMON = [("echo a", None, 0), ("false", None, 1), ("(exit 3)", None, 3)]
 RARE = [
@@ -258,6 +278,7 @@ try:
     check_erasedups()
     check_unusual_shells()
     check_dropping_repeats()
+    check_arguments()
     for seed in range(int(os.environ.get("SESSIONS", 40))):
         check_random_session(seed)
         check_own_history(seed)
