@@ -5,8 +5,8 @@ import server/scenarios {
   read_file, run_command, set_disk_fault, start_command, wait, write_file,
 }
 import ./machine {
-  enter, is_accepted, start_daemon_beside_hooks, listed, output_of, report_start, start_daemon,
-  with_daemon, with_machine,
+  enter, is_accepted, kill_during, start_daemon_beside_hooks, listed, output_of, report_start,
+  start_daemon, with_daemon, with_machine,
 }
 
 with scenarios
@@ -103,8 +103,10 @@ test "at a terminal, the text is asked for and isn't shown" {
 test "a forget that didn't finish says so" {
   with_daemon(() => {
     enter(7, 1, "/", "login hunter2")
+    since = checkpoint()
     set_disk_fault(each(:full, :error))
     expect run_command("forget hunter2").exit_code == 1
+    expect since.was_logged("a request failed") and not since.was_logged("hunter2")
     set_disk_fault(:ok)
     kill()
     expect run_command("forget hunter2").exit_code == 1
@@ -119,6 +121,36 @@ test "nothing is recorded while the fingerprints are damaged" {
     refusal = CommandResult { exit_code: 1, stderr: "histkeep: \"keep/forgotten\" is damaged\n" }
     expect run_command("serve") == refusal
     expect report_start(7, 1, "/", "login hunter2") == refusal
+  })
+}
+
+test "a forget that was killed leaves no copy of the journal for the next one to miss" {
+  with_daemon(() => {
+    enter(7, 1, "/", "login hunter2")
+    enter(7, 2, "/", "make", 2)
+    kill_during(150, () => _ = run_command("forget swordfish"))
+    start_daemon()
+    _ = output_of("forget hunter2")
+    power_loss()
+    expect count_files_containing("hunter2") == 0
+    start_daemon()
+    expect listed() == ["7 2 / make"]
+  })
+}
+
+test "each text has one line with its own salt, and lifting it lifts no other" {
+  with_daemon(() => {
+    for text in ["hunter", "hunter2", "hunter2"] { _ = output_of("forget {text}") }
+    kill()
+    saved = file_text("forgotten")
+    [first, second] = saved.lines() else panic("there aren't two lines")
+    expect records.decode<Fingerprint>(first)?.salt != records.decode<Fingerprint>(second)?.salt
+
+    write_file("keep/forgotten", "{second}\n")
+    start_daemon()
+    enter(7, 1, "/", "login hunter2")
+    enter(7, 2, "/", "echo hunter")
+    expect listed() == ["7 0 / echo hunter"]
   })
 }
 

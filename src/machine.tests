@@ -1,5 +1,6 @@
 // Steps for the tests that run the real main on a simulated machine.
 import shlex
+import sim
 import server/scenarios {
   CommandResult, main_host, read_file, run_command, start, start_command, wait,
 }
@@ -59,4 +60,13 @@ pub fn is_accepted(result: CommandResult) -> Bool {
   result.exit_code == 0
     and result.stdout == ""
     and result.stderr.lines().all(line => line.starts_with("waiting for the lock on keep/spool"))
+}
+
+// Runs the test again for each of the work's file operations, and kills every process just before
+// it.
+pub fn kill_during(max_operations: Int, work: concurrent fn()) {
+  operation = each(1..=max_operations)
+  (_, killing) = sim.pause_at_file_operation(operation, 1m, work, _ => main_host().kill())
+  if operation == 1 { expect killing is not none }
+  if operation == max_operations { expect killing is none }  // So no operation was left out.
 }

@@ -1,7 +1,9 @@
 // What a user sees of each command.
 import file_details
 import tasks
-import server/scenarios { CommandResult, day, main_host, move_clock, run_command, start_command }
+import server/scenarios {
+  CommandResult, day, main_host, move_clock, run_command, set_disk_fault, start_command,
+}
 import ./machine {
   enter, is_accepted, listed, output_of, report_finish, report_start, start_daemon, with_daemon,
   with_machine,
@@ -130,5 +132,29 @@ test "a folder and a prefix can be kept off the command line" {
     expect run_command("suggest --stdin", "git \n") == CommandResult { stdout: "git add\n" }
     expect run_command("start --session 7 --number 3", "ls")
       == CommandResult { exit_code: 1, stderr: "histkeep: it needs --folder or $PWD\n" }
+  })
+}
+
+test "a folder's name can't control the terminal" {
+  with_daemon(() => {
+    enter(7, 1, "/a\u{1b}b", "ls")
+    expect listed() == ["7 0 /a�b ls"]
+    expect output_of("sessions")[0].ends_with("\t/a�b")
+  })
+}
+
+test "a daemon that hangs holds up a hook for 250 ms, and a suggestion for 3 s" {
+  with_daemon(() => {
+    set_disk_fault(:stalled("keep/journal"))
+    hook_began = Clock.monotonic()
+    expect report_start(7, 1, "/", "make") == CommandResult {}
+    expect 250ms <= Clock.monotonic() - hook_began < 350ms
+
+    suggestion_began = Clock.monotonic()
+    expect run_command("suggest").exit_code == 1
+    expect 3s <= Clock.monotonic() - suggestion_began < 3.1s
+
+    set_disk_fault(:ok)
+    expect listed() == ["7 - / make"]
   })
 }

@@ -1,7 +1,7 @@
 import tasks
 import server/scenarios {
-  CommandResult, becomes_true, kill, main_host, power_loss, read_file, run_command, set_disk_fault,
-  start_command, wait, write_file,
+  CommandResult, becomes_true, checkpoint, kill, main_host, power_loss, read_file, run_command,
+  set_disk_fault, start_command, wait, write_file,
 }
 import ./machine {
   enter, is_accepted, listed, report_finish, report_start, spool_text, start_daemon,
@@ -65,9 +65,11 @@ test "a hook that was killed as it wrote doesn't spoil the next one's line" {
   with_machine(() => {
     enter(7, 1, "/", "make")
     write_file("keep/spool", spool_text() + "0a1b torn")
+    since = checkpoint()
     enter(7, 2, "/", "ls")
     start_daemon()
     expect listed() == ["7 0 / make", "7 0 / ls"]
+    expect since.was_logged("damaged lines in the spool, which were dropped: 1")
   })
 }
 

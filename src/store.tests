@@ -2,7 +2,10 @@ import server/scenarios {
   count_files_containing, kill, main_host, power_loss, program_is_running, read_file, remove_file,
   set_disk_fault, start, write_file, checkpoint,
 }
-import ./machine { enter, listed, output_of, spool_text, report_start, start_daemon, with_daemon }
+import ./machine {
+  enter, listed, output_of, spool_text, report_start, start_daemon, with_daemon, with_machine,
+  kill_during,
+}
 
 with scenarios
 
@@ -69,6 +72,47 @@ test "removing the journal clears the history" {
     enter(7, 2, "/", "ls")
     start_daemon()
     expect listed() == ["7 0 / ls"]
+  })
+}
+
+// Nothing else is written before the power fails, since its sync would hide a missing one.
+test "what a killed daemon left is made durable before a repeat of it is confirmed" {
+  with_daemon(() => {
+    kill_during(30, () => _ = report_start(7, 1, "/", "make"))
+    start_daemon()
+    expect report_start(7, 1, "/", "make").exit_code == 0
+    power_loss()
+    start_daemon()
+    expect listed() == ["7 - / make"]
+  })
+}
+
+test "a folder whose maker was killed is made durable before a command is kept in it" {
+  with_machine(() => {
+    kill_during(50, () => _ = report_start(7, 1, "/", "make"))
+    if each(false, true) { start_daemon() }
+    expect report_start(7, 1, "/", "make").exit_code == 0
+    power_loss()
+    start_daemon()
+    expect listed() == ["7 - / make"]
+  })
+}
+
+// Every other test reads what the same build wrote, and so can't see a change of format.
+test "files from an earlier build are read, and their forgotten text stays out" {
+  journal: [Str] = [
+    `2b3c8961 {"started":{"id":{"session":7,"number":1},"at":"2027-01-06T16:20:09.475402Z","folder":"/app","text":"make \"é\""}}`,
+    `cbfe5386 {"finished":{"id":{"session":7,"number":1},"status":2}}`,
+  ]
+  print = `60ed1f98 {"size":7,"byte_sum":200,"salt":"Yn8nHHXu08PS/H+hLGH1dw==","digest":"YYtZM6oVgyjWZrHrg9gO3eUzeVaMJgEEx2zZCMEhfpA="}`
+
+  with_daemon(() => {
+    kill()
+    write_file("keep/journal", journal.join("\n") + "\n")
+    write_file("keep/forgotten", "{print}\n")
+    start_daemon()
+    enter(7, 2, "/", "login hunter2")
+    expect output_of("list") == ["2027-01-06T16:20:09.475402Z\t7\t2\t/app\tmake \"é\""]
   })
 }
 
