@@ -145,6 +145,7 @@ pub proof fn stays_forgotten(history: History, secret: Text, salt: Salt) {
   claim every command in history.commands {
     not command.text.contains(secret) and not command.folder.contains(secret)
   } by {
+    // A command that had the text would match its fingerprint.
     fingerprints.is_never_missed(secret, salt, command.text)
 
     // The same argument covers the folder.
@@ -182,15 +183,16 @@ pub fn forgetting_spares_others(
   print = Fingerprint.of(secret, salt)
   var before = History.new(earlier), after = History.new(earlier + [print])
   for event in journal {
-    invariant before.forgotten == earlier and after.forgotten == earlier + [print]
     invariant every command in before.commands {
       if is_free_of(command, secret, salt) { after.commands.has(command) }
     }
 
+    // So an event that's new to the first history is never a repeat to the second.
     invariant every command in after.commands {
       before.commands.any(other => other.id == command.id)
     }
 
+    // A fingerprint has no say over a status.
     invariant every id: Id { after.statuses.get(id) == before.statuses.get(id) }
 
     if event is :started(command) {
@@ -198,6 +200,8 @@ pub fn forgetting_spares_others(
         not print.is_in(command.text) and not print.is_in(command.folder)
       } by {
         fingerprints.is_never_mistaken(secret, salt, command.text)
+
+        // The same argument covers the folder.
         fingerprints.is_never_mistaken(secret, salt, command.folder)
       }
 

@@ -201,28 +201,16 @@ fn runs_of_last_command(commands: [Command], session: Session?) -> Set<(Int, Int
   }
 
   var last: read Command? = none
-  spec var last_position = 0
   for position, command in commands {
     invariant every other in commands[..position] {
       if session == other.id.session { other.id.number <= (last?.id.number else 0) }
     }
 
-    invariant if last is some(found) {
-      0 <= last_position < position
-        and commands[last_position] == found
-        and session == found.id.session
-        and every other in commands[..last_position] {
-          if session == other.id.session { other.id.number < found.id.number }
-        }
-    }
-
     if session == command.id.session and command.id.number > (last?.id.number else 0) {
       last = command
-      spec last_position = position
     }
   }
 
-  prove if last is some(found) { is_last_of(commands, session, found) }
   prove last == last_command(commands, session)
 
   var runs = Set<(Int, Int)>()
