@@ -130,6 +130,7 @@ test "a forget that was killed leaves no copy of the journal for the next one to
     enter(7, 2, "/", "make", 2)
     kill_during(150, () => _ = run_command("forget swordfish"))
     start_daemon()
+    expect count_files_containing("hunter2") == 1
     _ = output_of("forget hunter2")
     power_loss()
     expect count_files_containing("hunter2") == 0
