@@ -7,6 +7,10 @@
 - **Are README.md's two limits within a paste acceptable?** They fall short of rules 8 and 9. Bash
   runs no prompt hook between pasted lines. Catching a status before a syntax error replaces it
   would mean editing the user's PS1 or traps, which other tools manage.
+- **Does rule 7 cover exit statuses?** A hook's arguments, which any user can see while it runs,
+  have the session, the command's number and its status. They have no text or folder.
+- **Does rule 5 cover the files' own words?** A forgotten text such as `session` or `2027` leaves
+  every command and folder, but stays in the journal as a field's name or as part of a time or an id.
 
 ## Rules that must always hold
 1. Each command is recorded once, even if it arrives by both socket and spool.
@@ -33,7 +37,8 @@
 - `suggest`, `list`, `sessions` and `forget` need the daemon. `suggest` gives up after 3 s. A failure
   exits with 1, and a wrong command line with 2.
 - A `forget` that fails may still take effect. Run it again to be sure. It needs room on the disk
-  for a copy of the journal, and until it has that, the daemon answers nothing.
+  for a copy of the journal, and until it has that, the daemon answers nothing. It also fails if
+  hooks keep it from the spool for a second.
 - Prefixes, folders and forgotten texts are compared exactly, with case. A slash at a folder's end
   is ignored, but links aren't resolved. A blank text can't be forgotten.
 - To lift a text that was forgotten by mistake, stop the daemon and delete its line from the file
@@ -46,8 +51,11 @@
   `ignorespace` or `HISTIGNORE`. A repeat is recorded even under `ignoredups`: the hook changes that
   word in `HISTCONTROL` to `histkeepdups`, and drops the repeat from bash's history itself.
 - A command that's unrecorded or forgotten breaks a sequence, so its neighbors don't count as one.
+  A terminal's last command is the recorded one with the highest number, whatever the clock says.
 - Control characters and bytes that aren't UTF-8 are printed as U+FFFD, except by `suggest --null`.
 - A damaged line of the journal is skipped and logged, and stays until the next `forget`. One in the
   spool is dropped and logged. One in `forgotten` stops the daemon from starting and the hooks from
   spooling commands, since its text could otherwise come back.
+- Only histkeep's own folder is checked for its owner and mode, and not those above it. A relative
+  `HISTKEEP_DIR` names a different folder from each working folder, so set an absolute one.
 - Nothing expires. Removing the file `journal` clears the history.

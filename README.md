@@ -42,9 +42,12 @@ Bash's own history ends up as it would without histkeep, except that under `igno
 
 Hooks for another shell need three commands:
 
-    session=$(histkeep new-session)                                                # once
-    echo 'make test' | histkeep start --session $session --number 1 --folder "$PWD"
+    session=$(histkeep new-session)                                    # once
+    echo 'make test' | histkeep start --session $session --number 1
     histkeep finish --session $session --number 1 --status 0
+
+Any user can see a process's arguments. So a hook should export `$PWD` in place of passing
+`--folder`, and send what's been typed to `histkeep suggest --stdin`.
 
 The socket and the files are in `$HISTKEEP_DIR`, or else `$XDG_STATE_HOME/histkeep` or
 `~/.local/state/histkeep`. The folder has to be yours, with mode 700.
@@ -65,27 +68,52 @@ Ctrl-C, Ctrl-Z and a closed pipe (statuses 130, 148 and 141) count as neither su
 
 ## What's proved and what's tested
 
-**Proved,** of the history that the daemon holds in memory:
+The proofs cover calls that return. They don't rule out a panic, and they trust Stet's library.
+
+**Proved of the history in memory:**
 - It never has a command twice. A new command is added unless it matches a forgotten text's
   fingerprint, and adding one loses no other.
+- A status goes to its own command, the first one stands, and no other command's changes.
+- A history that has a text's fingerprint has no command with that text in it or in its folder.
+- Adding the same events to a history with one more fingerprint, which is how a text is forgotten,
+  keeps every status and every command without that text, short of a SHA-256 collision.
+
+**Proved of the ranking:**
 - Two histories with the same commands and statuses give the same ranking, whatever order those
   arrived in.
-- Every suggestion is in the history and begins with the prefix, and no such command is left out
-  while there's room under the limit.
-- A history that has a text's fingerprint has no command with that text in it or in its folder.
+- Every suggestion is in the history and begins with the prefix. None comes twice, and no such
+  command is left out while there's room under the limit.
+- They come in the order given above, which src/ranking_rules.stet restates for the proof. Any text
+  that the limit cuts off ranks below all that are shown.
+
+**Proved of the steps that save and load.** These stop at the calls that read and write a file, and
+say nothing of a crash or of another process.
+- An event or a fingerprint is encoded as one line, which decodes to the same value.
+- Handing over an event succeeds only if the daemon confirmed it, or it was added to the spool and
+  synced, or it matches a fingerprint. A hook reads the fingerprints after it opens the spool, and
+  spools no command that matches one.
+- The daemon confirms an event only after adding it to the history, unless it's a repeat or
+  forgotten, and syncing any new line. It records each event that it decoded from the spool before
+  emptying that, and loading leaves out no decoded event but repeats and forgotten commands.
+- It confirms a `forget` only after it has saved the fingerprints, with all the earlier ones that it
+  read, and then rewritten the journal and emptied the spool.
+
+**Checked at run time:** that the folder is yours and closed to others, and that the other end of
+the socket is yours. It's proved that opening the folder fails without the first check, and that no
+request is sent and no connection taken on without the second. The refusals are tested with a
+simulated second user, but not with a real one.
 
 **Only tested:**
-- That the order of suggestions follows the table above, against examples and a plain model.
-- Everything about the files: that nothing is lost or recorded twice between socket, spool and
-  journal, that fingerprints are saved and loaded, and that forgetting clears every file and spares
-  the other commands. These run the real program under simulated kills, power failures, full disks
-  and races.
+- What ends up in the files: that nothing is lost or recorded twice between socket, spool and
+  journal, that a new fingerprint is saved and loaded, and that a rewritten journal has all the
+  other commands and no forgotten text. These run the real program under simulated kills, power
+  failures and full disks, and stall or kill a hook or a `forget` at each of its file operations.
+- Races between terminals: about 300 simulated runs of one or two, and about 150 of ten.
+- That a fingerprint's digest is a salted SHA-256, and that an earlier build's files can be read.
+- The command line, what's printed, and what `list` and `sessions` select.
 - The bash hooks, in a real bash 5.2, by examples and by random sessions of typed, pasted and private
   lines under each `HISTCONTROL`. Bash's own history is compared with that of a bash with no hooks.
-- The files' permissions.
-
-**Checked at run time, and not tested with a second user:** that the folder and the other end of the
-socket belong to you.
+- The files' permissions, and that the bash hooks put no command or folder in a process's arguments.
 
 With a million commands, a hook takes about 3 ms, a suggestion 0.1 to 0.3 s, and starting or
 forgetting 2 to 3 s. The daemon then holds about 350 MB, after a peak of 630 MB.
