@@ -87,7 +87,7 @@ The proofs cover calls that return. They don't rule out a panic, and they trust 
   that the limit cuts off ranks below all that are shown.
 
 **Proved of the steps that save and load.** These stop at the calls that read and write a file, and
-say nothing of a crash or of another process.
+say nothing of which file that is, of a crash or of another process.
 - An event or a fingerprint is encoded as one line, which decodes to the same value.
 - Handing over an event succeeds only if the daemon confirmed it, or it was added to the spool and
   synced, or it matches a fingerprint. A hook reads the fingerprints after it opens the spool, and

@@ -20,6 +20,8 @@ pub fn read(place: Home) -> List<Fingerprint> {
 }
 
 pub fn add(place: Home, secret: Secret) {
+  claim if succeeds { io.save returned _ }
+
   // Forgetting one text never lifts another.
   claim before io.save(_, saved, _) {
     last read returned earlier and every print in earlier { saved.contains(records.encode(print)) }

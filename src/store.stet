@@ -41,6 +41,7 @@ pub fn Store.catch_up(edit self) {
 }
 
 fn Store.drain_spool(edit self) {
+  claim if succeeds { io.Appender.cut_to(_, 0) returned _ }
   claim before io.Appender.cut_to(_, _) { Store.record returned _ }
   claim before Store.record(_, arrived) {
     every records.decode<Event>(_) returned decoded {
@@ -158,6 +159,8 @@ fn Store.load(edit self, journal: io.File) -> Bool {
 }
 
 fn Store.rewrite_journal(self) {
+  claim if succeeds { io.save_with returned _ }
+
   io.save_with(@place.journal(), add => {
     for command in @history.commands { add(records.encode(Event.started(command))) }
     for id, status in @history.statuses { add(records.encode(Event.finished(Exit { id, status }))) }
