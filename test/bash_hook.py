@@ -8,6 +8,7 @@ import os
 import pty
 import random
 import select
+import signal
 import subprocess
 import time
 
@@ -45,6 +46,9 @@ class Shell:
     def enter(self, keys):
         """Presses the keys and Enter, and returns what's shown up to the next prompt."""
         os.write(self.terminal, os.fsencode(keys) + b"\r")
+        return self.read_to_prompt()
+
+    def read_to_prompt(self):
         # Readline turns bracketed paste off when it has a line, and on again at the next prompt.
         return self.read_until(lambda shown: shown.endswith(b"\x1b[?2004h" + PROMPT) and b"\x1b[?2004l" in shown)
 
@@ -72,6 +76,15 @@ def fresh_shell(settings, earlier=(), hooks=HOOKS):
     with open(".bash_history", "w") as history:
         history.writelines(f"{line}\n" for line in earlier)
     return contextlib.closing(Shell(settings, hooks))
+
+
+def wrap_program(folder, script):
+    """Makes a `histkeep` that runs the script, and returns the setting that puts it on the PATH."""
+    os.makedirs(folder, exist_ok=True)
+    with open(f"{folder}/histkeep", "w") as wrapper:
+        wrapper.write(f"#!/bin/sh\n{script}\n")
+    os.chmod(f"{folder}/histkeep", 0o700)
+    return f"PATH=~/{folder}:$PATH"
 
 
 def same(actual, expected, context=""):
@@ -170,13 +183,10 @@ def check_dropping_repeats():
 
 def check_arguments():
     """Any user can read a process's arguments, so no command or folder may be among them."""
-    os.mkdir("spy")
-    with open("spy/histkeep", "w") as spy:
-        spy.write('#!/bin/sh\necho "$@" >> ~/arguments\nexec "$PROGRAM" "$@"\n')
-    os.chmod("spy/histkeep", 0o700)
+    spying = wrap_program("spy", 'echo "$@" >> ~/arguments; exec "$PROGRAM" "$@"')
     os.mkdir(b"secret \xff")
 
-    with fresh_shell("PATH=~/spy:$PATH; cd secret*; export -n PWD") as shell:
+    with fresh_shell(f"{spying}; cd secret*; export -n PWD") as shell:
         for line in ["echo secret here", "cd ..", "echo secret above", "cd secret*"]:
             shell.enter(line)
         shell.enter("echo secret\x1bs")
@@ -186,6 +196,34 @@ def check_arguments():
         calls = log.read().splitlines()
     same({call.split()[0] for call in calls}, {b"bash-hook", b"new-session", b"start", b"finish", b"suggest"})
     same([call for call in calls if b"secret" in call], [])
+
+
+STALLING = """
+stall() { if mv ~/"$1" ~/stalled 2> /dev/null; then while [ -e ~/stalled ]; do sleep 0.01; done; fi; }
+stall "before $1"; "$PROGRAM" "$@"; stall "after $1"
+"""
+
+
+def interrupt(shell, keys, moment, key_signal):
+    """Enters the keys, and sends what Ctrl-C or its like would while a hook stalls, as "after start"."""
+    open(moment, "w").close()
+    os.write(shell.terminal, os.fsencode(keys) + b"\r")
+    deadline = time.monotonic() + 60
+    while not os.path.exists("stalled"):
+        assert time.monotonic() < deadline, f"no hook got to {moment}"
+        time.sleep(0.01)
+    os.killpg(os.tcgetpgrp(shell.terminal), key_signal)
+    os.remove("stalled")
+    shell.read_to_prompt()
+
+
+def check_interrupted_start():
+    """Ctrl-C just after Enter costs no other command, and Ctrl-Z doesn't freeze the terminal."""
+    for key_signal, status in [(signal.SIGINT, "130"), (signal.SIGTSTP, "3")]:
+        with fresh_shell(wrap_program("slow", STALLING)) as shell:
+            interrupt(shell, "(exit 3)", "after start", key_signal)
+            shell.enter("false")
+            same(shell.recorded(), [(status, "", "(exit 3)"), ("1", "", "false")])
 
 
 # Each is what's typed, what's listed if that differs, and the exit status.
@@ -279,6 +317,7 @@ try:
     check_unusual_shells()
     check_dropping_repeats()
     check_arguments()
+    check_interrupted_start()
     for seed in range(int(os.environ.get("SESSIONS", 40))):
         check_random_session(seed)
         check_own_history(seed)
