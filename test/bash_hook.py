@@ -4,6 +4,7 @@
 SESSIONS sets how many random sessions it tries.
 """
 import contextlib
+import itertools
 import os
 import pty
 import random
@@ -22,6 +23,10 @@ os.environ.update(
     HISTKEEP_DIR=f"{TOP}/keep", HOME=TOP, PATH=f"{TOP}/bin:{os.environ['PATH']}", LC_ALL="C.UTF-8",
     TERM="xterm",
 )
+
+
+def pasted(lines):
+    return "\x1b[200~" + "\n".join(lines) + "\x1b[201~"
 
 
 class Shell:
@@ -53,7 +58,7 @@ class Shell:
         return self.read_until(lambda shown: shown.endswith(b"\x1b[?2004h" + PROMPT) and b"\x1b[?2004l" in shown)
 
     def paste(self, lines):
-        return self.enter("\x1b[200~" + "\n".join(lines) + "\x1b[201~")
+        return self.enter(pasted(lines))
 
     def own_history(self):
         """Returns bash's history, without the line that asks for it."""
@@ -226,6 +231,30 @@ def check_interrupted_start():
             same(shell.recorded(), [(status, "", "(exit 3)"), ("1", "", "false")])
 
 
+def check_every_interruption():
+    """Only Ctrl-C costs anything, and then just the report that it cuts off and the command it stops."""
+    first, second = ("3", "", "(exit 3)"), ("4", "", "(exit 4)")
+    left_by_ctrl_c = {
+        "before start": [], "after start": [("130", "", "(exit 3)")],
+        "before finish": [("-", "", "(exit 3)")], "after finish": [first],
+    }
+
+    for key_signal, moment, is_paste in itertools.product(
+        [signal.SIGINT, signal.SIGTSTP, signal.SIGQUIT], left_by_ctrl_c, [False, True]
+    ):
+        is_ctrl_c = key_signal == signal.SIGINT
+        expected = left_by_ctrl_c[moment] if is_ctrl_c else [first]
+
+        # In a paste, a status is reported as the next command begins, so Ctrl-C stops that one.
+        if is_paste and not (is_ctrl_c and "finish" in moment):
+            expected = expected + [second]
+
+        with fresh_shell(wrap_program("slow", STALLING)) as shell:
+            interrupt(shell, pasted(["(exit 3)", "(exit 4)"]) if is_paste else "(exit 3)", moment, key_signal)
+            assert b"Stopped" not in shell.enter("jobs")
+            same(shell.recorded(), expected + [("0", "", "jobs")], f"{key_signal.name} {moment}: ")
+
+
 # Each is what's typed, what's listed if that differs, and the exit status.
 COMMON = [("echo a", None, 0), ("false", None, 1), ("(exit 3)", None, 3)]
 RARE = [
@@ -318,6 +347,7 @@ try:
     check_dropping_repeats()
     check_arguments()
     check_interrupted_start()
+    check_every_interruption()
     for seed in range(int(os.environ.get("SESSIONS", 40))):
         check_random_session(seed)
         check_own_history(seed)
