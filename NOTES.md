@@ -32,6 +32,7 @@
 - A command is known by its session and number. If two reports of one disagree, the first stands.
 - A hook waits 250 ms for the daemon, and then waits as long as it takes for its turn at the spool.
   It says so after 10 s. If it can't write there, as on a full disk, it prints why and exits with 1.
+- Ctrl-C ends a bash hook, which can lose that one report. Ctrl-Z and Ctrl-\ don't stop one.
 - The daemon empties the spool when it starts, before each question and every 10 s. A spool or a
   journal that's put back by hand keeps a forgotten text on the disk until then.
 - `suggest`, `list`, `sessions` and `forget` need the daemon. `suggest` gives up after 3 s. A failure

@@ -38,35 +38,42 @@ __histkeep_ask_bash() {
   if ((entry == $1)); then is_kept=1 is_long=1; fi
 }
 
+# Replaces this subshell with histkeep. Nothing would wake that after a Ctrl-Z, and it might have the
+# spool's lock. Ctrl-C still ends it, as the way out of a long wait.
+__histkeep_exec() {
+  builtin trap '' TSTP QUIT
+  PWD=$PWD builtin exec histkeep "$@" --session "$__histkeep_session"
+}
+
+# Reports status $2 for command number $1. The substitution keeps it from being one of the user's jobs.
 __histkeep_report_status() {
-  command histkeep finish --session "$__histkeep_session" --number "$__histkeep_number" --status "$1"
+  : "$(__histkeep_exec finish --number "$1" --status "$2")"
 }
 
 # Runs just before each command. That's in a subshell, so it prints assignments for PS0 to make.
+# PS0 has counted the command already, so that a Ctrl-C here can't leave its number to the next one.
 __histkeep_start() {
-  local status=$? number=$((__histkeep_number + 1)) entry text mark
+  local status=$? number=$__histkeep_number entry text mark
   local is_kept=0 is_long=0 is_repeat=0
+  builtin trap '' TSTP QUIT
   __histkeep_read_entry
   __histkeep_ask_bash "$entry" "$text"
 
   # An alias of several lines gets here once for each, and is still one command. Its line number
   # alone won't show that, since an error in a long command winds LINENO back.
   mark=$((__histkeep_line << 32 | (is_long ? entry : 0)))
-  if ((__histkeep_is_running && mark == __histkeep_mark)); then echo 0; return; fi
+  if ((__histkeep_was_running && mark == __histkeep_mark)); then echo --__histkeep_number; return; fi
 
   # There's no prompt between commands that are pasted together.
-  if ((__histkeep_is_running)); then __histkeep_report_status "$status"; fi
+  if ((__histkeep_was_running)); then __histkeep_report_status "$((number - 1))" "$status"; fi
 
-  if ((is_kept)); then
-    printf '%s\n' "$text" |
-      PWD=$PWD command histkeep start --session "$__histkeep_session" --number "$number"
-  fi
+  if ((is_kept)); then printf '%s\n' "$text" | __histkeep_exec start --number "$number"; fi
 
   # With erasedups, bash has dropped the earlier line itself.
   if ((is_repeat)) && [[ ${HISTCONTROL-} == *histkeepdups* && $HISTCONTROL != *erasedups* ]]; then
     echo "__histkeep_repeats[$number] = $entry,"
   fi
-  echo "__histkeep_number = $number, __histkeep_mark = $mark, __histkeep_is_running = $is_kept"
+  echo "__histkeep_mark = $mark, __histkeep_is_running = $is_kept"
 }
 
 # Succeeds if bash's history has an entry number $1, and it's the same as the one before.
@@ -83,7 +90,7 @@ __histkeep_finish() {
   local status=$? entry
   if ((__histkeep_is_running)); then
     __histkeep_is_running=0
-    __histkeep_report_status "$status"
+    __histkeep_report_status "$__histkeep_number" "$status"
   fi
 
   # This stands in for ignoredups. It looks again, in case a command has edited the history.
@@ -114,8 +121,7 @@ __histkeep_suggest() {
     __histkeep_offer=$(((__histkeep_offer + 1) % ${#__histkeep_offers[@]}))
   else
     mapfile -d '' __histkeep_offers < <(
-      printf '%s\n' "$READLINE_LINE" |
-        PWD=$PWD command histkeep suggest --stdin --null --session "$__histkeep_session"
+      printf '%s\n' "$READLINE_LINE" | __histkeep_exec suggest --stdin --null
     )
     __histkeep_offers+=("$READLINE_LINE")
     __histkeep_offer=0
@@ -135,7 +141,9 @@ if [[ $- == *i* ]]; then
   fi
 
   # These expand to nothing, but their offsets are arithmetic, which makes the assignments.
-  if [[ ${PS0-} != *__histkeep_line* ]]; then PS0='${__histkeep_session:(__histkeep_line = LINENO):0}'${PS0-}; fi
-  if [[ ${PS0-} != *__histkeep_start* ]]; then PS0+='${__histkeep_session:($(__histkeep_start)):0}'; fi
+  __histkeep_count='${__histkeep_session:(__histkeep_line = LINENO, ++__histkeep_number,
+    __histkeep_was_running = __histkeep_is_running, __histkeep_is_running = 1):0}'
+  if [[ ${PS0-} != *"$__histkeep_count"* ]]; then PS0=$__histkeep_count${PS0-}; fi
+  if [[ ${PS0-} != *__histkeep_start* ]]; then PS0+='${__histkeep_session:($(__histkeep_start) + 0):0}'; fi
   bind -x '"\es": __histkeep_suggest'
 fi
