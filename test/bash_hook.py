@@ -8,6 +8,7 @@ import itertools
 import os
 import pty
 import random
+import re
 import select
 import signal
 import subprocess
@@ -61,10 +62,10 @@ class Shell:
         return self.enter(pasted(lines))
 
     def own_history(self):
-        """Returns bash's history, without the line that asks for it."""
+        """Returns bash's history, without its times or the line that asks for it."""
         self.enter("history -w ~/shown")
         with open("shown") as shown:
-            return shown.read().splitlines()[:-1]
+            return [line for line in shown.read().splitlines() if not re.fullmatch(r"#\d+", line)][:-1]
 
     def recorded(self):
         listing = subprocess.check_output(["histkeep", "list", "--session", self.session], text=True)
@@ -255,6 +256,19 @@ def check_every_interruption():
             same(shell.recorded(), expected + [("0", "", "jobs")], f"{key_signal.name} {moment}: ")
 
 
+def check_users_settings():
+    """Each of these once changed what's recorded, or what bash's history keeps."""
+    for setting in ["PS0='$(date +%T) '", "histchars=", "readonly HISTTIMEFORMAT='%F '", "shopt -s nocasematch"]:
+        with fresh_shell(f"HISTCONTROL=ignoreboth; {setting}") as shell:
+            shell.paste(["(exit 3)", "echo a", "echo A"])
+            same(shell.recorded(), [("3", "", "(exit 3)"), ("0", "", "echo a"), ("0", "", "echo A")], f"{setting}: ")
+            same(shell.own_history(), ["(exit 3)", "echo a", "echo A"], f"{setting}: ")
+
+    with fresh_shell("readonly HISTCONTROL=ignoreboth") as shell:
+        shell.enter("false")
+        same(shell.recorded(), [("1", "", "false")])
+
+
 # Each is what's typed, what's listed if that differs, and the exit status.
 COMMON = [("echo a", None, 0), ("false", None, 1), ("(exit 3)", None, 3)]
 RARE = [
@@ -348,6 +362,7 @@ try:
     check_arguments()
     check_interrupted_start()
     check_every_interruption()
+    check_users_settings()
     for seed in range(int(os.environ.get("SESSIONS", 40))):
         check_random_session(seed)
         check_own_history(seed)
