@@ -34,7 +34,7 @@ class Shell:
     def __init__(self, settings, hooks=HOOKS):
         with open("bashrc", "w") as bashrc:
             bashrc.write(f'set -u; PS1="ready> "; {settings}\n{hooks}\n')
-            bashrc.write("echo =${__histkeep_session-}=\n")
+            bashrc.write('echo "=${__histkeep_session-}="\n')
         self.pid, self.terminal = pty.fork()
         if self.pid == 0:
             os.execvp("bash", ["bash", "--rcfile", "bashrc"])
@@ -272,10 +272,20 @@ def check_users_settings():
 # Each is what's typed, what's listed if that differs, and the exit status.
 COMMON = [("echo a", None, 0), ("false", None, 1), ("(exit 3)", None, 3)]
 RARE = [
-    ("echo old", None, 0), ("pwd", None, 0), ("cd ~/app", None, 0), ("cd ~", None, 0), ("two_lines", None, 4),
+    ("echo old", None, 0), ("echo A", None, 0), ("pwd", None, 0), ("cd ~/app", None, 0), ("cd ~", None, 0), ("two_lines", None, 4),
     ("for x in 1 2\ndo false\ndone", "for x in 1 2; do false; done", 1), ("echo 'a\nb'", "echo 'a\ufffdb'", 0),
     ("history -d 1 2>&- || :", None, 0), ("history -c", None, 0), ("history -r", None, 0),
     ("history -s other", None, 0), ("set +o history", None, 0), ("set -o history", None, 0),
+]
+
+
+# What's recorded mustn't depend on any of these.
+BYSTANDERS = [
+    "PS0='$(true)'", "PS0='$(exit 9)'", "histchars=", "histchars='%^'",
+    "readonly HISTTIMEFORMAT='%s%n'", "IFS=1", "set +H", "set -o pipefail", "set -o noclobber", "set -o noglob", "set -o posix",
+    "set -E; trap : ERR", "trap : DEBUG", "shopt -s nocasematch", "shopt -s extglob", "shopt -s failglob",
+    "shopt -s nullglob", "shopt -s lastpipe", "shopt -s inherit_errexit", "shopt -s xpg_echo",
+    "shopt -s localvar_inherit", "LC_ALL=C",
 ]
 
 
@@ -285,7 +295,7 @@ def draw_session(draw):
     ignored = draw.choice(["", "pwd", "false"])
     settings = "; ".join([
         f"HISTCONTROL={':'.join(words)}", f"HISTIGNORE={ignored}", "alias two_lines=$'true\\n(exit 4)'",
-        draw.choice([":", ":", "HISTSIZE=2", SHARING]),
+        draw.choice([":", ":", "HISTSIZE=2", SHARING]), *draw.sample(BYSTANDERS, 4),
     ])
 
     prompts, expected, folder, is_history_on = [[]], [], "", True
