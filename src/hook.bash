@@ -3,14 +3,17 @@
 # Any user can read a process's arguments, so texts go by standard input, and the folder by $PWD.
 
 # Reads the newest entry of bash's own history into `text`, and its number, or 0, into `entry`.
-# The colon shows that the format took effect, so that a time is never taken for part of the text.
+# Unlike `history`, `fc` prints no time. It puts a mark after the tab, except in POSIX mode.
 __histkeep_read_entry() {
-  local LC_ALL=C pattern='^ *([0-9]+)[ *] :(.*)$'
+  local LC_ALL=C pattern=$'^([0-9]+)\t[ *](.*)$'
   entry=0 text=
-  if [[ $(HISTTIMEFORMAT=: builtin history 1) =~ $pattern ]]; then
+  if [[ $(builtin set +o posix; builtin fc -l -0 -0 2> /dev/null) =~ $pattern ]]; then
     entry=${BASH_REMATCH[1]} text=${BASH_REMATCH[2]}
   fi
 }
+
+# Unlike [[ ]], this heeds case under nocasematch.
+__histkeep_is_same() { builtin test "$1" = "$2"; }
 
 # Sets `is_kept` if the newest entry, with number $1 and text $2, is the command that's about to run.
 # Then it sets `is_long` if that took several lines, or else `is_repeat` if it follows a copy of itself.
@@ -26,7 +29,7 @@ __histkeep_ask_bash() {
   __histkeep_read_entry
   if ((entry != $1)); then
     is_kept=1
-    if [[ $text == "$2" ]]; then is_repeat=1; fi
+    if __histkeep_is_same "$text" "$2"; then is_repeat=1; fi
     return
   fi
 
@@ -53,7 +56,7 @@ __histkeep_report_status() {
 # Runs just before each command. That's in a subshell, so it prints assignments for PS0 to make.
 # PS0 has counted the command already, so that a Ctrl-C here can't leave its number to the next one.
 __histkeep_start() {
-  local status=$? number=$__histkeep_number entry text mark
+  local number=$__histkeep_number entry text mark
   local is_kept=0 is_long=0 is_repeat=0
   builtin trap '' TSTP QUIT
   __histkeep_read_entry
@@ -65,7 +68,7 @@ __histkeep_start() {
   if ((__histkeep_was_running && mark == __histkeep_mark)); then echo --__histkeep_number; return; fi
 
   # There's no prompt between commands that are pasted together.
-  if ((__histkeep_was_running)); then __histkeep_report_status "$((number - 1))" "$status"; fi
+  if ((__histkeep_was_running)); then __histkeep_report_status "$((number - 1))" "$__histkeep_status"; fi
 
   if ((is_kept)); then printf '%s\n' "$text" | __histkeep_exec start --number "$number"; fi
 
@@ -79,10 +82,10 @@ __histkeep_start() {
 # Succeeds if bash's history has an entry number $1, and it's the same as the one before.
 __histkeep_is_repeat() (
   local entry text later
-  while builtin history -d $(($1 + 1)) 2> /dev/null; do :; done
+  while builtin history -d "$(($1 + 1))" 2> /dev/null; do :; done
   __histkeep_read_entry
   later=$text
-  builtin history -d "$1" 2> /dev/null && __histkeep_read_entry && [[ $text == "$later" ]]
+  builtin history -d "$1" 2> /dev/null && __histkeep_read_entry && __histkeep_is_same "$text" "$later"
 )
 
 # Runs at each prompt, before any hook that saves bash's history.
@@ -107,7 +110,7 @@ __histkeep_prepare() {
 
   # Under ignoredups, a command that's run again would look like a line to keep private. Bash skips
   # the word that takes its place, which lasts until the user sets HISTCONTROL anew.
-  if [[ ${HISTCONTROL-} == *ignoredups* || ${HISTCONTROL-} == *ignoreboth* ]]; then
+  if [[ (${HISTCONTROL-} == *ignoredups* || ${HISTCONTROL-} == *ignoreboth*) && ${HISTCONTROL@a} != *r* ]]; then
     HISTCONTROL=${HISTCONTROL//ignoredups/histkeepdups}
     HISTCONTROL=${HISTCONTROL//ignoreboth/ignorespace:histkeepdups}
   fi
@@ -116,7 +119,7 @@ __histkeep_prepare() {
 # Replaces the line with the best suggestion for it. Each further press gives the next one, and then
 # what was typed.
 __histkeep_suggest() {
-  if ((${#__histkeep_offers[@]})) && [[ $READLINE_LINE == "${__histkeep_offers[__histkeep_offer]}" ]]
+  if ((${#__histkeep_offers[@]})) && __histkeep_is_same "$READLINE_LINE" "${__histkeep_offers[__histkeep_offer]}"
   then
     __histkeep_offer=$(((__histkeep_offer + 1) % ${#__histkeep_offers[@]}))
   else
@@ -140,8 +143,9 @@ if [[ $- == *i* ]]; then
     PROMPT_COMMAND=('' __histkeep_finish "${PROMPT_COMMAND[@]}" __histkeep_prepare)
   fi
 
-  # These expand to nothing, but their offsets are arithmetic, which makes the assignments.
-  __histkeep_count='${__histkeep_session:(__histkeep_line = LINENO, ++__histkeep_number,
+  # These expand to nothing, but their offsets are arithmetic, which makes the assignments. The first
+  # comes before the user's own PS0, since a command in that would change $?.
+  __histkeep_count='${__histkeep_session:(__histkeep_status = $?, __histkeep_line = LINENO, ++__histkeep_number,
     __histkeep_was_running = __histkeep_is_running, __histkeep_is_running = 1):0}'
   if [[ ${PS0-} != *"$__histkeep_count"* ]]; then PS0=$__histkeep_count${PS0-}; fi
   if [[ ${PS0-} != *__histkeep_start* ]]; then PS0+='${__histkeep_session:($(__histkeep_start) + 0):0}'; fi
