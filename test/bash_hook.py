@@ -269,6 +269,16 @@ def check_users_settings():
         same(shell.recorded(), [("1", "", "false")])
 
 
+def check_last_job_and_word():
+    """`kill $!` and `rm $_` have to mean the same after Alt-S as when they're typed out."""
+    with fresh_shell(":") as shell:
+        shell.enter("(exit 3) & job=$!; : word")
+        shell.enter('[[ $! == "$job" && $_ == word ]]')
+        shell.enter(": word")
+        shell.enter("[[ $! \x1bs")
+        same(shell.recorded()[-1], ("0", "", '[[ $! == "$job" && $_ == word ]]'))
+
+
 # Each is what's typed, what's listed if that differs, and the exit status.
 COMMON = [("echo a", None, 0), ("false", None, 1), ("(exit 3)", None, 3)]
 RARE = [
@@ -373,6 +383,7 @@ try:
     check_interrupted_start()
     check_every_interruption()
     check_users_settings()
+    check_last_job_and_word()
     for seed in range(int(os.environ.get("SESSIONS", 40))):
         check_random_session(seed)
         check_own_history(seed)
