@@ -4,6 +4,7 @@
 SESSIONS sets how many random sessions it tries.
 """
 import contextlib
+import difflib
 import itertools
 import os
 import pty
@@ -279,6 +280,32 @@ def check_last_job_and_word():
         same(shell.recorded()[-1], ("0", "", '[[ $! == "$job" && $_ == word ]]'))
 
 
+# This prints all that a command can see of its shell, apart from the hooks' own variables.
+STATE = """
+state() {
+  printf '%s\\n' "$@" "${BASH_REMATCH[*]}" "$(($! == job))"
+  declare -p | grep -Ev '^declare -[-a-zA-Z]+ (__histkeep_|BASH|EPOCH|S?RANDOM|SECONDS|LINENO|job=|PPID|PS0|PROMPT_COMMAND)'
+  set +o; shopt; trap; umask; jobs
+} > ~/state
+"""
+
+
+def check_shell_state():
+    """The hooks and Alt-S leave the shell just as it would be without them."""
+    probe = 'state "$?" "${PIPESTATUS[*]}" "$_"'
+
+    def state_after(keys, hooks):
+        with fresh_shell(f"{STATE}:", hooks=hooks) as shell:
+            for line in [": & job=$!; wait; [[ ab =~ a(b) ]]", probe, ": word; (exit 3) | (exit 4)", keys]:
+                shell.enter(line)
+        with open("state") as state:
+            return state.read().splitlines()
+
+    plain = state_after(probe, hooks="")
+    for keys in [probe, "state \x1bs", f"state \x1bs\x1bs\x15{probe}", f"no such command\x1bs\x15{probe}"]:
+        same(list(difflib.unified_diff(plain, state_after(keys, HOOKS), n=0)), [], f"after {keys!r}: ")
+
+
 # Each is what's typed, what's listed if that differs, and the exit status.
 COMMON = [("echo a", None, 0), ("false", None, 1), ("(exit 3)", None, 3)]
 RARE = [
@@ -384,6 +411,7 @@ try:
     check_every_interruption()
     check_users_settings()
     check_last_job_and_word()
+    check_shell_state()
     for seed in range(int(os.environ.get("SESSIONS", 40))):
         check_random_session(seed)
         check_own_history(seed)
