@@ -116,16 +116,24 @@ __histkeep_prepare() {
   fi
 }
 
+# Prints the suggestions for the line, as quoted words.
+__histkeep_quote_offers() {
+  builtin trap '' TSTP QUIT
+  printf '%s\n' "$READLINE_LINE" | __histkeep_exec suggest --stdin --null | {
+    mapfile -d '' __histkeep_offers
+    printf '%s ' "${__histkeep_offers[@]@Q}"
+  }
+}
+
 # Replaces the line with the best suggestion for it. Each further press gives the next one, and then
-# what was typed.
+# what was typed. It's passed $_, which keeps that as it was.
 __histkeep_suggest() {
   if ((${#__histkeep_offers[@]})) && __histkeep_is_same "$READLINE_LINE" "${__histkeep_offers[__histkeep_offer]}"
   then
     __histkeep_offer=$(((__histkeep_offer + 1) % ${#__histkeep_offers[@]}))
   else
-    mapfile -d '' __histkeep_offers < <(
-      printf '%s\n' "$READLINE_LINE" | __histkeep_exec suggest --stdin --null
-    )
+    # A process substitution would change $!.
+    builtin eval "__histkeep_offers=($(__histkeep_quote_offers))"
     __histkeep_offers+=("$READLINE_LINE")
     __histkeep_offer=0
   fi
@@ -149,5 +157,5 @@ if [[ $- == *i* ]]; then
     __histkeep_was_running = __histkeep_is_running, __histkeep_is_running = 1):0}'
   if [[ ${PS0-} != *"$__histkeep_count"* ]]; then PS0=$__histkeep_count${PS0-}; fi
   if [[ ${PS0-} != *__histkeep_start* ]]; then PS0+='${__histkeep_session:($(__histkeep_start) + 0):0}'; fi
-  bind -x '"\es": __histkeep_suggest'
+  bind -x '"\es": __histkeep_suggest "$_"'
 fi

@@ -256,6 +256,12 @@ def check_every_interruption():
             assert b"Stopped" not in shell.enter("jobs")
             same(shell.recorded(), expected + [("0", "", "jobs")], f"{key_signal.name} {moment}: ")
 
+    for key_signal in [signal.SIGTSTP, signal.SIGQUIT]:
+        with fresh_shell(wrap_program("slow", STALLING)) as shell:
+            shell.enter("echo stalled offer")
+            interrupt(shell, "echo stalled\x1bs", "before suggest", key_signal)
+            same(shell.recorded(), [("0", "", "echo stalled offer")] * 2)
+
 
 def check_users_settings():
     """Each of these once changed what's recorded, or what bash's history keeps."""
@@ -304,6 +310,19 @@ def check_shell_state():
     plain = state_after(probe, hooks="")
     for keys in [probe, "state \x1bs", f"state \x1bs\x1bs\x15{probe}", f"no such command\x1bs\x15{probe}"]:
         same(list(difflib.unified_diff(plain, state_after(keys, HOOKS), n=0)), [], f"after {keys!r}: ")
+
+
+def check_awkward_suggestions():
+    """A suggestion comes back byte for byte, and none of it is run before Enter."""
+    for index, text in enumerate([
+        """'$(touch ran)' "'`:`" \\) * {a,b} ~""", "'a\nb' 'é\udcff' '!x'", "'); touch ran; ('", "[0]=x $'\\''",
+    ]):
+        with fresh_shell(":") as shell:
+            shell.paste([f": awkward {index} {text}"])
+            shell.enter(f": awkward {index}\x1bs")
+        command = ["histkeep", "suggest", "--null", f": awkward {index}"]
+        same(subprocess.check_output(command), os.fsencode(f": awkward {index} {text}\0"))
+    assert not os.path.exists("ran")
 
 
 # Each is what's typed, what's listed if that differs, and the exit status.
@@ -412,6 +431,7 @@ try:
     check_users_settings()
     check_last_job_and_word()
     check_shell_state()
+    check_awkward_suggestions()
     for seed in range(int(os.environ.get("SESSIONS", 40))):
         check_random_session(seed)
         check_own_history(seed)
