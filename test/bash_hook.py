@@ -21,6 +21,9 @@ HOOKS = 'eval "$(histkeep bash-hook)"'
 SHARING = "shopt -s histappend; PROMPT_COMMAND='history -a; history -c; history -r'"
 os.mkdir("bin")
 os.symlink(os.environ["PROGRAM"], "bin/histkeep")
+os.makedirs(".local/state")
+os.symlink(f"{TOP}/keep", ".local/state/histkeep")
+os.environ.pop("XDG_STATE_HOME", None)
 os.environ.update(
     HISTKEEP_DIR=f"{TOP}/keep", HOME=TOP, PATH=f"{TOP}/bin:{os.environ['PATH']}", LC_ALL="C.UTF-8",
     TERM="xterm",
@@ -325,6 +328,16 @@ def check_awkward_suggestions():
     assert not os.path.exists("ran")
 
 
+def check_changed_places():
+    """People change these for other programs, and that mustn't send their history somewhere else."""
+    for change in ["export HOME=~/elsewhere", "PATH=/usr/bin:/bin"]:
+        with fresh_shell("unset HISTKEEP_DIR") as shell:
+            for line in [change, "false"]:
+                shell.enter(line)
+            same(shell.recorded(), [("0", "", change), ("1", "", "false")])
+    assert not os.path.exists("elsewhere")
+
+
 # Each is what's typed, what's listed if that differs, and the exit status.
 COMMON = [("echo a", None, 0), ("false", None, 1), ("(exit 3)", None, 3)]
 RARE = [
@@ -432,6 +445,7 @@ try:
     check_last_job_and_word()
     check_shell_state()
     check_awkward_suggestions()
+    check_changed_places()
     for seed in range(int(os.environ.get("SESSIONS", 40))):
         check_random_session(seed)
         check_own_history(seed)
