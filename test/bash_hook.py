@@ -338,6 +338,32 @@ def check_changed_places():
     assert not os.path.exists("elsewhere")
 
 
+def check_any_environment():
+    """However the folder was found at the first prompt, only HISTKEEP_DIR moves it afterward."""
+    beginnings = [
+        (":", HOOKS),
+        ("unset HISTKEEP_DIR; XDG_STATE_HOME=~/unused", HOOKS),
+        # A ~/.profile may go on after it has read ~/.bashrc.
+        ("unset HISTKEEP_DIR; HOME=~/unused", f"{HOOKS}; export XDG_STATE_HOME={TOP}/.local/state"),
+    ]
+    changes = [
+        "readonly $names", "unset $names", "export -n $names", "export $(printf '%s= ' $names)",
+        f"export $(printf '%s={TOP}/elsewhere ' $names)",
+    ]
+    for (settings, hooks), change in itertools.product(beginnings, changes):
+        with fresh_shell(f"names='HOME PATH XDG_STATE_HOME TMPDIR'; {settings}", hooks=hooks) as shell:
+            for line in [change, "(exit 3) # in any environment", "(exit 3) # in any\x1bs"]:
+                shell.enter(line)
+            same(shell.recorded()[1:], [("3", "", "(exit 3) # in any environment")] * 2, f"{settings}; {change}: ")
+    assert not os.path.exists("elsewhere") and not os.path.exists("unused")
+
+    with fresh_shell(":") as shell:
+        for line in ["export HISTKEEP_DIR=~/moved", "false"]:
+            shell.enter(line)
+    with open("moved/spool") as spool:
+        assert '"false"' in spool.read()
+
+
 # Each is what's typed, what's listed if that differs, and the exit status.
 COMMON = [("echo a", None, 0), ("false", None, 1), ("(exit 3)", None, 3)]
 RARE = [
@@ -446,6 +472,7 @@ try:
     check_shell_state()
     check_awkward_suggestions()
     check_changed_places()
+    check_any_environment()
     for seed in range(int(os.environ.get("SESSIONS", 40))):
         check_random_session(seed)
         check_own_history(seed)
