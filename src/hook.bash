@@ -45,7 +45,9 @@ __histkeep_ask_bash() {
 # spool's lock. Ctrl-C still ends it, as the way out of a long wait.
 __histkeep_exec() {
   builtin trap '' TSTP QUIT
-  PWD=$PWD builtin exec histkeep "$@" --session "$__histkeep_session"
+  builtin export -n HOME XDG_STATE_HOME
+  builtin export PWD "${__histkeep_places[@]}" 2> /dev/null || :  # A read-only one is exported as it is.
+  builtin exec "$__histkeep_program" "$@" --session "$__histkeep_session"
 }
 
 # Reports status $2 for command number $1. The substitution keeps it from being one of the user's jobs.
@@ -104,9 +106,23 @@ __histkeep_finish() {
   done
 }
 
+# Keeps these as the startup files exported them, so that changing one for the sake of another
+# program doesn't send the history to a folder that no daemon reads.
+__histkeep_remember_places() {
+  local name
+  __histkeep_places=()
+  for name in HOME XDG_STATE_HOME; do
+    if [[ -v $name && ${!name@a} == *x* ]]; then __histkeep_places+=("$name=${!name}"); fi
+  done
+}
+
 # Runs last at each prompt, after any hook that sets HISTCONTROL.
 __histkeep_prepare() {
   __histkeep_offers=()
+
+  # A startup file may have gone on after it loaded the hooks.
+  if ((__histkeep_is_new)); then __histkeep_remember_places; fi
+  __histkeep_is_new=0
 
   # Under ignoredups, a command that's run again would look like a line to keep private. Bash skips
   # the word that takes its place, which lasts until the user sets HISTCONTROL anew.
@@ -142,8 +158,10 @@ __histkeep_suggest() {
 }
 
 if [[ $- == *i* ]]; then
+  __histkeep_program=$(builtin type -P histkeep) __histkeep_is_new=1
+  __histkeep_remember_places
   if [[ -z ${__histkeep_session-} ]]; then
-    __histkeep_session=$(command histkeep new-session)
+    __histkeep_session=$("$__histkeep_program" new-session)
     __histkeep_number=0 __histkeep_is_running=0 __histkeep_mark=0
     __histkeep_repeats=() __histkeep_offers=()
 
