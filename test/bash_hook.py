@@ -34,6 +34,12 @@ def pasted(lines):
     return "\x1b[200~" + "\n".join(lines) + "\x1b[201~"
 
 
+def listed(*options):
+    listing = subprocess.check_output(["histkeep", "list", *options], text=True)
+    rows = [line.split("\t") for line in listing.splitlines()]
+    return [(status, folder.removeprefix(TOP), text) for _, _, status, folder, text in rows]
+
+
 class Shell:
     def __init__(self, settings, hooks=HOOKS):
         with open("bashrc", "w") as bashrc:
@@ -72,9 +78,7 @@ class Shell:
             return [line for line in shown.read().splitlines() if not re.fullmatch(r"#\d+", line)][:-1]
 
     def recorded(self):
-        listing = subprocess.check_output(["histkeep", "list", "--session", self.session], text=True)
-        rows = [line.split("\t") for line in listing.splitlines()]
-        return [(status, folder.removeprefix(TOP), text) for _, _, status, folder, text in rows]
+        return listed("--session", self.session)
 
     def close(self):
         os.close(self.terminal)
@@ -364,6 +368,18 @@ def check_any_environment():
         assert '"false"' in spool.read()
 
 
+def check_loading_again():
+    with fresh_shell("HISTCONTROL=ignorespace; set -a") as shell:
+        for line in ["bash --rcfile bashrc", "echo inner", " exit", "echo outer"]:
+            shell.enter(line)
+        same([text for _, _, text in listed("--limit", "2")], ["echo inner", "echo outer"])
+
+    with fresh_shell("HISTCONTROL=ignoredups; PROMPT_COMMAND=(true true)") as shell:
+        for line in ["source bashrc", "false", "false"]:
+            shell.enter(line)
+        same(shell.recorded()[1:], [("1", "", "false")] * 2)
+
+
 # Each is what's typed, what's listed if that differs, and the exit status.
 COMMON = [("echo a", None, 0), ("false", None, 1), ("(exit 3)", None, 3)]
 RARE = [
@@ -400,15 +416,15 @@ def draw_session(draw):
         if prompts[-1] and draw.random() < 0.3:
             prompts.append([])
 
-        typed, listed, status = draw.choice(draw.choice([COMMON, COMMON, RARE]))
+        typed, shown, status = draw.choice(draw.choice([COMMON, COMMON, RARE]))
         if not is_history_on and draw.random() < 0.5:
-            typed, listed, status = "set -o history", None, 0
+            typed, shown, status = "set -o history", None, 0
         space = " " if draw.random() < 0.2 else ""
         prompts[-1].append(space + typed)
 
         is_private = space + typed == ignored or space and ("ignorespace" in words or "ignoreboth" in words)
         if is_history_on and not is_private:
-            expected.append((str(status), folder, space + (listed or typed)))
+            expected.append((str(status), folder, space + (shown or typed)))
         folder = {"cd ~/app": "/app", "cd ~": ""}.get(typed, folder)
         is_history_on = {"set +o history": False, "set -o history": True}.get(typed, is_history_on)
     return settings, prompts, expected
@@ -473,6 +489,7 @@ try:
     check_awkward_suggestions()
     check_changed_places()
     check_any_environment()
+    check_loading_again()
     for seed in range(int(os.environ.get("SESSIONS", 40))):
         check_random_session(seed)
         check_own_history(seed)
