@@ -157,23 +157,40 @@ __histkeep_suggest() {
   READLINE_POINT=${#READLINE_LINE}
 }
 
-if [[ $- == *i* ]]; then
-  __histkeep_program=$(builtin type -P histkeep) __histkeep_is_new=1
-  __histkeep_remember_places
-  if [[ -z ${__histkeep_session-} ]]; then
-    __histkeep_session=$("$__histkeep_program" new-session)
-    __histkeep_number=0 __histkeep_is_running=0 __histkeep_mark=0
-    __histkeep_repeats=() __histkeep_offers=()
+# Puts the hooks around the user's own. On a second load, those may have removed or passed them.
+__histkeep_install() {
+  local hook hooks=() moved=
+  for hook in "${PROMPT_COMMAND[@]}"; do
+    case $hook in
+      __histkeep_finish) moved=${PROMPT_COMMAND-} ;;  # The last load may have moved a copy of this.
+      '' | : | __histkeep_prepare | "$moved") ;;
+      *) hooks+=("$hook") ;;
+    esac
+  done
 
-    # An assignment to PROMPT_COMMAND replaces its first item, so that one is left to the user.
-    PROMPT_COMMAND=('' __histkeep_finish "${PROMPT_COMMAND[@]}" __histkeep_prepare)
-  fi
+  # An assignment to PROMPT_COMMAND replaces its first item, so that one is left to the user. It's a
+  # colon if there was a command there, so that they can still add "; more" to it.
+  PROMPT_COMMAND=("${PROMPT_COMMAND:+:}" __histkeep_finish "${hooks[@]}" __histkeep_prepare)
 
   # These expand to nothing, but their offsets are arithmetic, which makes the assignments. The first
   # comes before the user's own PS0, since a command in that would change $?.
-  __histkeep_count='${__histkeep_session:(__histkeep_status = $?, __histkeep_line = LINENO, ++__histkeep_number,
-    __histkeep_was_running = __histkeep_is_running, __histkeep_is_running = 1):0}'
-  if [[ ${PS0-} != *"$__histkeep_count"* ]]; then PS0=$__histkeep_count${PS0-}; fi
-  if [[ ${PS0-} != *__histkeep_start* ]]; then PS0+='${__histkeep_session:($(__histkeep_start) + 0):0}'; fi
+  local count='${__histkeep_session:(__histkeep_status = $?, __histkeep_line = LINENO, '
+  count+='__histkeep_was_running = __histkeep_is_running, __histkeep_is_running = 1, ++__histkeep_number):0}'
+  PS0=$count${PS0+${PS0//"$count"}}
+  if [[ $PS0 != *__histkeep_start* ]]; then PS0+='${__histkeep_session:($(__histkeep_start) + 0):0}'; fi
+
   bind -x '"\es": __histkeep_suggest "$_"'
+}
+
+if [[ $- == *i* ]]; then
+  __histkeep_program=$(builtin type -P histkeep) __histkeep_is_new=1
+  __histkeep_remember_places
+
+  # The session is an array, since a child shell can't inherit one, even under `set -a`.
+  if [[ ! -v __histkeep_session || ${__histkeep_session@a} != *a* ]]; then
+    __histkeep_session=("$("$__histkeep_program" new-session)")
+    __histkeep_number=0 __histkeep_is_running=0 __histkeep_mark=0
+    __histkeep_repeats=() __histkeep_offers=()
+  fi
+  __histkeep_install
 fi
