@@ -25,9 +25,9 @@ def record(event):
     return b"%08x %s\n" % (zlib.crc32(body), body)
 
 
-def write_spool():
+def write_spool(order=range(COUNT)):
     with open("keep/spool", "wb") as spool:
-        for index in range(COUNT):
+        for index in order:
             id = {"session": index // 1000 * 10 + index % 10, "number": index % 1000 // 10 + 1}
             at = time.strftime("%Y-%m-%dT%H:%M:%SZ", time.gmtime(1_600_000_000 + index * 60))
             text = f"login --password hunter2 {index}" if index % 100 == 0 else f"make target-{index // 3}"
@@ -50,7 +50,34 @@ def has_secret():
     return subprocess.run(["grep", "-rq", "hunter2", "keep"]).returncode != 1
 
 
+def cost_of_starting():
+    """Returns the processor's seconds, which a busy machine changes little, and all that's listed."""
+    daemon = start_daemon()
+    try:
+        listing = histkeep("list", "--limit", str(COUNT + 1))
+    finally:
+        daemon.kill()
+        usage = os.wait4(daemon.pid, 0)[2]
+    return usage.ru_utime + usage.ru_stime, listing
+
+
+def check_orders(orders):
+    """Commands that come out of order cost about the same to take in, and to load at the next start."""
+    write_spool()
+    usual, expected = cost_of_starting()
+    for name, order in orders.items():
+        os.remove("keep/journal")
+        write_spool(order)
+        for source in ["spool", "journal"]:
+            cost, listing = cost_of_starting()
+            assert listing == expected, f"the {source} gives another history when it's {name}"
+            assert cost < 5 * usual + 1, f"a {source} that's {name} takes {cost:.1f} s, and not {usual:.1f} s"
+    os.remove("keep/journal")
+
+
 os.mkdir("keep", 0o700)
+check_orders({"older in its second half": [*range(COUNT // 2, COUNT), *range(COUNT // 2)]})
+
 write_spool()
 daemon = start_daemon()
 try:
