@@ -5,6 +5,7 @@ COMMANDS sets the length. The default is a few years of heavy use.
 """
 import json
 import os
+import random
 import subprocess
 import time
 import zlib
@@ -76,7 +77,12 @@ def check_orders(orders):
 
 
 os.mkdir("keep", 0o700)
-check_orders({"older in its second half": [*range(COUNT // 2, COUNT), *range(COUNT // 2)]})
+check_orders({
+    "shuffled": random.Random(1).sample(range(COUNT), COUNT),
+    "reversed": range(COUNT)[::-1],
+    "from two machines": [*range(0, COUNT, 2), *range(1, COUNT, 2)],
+    "older in its second half": [*range(COUNT // 2, COUNT), *range(COUNT // 2)],
+})
 
 write_spool()
 daemon = start_daemon()
