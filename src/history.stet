@@ -3,8 +3,10 @@ import ./events { Command, Event, Exit, Id, Session }
 import ./fingerprints { Fingerprint, Salt, is_forgotten }
 
 pub type History {
-  // Oldest first. The order doesn't depend on how the commands arrived.
   pub readonly commands: List<Command> = [],
+  // How many commands are in their places, oldest first. The rest wait for `sort`, since making
+  // room for each late one in turn would take minutes for a long batch.
+  settled: Size = 0,
   // A status is kept apart from its command, since it may arrive first.
   pub readonly statuses: Map<Id, u8> = Map(),
   // No command that matches one of these is let in.
@@ -15,8 +17,9 @@ pub type History {
   claim every i in 0..@commands.size {
     every j in 0..i { @commands[j].id != @commands[i].id }
   }
+  claim @settled <= @commands.size
   claim every i in 0..@commands.size {
-    every j in 0..i { is_earlier(@commands[j], @commands[i]) }
+    every j in 0..min(i, @settled) { is_earlier(@commands[j], @commands[i]) }
   }
   claim every command in @commands { not is_forgotten(command, @forgotten) }
   claim every command in @commands { @ids.has(command.id) }
@@ -38,9 +41,11 @@ pub data SessionSummary {
   folder: Text,
 }
 
-fn is_earlier(a: Command, b: Command) -> Bool {
-  (a.at, a.id.session, a.id.number) < (b.at, b.id.session, b.id.number)
+fn time_order(command: Command) -> (Moment, Int, Int) {
+  (command.at, command.id.session, command.id.number)
 }
+
+fn is_earlier(a: Command, b: Command) -> Bool { time_order(a) < time_order(b) }
 
 pub fn History.new(take forgotten: List<Fingerprint> = []) -> History { History { forgotten } }
 
@@ -92,7 +97,9 @@ pub fn History.add(edit self, event: Event) -> Verdict {
 fn History.add_command(edit self, command: Command) -> Verdict {
   if is_forgotten(command, @forgotten) { return :forgotten }
   if not @ids.add(command.id) { return :repeated }
-  @commands.insert(@commands.partition_point(other => is_earlier(other, command)), command)
+  place = @commands[..@settled].partition_point(other => is_earlier(other, command))
+  @settled = if place == @commands.size { place + 1 } else { place }
+  @commands.push(command)
   :added
 }
 
@@ -102,8 +109,23 @@ fn History.add_exit(edit self, exit: Exit) -> Verdict {
   :added
 }
 
+// Says whether the commands are oldest first, in an order that doesn't depend on how they arrived.
+pub fn History.is_sorted(self) -> Bool { @settled == @commands.size }
+
+pub fn History.sort(edit self) {
+  claim @is_sorted()
+  claim every command: Command { @commands.has(command) == (old @commands).has(command) }
+  claim every event: Event { @covers(event) == (old self).covers(event) }
+  claim identical(@statuses, old @statuses) and @forgotten == old @forgotten
+
+  @commands[@settled..].sort_by(command => time_order(command))
+  @settled = @commands.size
+}
+
 // Returns the latest commands of one session or of all, oldest first.
 pub fn History.latest_runs(self, session: Session?, limit: Size) -> List<Run> {
+  proved require @is_sorted()
+
   var runs = List<Run>()
   for command in reverse @commands {
     if runs.size == limit { break }
@@ -118,6 +140,8 @@ pub fn History.latest_runs(self, session: Session?, limit: Size) -> List<Run> {
 
 // Returns the sessions in the order that they began.
 pub fn History.sessions(self) -> List<SessionSummary> {
+  proved require @is_sorted()
+
   var summaries = Map<Session, SessionSummary>()
   for Command { id, at, folder, .. } in @commands {
     (commands, first) = if summaries.get(id.session) is some(so_far) {
@@ -154,6 +178,7 @@ pub proof fn stays_forgotten(history: History, secret: Text, salt: Salt) {
 }
 
 pub proof fn same_commands_same_order(a: History, b: History) {
+  require a.is_sorted(), b.is_sorted()
   require every command: Command { a.commands.has(command) == b.commands.has(command) }
 
   claim identical(a.commands, b.commands)

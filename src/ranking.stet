@@ -43,6 +43,8 @@ spec fn Tally.standing(self, all_in_sequence: Int) -> Standing {
 
 // Returns the best texts, best first.
 pub fn suggest(history: History, query: Query) -> List<Text> uses nothing {
+  proved require history.is_sorted()
+
   // Only commands that were run are offered, and only if they begin with what's been typed.
   claim every text in result {
     text.starts_with(query.prefix) and history.commands.any(command => command.text == text)
@@ -272,6 +274,7 @@ fn Tally.points(self, all_in_sequence: Size) -> Int {
 
 // The ranking depends only on which commands and statuses there are, and not on how they arrived.
 pub proof fn same_history_same_ranking(a: History, b: History, query: Query) {
+  require a.is_sorted(), b.is_sorted()
   require every command: Command { a.commands.has(command) == b.commands.has(command) }
   require a.statuses == b.statuses
 

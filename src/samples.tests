@@ -13,6 +13,7 @@ pub fn finished(session: Session, number: Number, status: u8) -> Event {
 pub fn history_of(all: [Event]) -> History {
   var merged = History.new()
   for event in all { _ = merged.add(event) }
+  merged.sort()
   merged
 }
 

@@ -19,6 +19,7 @@ pub type Store {
   // only one that succeeds puts it back. So after a failure, the history is loaded again.
   bookmark: io.Bookmark?,
 }
+  claim @history.is_sorted()
 
 // The caller has to hold the daemon's lock.
 pub fn Store.open(place: Home) -> Store {
@@ -73,6 +74,7 @@ pub fn Store.record(edit self, arrived: [Event]) {
 
 // Returns the journal's lines for the events that were new.
 fn add_events(edit merged: History, arrived: [Event]) -> Text {
+  claim merged.is_sorted()
   claim every event in arrived { merged.covers(event) }
   claim every History.add(_, event) returned verdict {
     if verdict is :added { result.contains(records.encode(event)) }
@@ -88,6 +90,7 @@ fn add_events(edit merged: History, arrived: [Event]) -> Text {
     if merged.add(event) is :added { lines.add(records.encode(event)) }
   }
 
+  merged.sort()
   lines
 }
 
@@ -145,11 +148,14 @@ fn Store.load(edit self, journal: io.File) -> Bool {
     }
   }
 
-  @history = History.new(forgotten.read(@place))
-  var has_forgotten_text = false
+  var loaded = History.new(forgotten.read(@place)), has_forgotten_text = false
+  @history = History.new()  // So that two aren't in memory at once.
   damaged = records.read_each<Event>(journal, event => {
-    if @history.add(event) is :forgotten { has_forgotten_text = true }
+    if loaded.add(event) is :forgotten { has_forgotten_text = true }
   })
+
+  loaded.sort()
+  @history = loaded
 
   if damaged > 0 {
     Log.line("damaged lines in the journal, which were skipped: {damaged}")
