@@ -101,7 +101,11 @@ test "two copies of a command that race with the daemon's start are recorded onc
 
 // Each terminal reports a command while `meanwhile` runs. A hook that fails, as when it's killed,
 // promises nothing.
-fn check_reports_under_faults(terminals: Size, meanwhile: concurrent fn()) {
+fn check_reports_under_faults(
+  terminals: Size,
+  meanwhile: concurrent fn(),
+  is_daemon_beside_hooks: Bool = false,
+) {
   (results, _) = simulate(
     () => tasks.all(
       () => tasks.map_index(terminals, session => report_start(session, 1, "/", "make")),
@@ -109,6 +113,8 @@ fn check_reports_under_faults(terminals: Size, meanwhile: concurrent fn()) {
     )
   )
 
+  // A start doesn't wait long for such a daemon to end, and the simulation may have held it back.
+  if is_daemon_beside_hooks { main_host().kill() }
   start_daemon()
   enter(9, 1, "/", "after")
   power_loss()
@@ -141,6 +147,6 @@ test "whatever fails while the daemon starts, no command is lost or recorded twi
 test "whatever fails while a new daemon and the hooks share the spool, each command is kept once" {
   with_machine(() => {
     enter(8, 1, "/", "before")
-    check_reports_under_faults(2, start_daemon_beside_hooks)
+    check_reports_under_faults(2, start_daemon_beside_hooks, is_daemon_beside_hooks: true)
   })
 }
