@@ -7,6 +7,18 @@
 - **Are README.md's two limits within a paste acceptable?** They fall short of rules 8 and 9. Bash
   runs no prompt hook between pasted lines. Catching a status before a syntax error replaces it
   would mean editing the user's PS1 or traps, which other tools manage.
+- **Should a command that's run by Ctrl-X Ctrl-E be recorded?** It isn't, which falls short of rule 8.
+  Bash runs no hook for it, so histkeep would have to take over that key. README.md's other limits on
+  `cmdhist`, `promptvars` and a read-only `HISTCONTROL` need settings that few people have.
+- **Should `forget` match other spellings of a text?** It matches just the exact one. So
+  `histkeep forget my\ secret` reports success, leaves `echo my\ secret`, and is itself recorded. It
+  could ignore the shell's quoting and a final slash, at some cost to rule 6.
+- **Should a relative `HISTKEEP_DIR` or `XDG_STATE_HOME` be refused?** It's accepted. A slip such as
+  `HISTKEEP_DIR='~/keep'` then silently leaves a spool under each working folder, where no daemon reads
+  it and `forget` doesn't reach.
+- **Is a fast hash enough for a forgotten password?** Whoever gets the file `forgotten`, as from a
+  backup, sees each text's length and can try guesses at the speed of SHA-256. A slow hash would slow
+  every search of the history as well.
 - **Does rule 7 cover exit statuses?** A hook's arguments, which any user can see while it runs,
   have the session, the command's number and its status. They have no text or folder.
 - **Does rule 5 cover the files' own words?** A forgotten text such as `session` or `2027` leaves
@@ -23,7 +35,8 @@
 6. Forgetting a text costs me no other command.
 7. No other user can read my history or add to it.
 8. Every command that I run and don't keep private is recorded once with its own status, whether
-   typed or pasted, under any `HISTCONTROL`, apart from forgotten texts and README.md's limits.
+   typed or pasted, under any `HISTCONTROL`, apart from forgotten texts, README.md's limits and a
+   report that I cut off with Ctrl-C.
 9. A private line is never recorded, never makes another command be recorded twice, and never gives
    its status to another command, apart from README.md's limit on syntax errors.
 10. Bash's own history ends up as it would without histkeep, except where rule 8 prevents it.
@@ -40,12 +53,11 @@
 - A `forget` that fails may still take effect. Run it again to be sure. It needs room on the disk
   for a copy of the journal, and until it has that, the daemon answers nothing. It also fails if
   hooks keep it from the spool for a second.
-- Prefixes, folders and forgotten texts are compared exactly, with case. A slash at a folder's end
-  is ignored, but links aren't resolved. A blank text can't be forgotten.
+- Prefixes, folders and forgotten texts are compared exactly, with case. A slash at the end of `$PWD`
+  or `--folder` is ignored, but links aren't resolved. A blank text can't be forgotten.
 - To lift a text that was forgotten by mistake, stop the daemon and delete its line from the file
   `forgotten`, where the newest is last. That restores no command.
-- The daemon keeps a salted hash of each forgotten text. Someone who can read the user's private
-  files can test guesses against that.
+- The daemon keeps the length, the sum of the bytes and a salted hash of each forgotten text.
 - Forgetting leaves a command's session, number and exit status in the journal. It replaces files,
   and doesn't overwrite the disk's freed blocks or reach backups.
 - A blank command isn't recorded, and nor is a line that bash keeps out of its own history, as with
@@ -61,4 +73,5 @@
   `XDG_STATE_HOME` of the next prompt. They follow a later change of `HISTKEEP_DIR`.
 - Only histkeep's own folder is checked for its owner and mode, and not those above it. A relative
   `HISTKEEP_DIR` names a different folder from each working folder, so set an absolute one.
+- Each bash that loads the hooks has its own session. Loading them again keeps it.
 - Nothing expires. Removing the file `journal` clears the history.

@@ -24,13 +24,20 @@ next one. While the daemon is down, commands wait in a spool file.
 
 `forget` also takes the text as an argument or on standard input, but bash keeps an argument in its
 own history, which histkeep doesn't touch. **It's permanent:** a command with that text in it or in
-its folder's name is never recorded again.
+its folder's name is never recorded again. The text has to be spelled as `list` shows it, so
+forgetting `my secret` leaves `my\ secret`, and forgetting `/work/acme/` leaves what ran in `/work/acme`.
 
 A line that you keep out of bash's history, by `ignorespace`, `HISTIGNORE` or `set +o history`, is
 never recorded. Every other command is, even a repeat within the same second under `ignoredups` or
-`erasedups`. Bash shows no prompt between pasted lines, which leaves two limits within one paste:
-- If the paste itself turns on `ignoredups`, a later line that repeats the one just before is left out.
-- A command that's straight before a line with a syntax error gets that error's status, 2.
+`erasedups`, with these limits:
+- If a paste itself turns on `ignoredups`, a later line that repeats the one just before is left out.
+  So is any such repeat if `HISTCONTROL` is read-only.
+- In a paste, a command that's straight before a line with a syntax error gets that error's status, 2.
+- A command that ends the shell, such as `exit` or `exec`, gets no status.
+- What's run from the editor by Ctrl-X Ctrl-E isn't recorded.
+- With `shopt -u cmdhist`, only the last line of a long command is recorded.
+- The hooks live in `PS0` and `PROMPT_COMMAND`, and need bash's `promptvars` left on. If you replace
+  either variable, load them again.
 
 Bash's own history ends up as it would without histkeep, except that under `ignoredups` or
 `ignoreboth` a repeat is let in, and only dropped at the next prompt. So:
@@ -39,6 +46,7 @@ Bash's own history ends up as it would without histkeep, except that under `igno
 - A repeat pushes the oldest line out of a full history.
 - With `erasedups` as well, bash acts as under `erasedups` alone, so each repeat adds a line to what
   it appends to the history file.
+- If `HISTCONTROL` is exported, a child bash that doesn't load the hooks keeps its repeats.
 
 Hooks for another shell need three commands:
 
@@ -80,7 +88,7 @@ The proofs cover calls that return. They don't rule out a panic, and they trust 
 
 **Proved of the ranking:**
 - Two histories with the same commands and statuses give the same ranking, whatever order those
-  arrived in.
+  arrived in. The daemon always sorts its history by time before it ranks or lists it.
 - Every suggestion is in the history and begins with the prefix. None comes twice, and no such
   command is left out while there's room under the limit.
 - They come in the order given above, which src/ranking_rules.stet restates for the proof. Any text
@@ -112,7 +120,10 @@ simulated second user, but not with a real one.
 - That a fingerprint's digest is a salted SHA-256, and that an earlier build's files can be read.
 - The command line, what's printed, and what `list` and `sessions` select.
 - The bash hooks, in a real bash 5.2, by examples and by random sessions of typed, pasted and private
-  lines under each `HISTCONTROL`. Bash's own history is compared with that of a bash with no hooks.
+  lines under each `HISTCONTROL` and a mix of other settings. They're also interrupted, loaded again
+  and run with a changed `HOME` or `PATH`. Bash's own history and the shell's state are compared with
+  those of a bash with no hooks.
+- That commands which arrive out of order take about as long to load as those in order.
 - The files' permissions, and that the bash hooks put no command or folder in a process's arguments.
 
 With a million commands, a hook takes about 3 ms, a suggestion 0.1 to 0.3 s, and starting or
