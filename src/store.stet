@@ -86,7 +86,9 @@ fn add_events(edit merged: History, arrived: [Event]) -> Text {
   }
 
   var lines = ""
-  for event in arrived {
+  for position, event in arrived {
+    invariant every earlier in arrived[..position] { merged.covers(earlier) }
+
     if merged.add(event) is :added { lines.add(records.encode(event)) }
   }
 
