@@ -233,3 +233,80 @@ test "hooks that report at any point of a forget lose nothing, and leave no copy
     }
   })
 }
+
+fn check_forgets(text: Str, commands: Str) {
+  expect run_command("forget", text)
+    == CommandResult { stdout: "Forgot {commands}. That text won't be recorded again.\n" }
+}
+
+test "a text is forgotten however the command quoted it" {
+  with_daemon(() => {
+    enter(7, 1, "/", `echo pa\$\$word`)
+    enter(7, 2, "/", `echo 'pa$$word'`)
+    enter(7, 3, "/", `echo pa'$$'word`)
+    enter(7, 4, "/", "echo password")
+    check_forgets(`pa$$word`, "3 commands")
+    expect listed() == ["7 0 / echo password"]
+
+    kill()
+    enter(7, 5, "/", `login "pa\$\$word"`)
+    expect count_files_containing("login") == 0
+    start_daemon()
+    expect listed() == ["7 0 / echo password"] and count_writes_containing("login") == 0
+  })
+}
+
+test "a text that has a quote or a backslash is found only as it's spelled" {
+  with_daemon(() => {
+    enter(7, 1, "/", `echo "it's"`)
+    enter(7, 2, "/", "echo its")
+    enter(7, 3, "/", `printf 'a\n'`)
+    enter(7, 4, "/", "make run")
+    check_forgets("it's", "1 command")
+    expect listed() == ["7 0 / echo its", `7 0 / printf 'a\n'`, "7 0 / make run"]
+    check_forgets(`\n`, "1 command")
+    expect listed() == ["7 0 / echo its", "7 0 / make run"]
+  })
+}
+
+test "a folder is forgotten by its name with a slash at the end" {
+  with_daemon(() => {
+    enter(7, 1, "/work/acme", "make")
+    enter(7, 2, "/work/acme/src", "ls")
+    enter(7, 3, "/work/acmeville", "ls")
+    enter(7, 4, "/work", "ls")
+    check_forgets("/work/acme/", "2 commands")
+    expect listed() == ["7 0 /work/acmeville ls", "7 0 /work ls"]
+
+    enter(7, 5, "/work/acme", "pwd")
+    expect listed() == ["7 0 /work/acmeville ls", "7 0 /work ls"]
+  })
+}
+
+test "the root folder doesn't get a second slash" {
+  with_daemon(() => {
+    enter(7, 1, "/", "ls")
+    check_forgets("//", "0 commands")
+    expect listed() == ["7 0 / ls"]
+  })
+}
+
+// The build that wrote these files matched one spelling, so forgetting `my secret` erased nothing.
+test "a command that an earlier build's forget missed is erased at the next start" {
+  journal: [Str] = [
+    `7eb9bf60 {"started":{"id":{"session":7,"number":1},"at":"2027-01-07T04:55:04.369085Z","folder":"/app","text":"echo my\\ secret"}}`,
+    `7f5c75f6 {"started":{"id":{"session":7,"number":2},"at":"2027-01-07T04:55:04.377964Z","folder":"/app","text":"ls"}}`,
+    `c87a87e8 {"finished":{"id":{"session":7,"number":1},"status":0}}`,
+    `d907ed91 {"finished":{"id":{"session":7,"number":2},"status":0}}`,
+  ]
+  print = `c9c41eca {"size":9,"byte_sum":140,"salt":"yyDDw9HCaF7Y8TqqAjYoiw==","digest":"C86boouTJo7tcK6zPBxcWt/+iv0i38WUJDsDtFpWggE="}`
+
+  with_daemon(() => {
+    kill()
+    write_file("keep/journal", journal.join("\n") + "\n")
+    write_file("keep/forgotten", "{print}\n")
+    start_daemon()
+    expect count_files_containing("secret") == 0
+    expect listed() == ["7 0 /app ls"]
+  })
+}
