@@ -162,18 +162,30 @@ pub fn History.sessions(self) -> List<SessionSummary> {
   summaries.values()
 }
 
+spec fn unquoted_text(command: Command) -> [u8] {
+  command.text.bytes.filter(byte => byte is not '\\' | '\'' | '"')
+}
+
+spec fn folder_with_slash(command: Command) -> [u8] {
+  if command.folder.ends_with("/") { command.folder.bytes } else { command.folder.bytes + ['/'] }
+}
+
+// README.md's rule for when a command has a text.
+spec fn has_text(command: Command, secret: Str) -> Bool {
+  command.text.contains(secret)
+    or unquoted_text(command).contains(secret.bytes)
+    or folder_with_slash(command).contains(secret.bytes)
+}
+
 // No history has a text once it has that text's fingerprint, whatever is added to it.
 pub proof fn stays_forgotten(history: History, secret: Text, salt: Salt) {
   require secret.size > 0, history.forgotten.has(Fingerprint.of(secret, salt))
 
-  claim every command in history.commands {
-    not command.text.contains(secret) and not command.folder.contains(secret)
-  } by {
-    // A command that had the text would match its fingerprint.
+  claim every command in history.commands { not has_text(command, secret) } by {
+    // A command that had the text, in any of the three places, would match its fingerprint.
     fingerprints.is_never_missed(secret, salt, command.text)
-
-    // The same argument covers the folder.
-    fingerprints.is_never_missed(secret, salt, command.folder)
+    fingerprints.is_never_missed(secret, salt, unquoted_text(command))
+    fingerprints.is_never_missed(secret, salt, folder_with_slash(command))
   }
 }
 

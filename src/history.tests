@@ -70,3 +70,60 @@ test "a command is kept out if its text or its folder has a forgotten text" {
   expect merged.add(started(7, 3, 12, "/", "login hunter")) is :added
   expect summary(merged.latest_runs(none, 9)) == [("login hunter", none)]
 }
+
+// These are few, so that a drawn text is often in a drawn command by one spelling and not another.
+table Piece    | text: Str {
+  lower        | "a"
+  upper        | "A"
+  accented     | "é"
+  slash        | "/"
+  backslash    | `\`
+  single_quote | "'"
+  double_quote | `"`
+}
+
+fn spelled(pieces: [Piece]) -> Text { pieces.map(piece => piece.text).join("") }
+
+fn is_kept(folder: Str, text: Str, secret: Str) -> Bool {
+  var merged = History.new([Fingerprint.of(secret, [0; 16])])
+  merged.add(started(7, 1, 10, folder, text)) is :added
+}
+
+test "a forgotten text keeps out just the commands that have it" (
+  folder: List<Piece>,
+  text: List<Piece>,
+) {
+  (name, written) = ("/{spelled(folder)}", spelled(text))
+  places = [
+    written,
+    written.replace(`\`, "").replace("'", "").replace(`"`, ""),
+    "{name.trim_suffix("/")}/",
+  ]
+
+  for first in Piece.all {
+    for secret in [spelled([first])] + Piece.all.map(second => spelled([first, second])) {
+      expect is_kept(name, written, secret) == not places.any(place => place.contains(secret))
+    }
+  }
+}
+
+// This is the harm, worded without the rule.
+test "a password stays out, however each of its characters is quoted for the shell" (
+  password: List<u8>,
+  styles: [u8; 8],
+) {
+  var secret = "$", written = "login $"
+  for index, byte in password {
+    character = Char(byte)
+    if character is '\\' | '\'' | '"' { continue }  // README.md gives this limit.
+    secret.push_char(character)
+    written.add(match styles[index % 8] % 4 {
+      0 => "\\{character}"
+      1 => "'{character}'"
+      2 => "\"{character}\""
+      else => "{character}"
+    })
+  }
+
+  expect not is_kept("/", written, secret)
+}
