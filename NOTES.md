@@ -10,9 +10,6 @@
 - **Should a command that's run by Ctrl-X Ctrl-E be recorded?** It isn't, which falls short of rule 8.
   Bash runs no hook for it, so histkeep would have to take over that key. README.md's other limits on
   `cmdhist`, `promptvars` and a read-only `HISTCONTROL` need settings that few people have.
-- **Should `forget` match other spellings of a text?** It matches just the exact one. So
-  `histkeep forget my\ secret` reports success, leaves `echo my\ secret`, and is itself recorded. It
-  could ignore the shell's quoting and a final slash, at some cost to rule 6.
 - **Should a relative `HISTKEEP_DIR` or `XDG_STATE_HOME` be refused?** It's accepted. A slip such as
   `HISTKEEP_DIR='~/keep'` then silently leaves a spool under each working folder, where no daemon reads
   it and `forget` doesn't reach.
@@ -30,8 +27,8 @@
    the power fails.
 3. The same history always gives the same ranking, whatever order it arrived in and whenever I ask.
 4. I'm only offered commands that I ran, and that begin with what I've typed.
-5. Once I'm told that a text is forgotten, it's in none of the daemon's files, and a late spool
-   never brings it back.
+5. Once I'm told that a text is forgotten, it's in none of the daemon's files, and nor is any command
+   that has it by README.md's rule. A late spool never brings one back.
 6. Forgetting a text costs me no other command.
 7. No other user can read my history or add to it.
 8. Every command that I run and don't keep private is recorded once with its own status, whether
@@ -55,6 +52,8 @@
   hooks keep it from the spool for a second.
 - Prefixes, folders and forgotten texts are compared exactly, with case. A slash at the end of `$PWD`
   or `--folder` is ignored, but links aren't resolved. A blank text can't be forgotten.
+- The root folder's name already ends with a slash, so forgetting `//` leaves what ran in `/`.
+- The rule for having a text also covers texts that an earlier build forgot, from the daemon's start.
 - To lift a text that was forgotten by mistake, stop the daemon and delete its line from the file
   `forgotten`, where the newest is last. That restores no command.
 - The daemon keeps the length, the sum of the bytes and a salted hash of each forgotten text.

@@ -23,9 +23,16 @@ next one. While the daemon is down, commands wait in a spool file.
     histkeep forget              # asks for a text, and erases every command that has it
 
 `forget` also takes the text as an argument or on standard input, but bash keeps an argument in its
-own history, which histkeep doesn't touch. **It's permanent:** a command with that text in it or in
-its folder's name is never recorded again. The text has to be spelled as `list` shows it, so
-forgetting `my secret` leaves `my\ secret`, and forgetting `/work/acme/` leaves what ran in `/work/acme`.
+own history, which histkeep doesn't touch. **It's permanent:** a command that has the text is never
+recorded again. A command has a text if that's in any of these:
+- the command as it's written;
+- the command with every backslash, single quote and double quote left out;
+- its folder's name, with a slash at the end.
+
+So forgetting `pa$$word` erases `echo pa\$\$word`, and forgetting `/work/acme/` erases what ran in
+`/work/acme` and below it. Your text is taken exactly as it is, with its case. No rule can catch
+every spelling: a text that itself has a backslash or a quote is found only as spelled, so forgetting
+`it's` leaves `echo 'it'\''s'`.
 
 A line that you keep out of bash's history, by `ignorespace`, `HISTIGNORE` or `set +o history`, is
 never recorded. Every other command is, even a repeat within the same second under `ignoredups` or
@@ -82,9 +89,9 @@ The proofs cover calls that return. They don't rule out a panic, and they trust 
 - It never has a command twice. A new command is added unless it matches a forgotten text's
   fingerprint, and adding one loses no other.
 - A status goes to its own command, the first one stands, and no other command's changes.
-- A history that has a text's fingerprint has no command with that text in it or in its folder.
+- A history that has a text's fingerprint has no command that has the text, by the rule above.
 - Adding the same events to a history with one more fingerprint, which is how a text is forgotten,
-  keeps every status and every command without that text, short of a SHA-256 collision.
+  keeps every status and every command that doesn't have the text, short of a SHA-256 collision.
 
 **Proved of the ranking:**
 - Two histories with the same commands and statuses give the same ranking, whatever order those

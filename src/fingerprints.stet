@@ -62,9 +62,18 @@ pub fn Fingerprint.is_in(self, text: [u8]) -> Bool {
   false
 }
 
-// A folder's name is saved with the command, so it has to be free of the text too.
+// A text may have been quoted for the shell. A folder's name is saved with the command, so it has
+// to be free of the text too, even as tab completion spells it.
 pub fn is_forgotten(command: Command, forgotten: [Fingerprint]) -> Bool {
-  forgotten.any(print => print.is_in(command.text) or print.is_in(command.folder))
+  if forgotten.is_empty() { return false }
+
+  unquoted = command.text.bytes.filter(byte => byte is not '\\' | '\'' | '"')
+  folder = if command.folder.ends_with("/") { command.folder } else { command.folder + "/" }
+  forgotten.any(print => {
+    print.is_in(command.text)
+      or (unquoted.size < command.text.size and print.is_in(unquoted))
+      or print.is_in(folder)
+  })
 }
 
 // A fingerprint never misses its text, wherever in a command that is.

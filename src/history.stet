@@ -21,7 +21,10 @@ pub type History {
   claim every i in 0..@commands.size {
     every j in 0..min(i, @settled) { is_earlier(@commands[j], @commands[i]) }
   }
-  claim every command in @commands { not is_forgotten(command, @forgotten) }
+  // `is_forgotten` builds lists, so a proof has to be told that it returns.
+  claim every command in @commands {
+    is_forgotten(command, @forgotten) returns _ and not is_forgotten(command, @forgotten)
+  }
   claim every command in @commands { @ids.has(command.id) }
   claim every id in @ids {
     any command in @commands { command.id == id }
@@ -199,10 +202,10 @@ pub proof fn same_commands_same_order(a: History, b: History) {
 }
 
 spec fn is_free_of(command: Command, secret: Str, salt: Salt) -> Bool {
-  not command.text.contains(secret)
-    and not command.folder.contains(secret)
+  not has_text(command, secret)
     and not fingerprints.has_collision(command.text, secret, salt)
-    and not fingerprints.has_collision(command.folder, secret, salt)
+    and not fingerprints.has_collision(unquoted_text(command), secret, salt)
+    and not fingerprints.has_collision(folder_with_slash(command), secret, salt)
 }
 
 // Forgetting a text costs no other command, and no status. The store forgets by adding its events
@@ -232,24 +235,20 @@ pub fn forgetting_spares_others(
     // A fingerprint has no say over a status.
     invariant every id: Id { after.statuses.get(id) == before.statuses.get(id) }
 
-    if event is :started(command) {
-      prove if is_free_of(command, secret, salt) {
-        not print.is_in(command.text) and not print.is_in(command.folder)
-      } by {
-        fingerprints.is_never_mistaken(secret, salt, command.text)
+    _ = before.add(event)
+    _ = after.add(event)
 
-        // The same argument covers the folder.
-        fingerprints.is_never_mistaken(secret, salt, command.folder)
+    if event is :started(command) {
+      prove if is_free_of(command, secret, salt) { not is_forgotten(command, [print]) } by {
+        // The fingerprint matches none of the three places.
+        fingerprints.is_never_mistaken(secret, salt, command.text)
+        fingerprints.is_never_mistaken(secret, salt, unquoted_text(command))
+        fingerprints.is_never_mistaken(secret, salt, folder_with_slash(command))
       }
 
       prove is_forgotten(command, after.forgotten)
-        == (is_forgotten(command, before.forgotten)
-          or print.is_in(command.text)
-          or print.is_in(command.folder))
+        == (is_forgotten(command, before.forgotten) or is_forgotten(command, [print]))
     }
-
-    _ = before.add(event)
-    _ = after.add(event)
   }
 
   proof_only(
