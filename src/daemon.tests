@@ -46,7 +46,8 @@ fn forget_until_done(text: Str) {
   for _ in 0..10 {
     result = run_command("forget {text}")
     if result.exit_code == 0 { return }
-    expect result == CommandResult { exit_code: 1, stderr: "histkeep: \"keep/spool\": it's busy\n" }
+    expect result
+      == CommandResult { exit_code: 1, stderr: "histkeep: \"/here/keep/spool\": it's busy\n" }
   }
 
   panic("the spool is still busy")

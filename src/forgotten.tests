@@ -118,7 +118,11 @@ test "nothing is recorded while the fingerprints are damaged" {
     _ = output_of("forget hunter2")
     kill()
     write_file("keep/forgotten", file_text("forgotten").replace("size", "sjze"))
-    refusal = CommandResult { exit_code: 1, stderr: "histkeep: \"keep/forgotten\" is damaged\n" }
+    refusal = CommandResult {
+      exit_code: 1,
+      stderr: "histkeep: \"/here/keep/forgotten\" is damaged\n",
+    }
+
     expect run_command("serve") == refusal
     expect report_start(7, 1, "/", "login hunter2") == refusal
   })

@@ -21,7 +21,10 @@ const every_command: List<Text> = [
 ]
 
 fn folder_refusal() -> CommandResult {
-  CommandResult { exit_code: 1, stderr: "histkeep: \"keep\" has to belong to you, with mode 700\n" }
+  CommandResult {
+    exit_code: 1,
+    stderr: "histkeep: \"/here/keep\" has to belong to you, with mode 700\n",
+  }
 }
 
 test "every command refuses a folder that belongs to another user" {
@@ -75,20 +78,20 @@ fn with_stranger(peer: Int?, scene: fn()) {
   scenarios.run(
     main.main,
     autostart: false,
-    settings: ["HISTKEEP_DIR=keep"],
+    settings: ["HISTKEEP_DIR=/here/keep"],
     other_programs: _ => with Sockets = StrangePeers { user: peer } { main.main() },
     scene,
   )
 }
 
 fn run_visited(arguments: Str, input: Str = "") -> CommandResult {
-  run_command("HISTKEEP_DIR=keep {arguments}", input, "visited")
+  run_command("HISTKEEP_DIR=/here/keep {arguments}", input, "visited")
 }
 
 test "the daemon tells another user nothing, and takes nothing from them" {
   with_stranger(each(some(1000), none), () => {
     enter(7, 1, "/", "make")
-    _ = start_command("HISTKEEP_DIR=keep serve", program: "visited")
+    _ = start_command("HISTKEEP_DIR=/here/keep serve", program: "visited")
     wait(1s)
     journal = read_file("keep/journal")
     expect journal?.count("make") == 1

@@ -6,8 +6,9 @@ import server/scenarios {
 }
 import ./main
 
+// Programs run in /here, so a test can name the files as keep/journal and so on.
 pub fn with_machine(scene: fn()) {
-  scenarios.run(main.main, autostart: false, settings: ["HISTKEEP_DIR=keep"], scene)
+  scenarios.run(main.main, autostart: false, settings: ["HISTKEEP_DIR=/here/keep"], scene)
 }
 
 pub fn with_daemon(scene: fn()) {
@@ -59,7 +60,8 @@ pub fn spool_text() -> Text { read_file("keep/spool") else "" }
 pub fn is_accepted(result: CommandResult) -> Bool {
   result.exit_code == 0
     and result.stdout == ""
-    and result.stderr.lines().all(line => line.starts_with("waiting for the lock on keep/spool"))
+    and result.stderr.lines()
+      .all(line => line.starts_with("waiting for the lock on /here/keep/spool"))
 }
 
 // Runs the test again for each of the work's file operations, and kills every process just before

@@ -60,7 +60,7 @@ test "a folder that others can enter is refused" {
     main_host().run_function(() => file_details.chmod("keep", 0o750) catch e { panic("{e}") })
     expect report_start(7, 1, "/", "ls") == CommandResult {
       exit_code: 1,
-      stderr: "histkeep: \"keep\" has to belong to you, with mode 700\n",
+      stderr: "histkeep: \"/here/keep\" has to belong to you, with mode 700\n",
     }
   })
 }

@@ -11,7 +11,7 @@ import time
 import zlib
 
 COUNT = int(os.environ.get("COMMANDS", 100_000))
-os.environ["HISTKEEP_DIR"] = "keep"
+os.environ["HISTKEEP_DIR"] = os.path.abspath("keep")
 
 
 def histkeep(*arguments, input=b""):
