@@ -139,3 +139,32 @@ test "the folder comes from the first variable that's set" {
     expect read_file("{folder}/spool")?.count("make") == 1
   })
 }
+
+fn relative_refusal(name: Str) -> CommandResult {
+  CommandResult { exit_code: 1, stderr: "histkeep: {name} has to be an absolute path\n" }
+}
+
+// Returns how many files and folders the machine has.
+fn count_names() -> Int {
+  main_host().edit_disk(disk => disk.files.size + disk.folders.size)
+}
+
+test "every command that needs the folder refuses a relative one, and creates nothing" {
+  scenarios.run(main.main, autostart: false, () => {
+    (name, value) = each(("HISTKEEP_DIR", "keep"), ("HISTKEEP_DIR", "'~/keep'"), ("HOME", "h"))
+    names_before = count_names()
+
+    // With no input, `start` has nothing to record and `forget` has no text, but they still say so.
+    for command in every_command[1..] + ["forget", "serve"] {
+      for input in ["echo hunter2", ""] {
+        expect run_command("{name}={value} {command}", input) == relative_refusal(name)
+      }
+    }
+
+    for command in ["bash-hook", "new-session"] {
+      expect run_command("{name}={value} {command}").exit_code == 0
+    }
+
+    expect count_names() == names_before
+  })
+}

@@ -41,6 +41,8 @@ def listed(*options):
 
 
 class Shell:
+    complaint = b"\0"  # The one error message that a test expects, if any.
+
     def __init__(self, settings, hooks=HOOKS):
         with open("bashrc", "w") as bashrc:
             bashrc.write(f'set -u; PS1="ready> "; {settings}\n{hooks}\n')
@@ -56,7 +58,8 @@ class Shell:
         while not is_done(shown):
             assert select.select([self.terminal], [], [], 60)[0], shown
             shown += os.read(self.terminal, 65536)
-        assert b"bash:" not in shown and b"histkeep:" not in shown, shown
+        rest = shown.replace(self.complaint, b"")
+        assert b"bash:" not in rest and b"histkeep:" not in rest, shown
         return shown
 
     def enter(self, keys):
@@ -368,6 +371,20 @@ def check_any_environment():
         assert '"false"' in spool.read()
 
 
+def check_relative_folder():
+    """The hooks say what's wrong and leave no spool, and the command runs as usual."""
+    os.mkdir("proj")
+    for settings in [":", "set -e -o pipefail; shopt -s inherit_errexit"]:
+        with fresh_shell(f"HISTKEEP_DIR='~/keep'; {settings}") as shell:
+            shell.complaint = b"histkeep: HISTKEEP_DIR has to be an absolute path"
+            for keys in ["cd proj", "echo hunter$((1 + 1))", "echo hunter$((1 + 1))\x1bs"]:
+                shown = shell.enter(keys)
+                assert shell.complaint in shown and (b"hunter2" in shown) == ("echo" in keys), shown
+            assert b"was 3" in shell.paste(["(exit 3) && :", "echo was $?"])
+            same(shell.recorded(), [])
+    assert os.listdir("proj") == [] and not os.path.exists("~")
+
+
 def check_loading_again():
     with fresh_shell("HISTCONTROL=ignorespace; set -a") as shell:
         for line in ["bash --rcfile bashrc", "echo inner", " exit", "echo outer"]:
@@ -524,6 +541,7 @@ try:
     check_awkward_suggestions()
     check_changed_places()
     check_any_environment()
+    check_relative_folder()
     check_loading_again()
     check_every_reload()
     for seed in range(int(os.environ.get("SESSIONS", 40))):

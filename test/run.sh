@@ -74,3 +74,33 @@ same "$(grep -rl hunter2 keep daemon.log)" ''
 same "$(find keep -type f -perm /077)" ''
 
 stop_daemon
+
+# A relative HISTKEEP_DIR is refused, and leaves nothing in the working folder.
+mkdir first second third
+for folder in keep '~/keep'; do
+  for command in list sessions suggest forget serve 'start --session 7 --number 9' \
+    'finish --session 7 --number 9 --status 0'
+  do
+    said=$(cd first; echo make | HISTKEEP_DIR=$folder timeout 60 "$PROGRAM" $command 2>&1 || echo "exit $?")
+    same "$said" "$(printf 'histkeep: HISTKEEP_DIR has to be an absolute path\nexit 1')"
+  done
+done
+same "$(find first -mindepth 1)" ''
+
+# A relative HOME does no harm if it isn't used.
+(cd first; export HOME=h; enter 7 4 /app unharmed 0)
+same "$(grep -c unharmed keep/spool)" 1
+
+# A relative XDG_STATE_HOME is ignored, so every working folder has the same history.
+unset HISTKEEP_DIR
+export XDG_STATE_HOME=state HOME="$PWD/ann"
+cd first
+start_daemon
+cd ../second
+enter 7 1 /app make 0
+cd ../third
+same "$(histkeep list | cut -f 5)" make
+stop_daemon
+cd ..
+same "$(grep -c make ann/.local/state/histkeep/journal)" 1
+same "$(find first second third -mindepth 1)" first/daemon.log
