@@ -8,6 +8,8 @@ import sockets { Sockets }
 import unix { Process }
 
 pub type Home { pub readonly folder: Path }
+  // Where the history is kept never depends on the working folder.
+  claim @folder.display().starts_with("/")
 
 // Makes the folder if it's missing, and refuses one that another user could get into.
 pub fn Home.open() -> Home {

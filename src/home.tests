@@ -3,7 +3,8 @@ import file_details
 import net
 import sockets { Credentials, Sockets }
 import server/scenarios {
-  CommandResult, count_writes_containing, main_host, read_file, run_command, start_command, wait,
+  CommandResult, count_files_containing, count_writes_containing, main_host, read_file, run_command,
+  start_command, wait,
 }
 import ./machine { enter, listed, report_start, spool_text, start_daemon, with_daemon }
 import ./main
@@ -166,5 +167,42 @@ test "every command that needs the folder refuses a relative one, and creates no
     }
 
     expect count_names() == names_before
+  })
+}
+
+// Returns the word that sets a variable, and its value if that isn't empty.
+fn each_setting(name: Str, absolute: Str) -> (Text, Text?) {
+  value = each(none, some(""), some(absolute), some("rel"), some("~/rel"), some(" {absolute}"))
+    else return ("", none)
+  ("{name}='{value}'", if value.is_empty() { none } else { value })
+}
+
+test "under any mix of settings, a command goes to one absolute folder or nowhere" {
+  scenarios.run(main.main, autostart: false, () => {
+    (own_word, own) = each_setting("HISTKEEP_DIR", "/keep")
+    (state_word, state) = each_setting("XDG_STATE_HOME", "/state")
+    (home_word, home) = each_setting("HOME", "/ann")
+    names_before = count_names()
+    result = run_command(
+      "{own_word} {state_word} {home_word} start --session 7 --number 1 --folder /",
+      "make",
+    )
+
+    folder: Text? = match (own, state, home) {
+      (some("/keep"), _, _) => "/keep"
+      (none, some("/state"), _) => "/state/histkeep"
+      (none, _, some("/ann")) => "/ann/.local/state/histkeep"
+      else => none
+    }
+
+    if folder is some(path) {
+      expect result == CommandResult {}
+      expect read_file("{path}/spool")?.count("make") == 1 and count_files_containing("make") == 1
+    } else {
+      expect result.exit_code == 1 and count_names() == names_before
+      expect result.stderr.starts_with(
+        if own is none { "histkeep: HOME" } else { "histkeep: HISTKEEP_DIR" }
+      )
+    }
   })
 }
