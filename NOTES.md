@@ -10,9 +10,6 @@
 - **Should a command that's run by Ctrl-X Ctrl-E be recorded?** It isn't, which falls short of rule 8.
   Bash runs no hook for it, so histkeep would have to take over that key. README.md's other limits on
   `cmdhist`, `promptvars` and a read-only `HISTCONTROL` need settings that few people have.
-- **Should a relative `HISTKEEP_DIR` or `XDG_STATE_HOME` be refused?** It's accepted. A slip such as
-  `HISTKEEP_DIR='~/keep'` then silently leaves a spool under each working folder, where no daemon reads
-  it and `forget` doesn't reach.
 - **Is a fast hash enough for a forgotten password?** Whoever gets the file `forgotten`, as from a
   backup, sees each text's length and can try guesses at the speed of SHA-256. A slow hash would slow
   every search of the history as well.
@@ -37,6 +34,7 @@
 9. A private line is never recorded, never makes another command be recorded twice, and never gives
    its status to another command, apart from README.md's limit on syntax errors.
 10. Bash's own history ends up as it would without histkeep, except where rule 8 prevents it.
+11. Where my history is kept never depends on the folder that I'm working in.
 
 ## Other rules
 - A command is known by its session and number. If two reports of one disagree, the first stands.
@@ -70,7 +68,8 @@
   spooling commands, since its text could otherwise come back.
 - The bash hooks keep the program that PATH gave when they were loaded, and the `HOME` and
   `XDG_STATE_HOME` of the next prompt. They follow a later change of `HISTKEEP_DIR`.
-- Only histkeep's own folder is checked for its owner and mode, and not those above it. A relative
-  `HISTKEEP_DIR` names a different folder from each working folder, so set an absolute one.
+- Only histkeep's own folder is checked for its owner and mode, and not those above it.
+- Every command but `bash-hook` and `new-session` refuses a relative folder before it reads its input.
+  The bash hooks then show the message at each report, and the user's command runs as usual.
 - Each bash that loads the hooks has its own session. Loading them again keeps it.
 - Nothing expires. Removing the file `journal` clears the history.

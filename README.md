@@ -65,7 +65,9 @@ Any user can see a process's arguments. So a hook should export `$PWD` in place 
 `--folder`, and send what's been typed to `histkeep suggest --stdin`.
 
 The socket and the files are in `$HISTKEEP_DIR`, or else `$XDG_STATE_HOME/histkeep` or
-`~/.local/state/histkeep`. The folder has to be yours, with mode 700.
+`~/.local/state/histkeep`. The folder has to be yours, with mode 700. An empty setting counts as
+unset, and so does a relative `XDG_STATE_HOME`. A relative `HISTKEEP_DIR`, such as `'~/keep'` in
+quotes, is refused, and so is a relative `HOME` if it would be used.
 
 ## The ranking
 
@@ -113,10 +115,10 @@ say nothing of which file that is, of a crash or of another process.
 - It confirms a `forget` only after it has saved the fingerprints, with all the earlier ones that it
   read, and then rewritten the journal and emptied the spool.
 
-**Checked at run time:** that the folder is yours and closed to others, and that the other end of
-the socket is yours. It's proved that opening the folder fails without the first check, and that no
-request is sent and no connection taken on without the second. The refusals are tested with a
-simulated second user, but not with a real one.
+**Checked at run time:** that the folder is an absolute path, is yours and is closed to others, and
+that the other end of the socket is yours. It's proved that no folder is opened without the first
+three checks, and that no request is sent and no connection taken on without the last. The refusals
+are tested with a simulated second user, but not with a real one.
 
 **Only tested:**
 - What ends up in the files: that nothing is lost or recorded twice between socket, spool and
@@ -125,6 +127,7 @@ simulated second user, but not with a real one.
   failures and full disks, and stall or kill a hook or a `forget` at each of its file operations.
 - Races between terminals: about 300 simulated runs of one or two, and about 150 of ten.
 - That a fingerprint's digest is a salted SHA-256, and that an earlier build's files can be read.
+- Which setting names the folder, and that a refused one creates nothing.
 - The command line, what's printed, and what `list` and `sessions` select.
 - The bash hooks, in a real bash 5.2, by examples and by random sessions of typed, pasted and private
   lines under each `HISTCONTROL` and a mix of other settings. They're also interrupted, loaded again

@@ -11,6 +11,26 @@ pub type Home { pub readonly folder: Path }
   // Where the history is kept never depends on the working folder.
   claim @folder.display().starts_with("/")
 
+// Returns the folder that the settings name, without touching the disk.
+pub fn find_folder() -> Path {
+  if settings.path("HISTKEEP_DIR") is some(folder) {
+    if not is_absolute(folder) { fail error.other("HISTKEEP_DIR has to be an absolute path") }
+    return folder
+  }
+
+  // The XDG convention is to ignore a relative path.
+  if settings.path("XDG_STATE_HOME/histkeep") is some(folder) and is_absolute(folder) {
+    return folder
+  }
+
+  folder =
+    settings.path("HOME/.local/state/histkeep") else fail settings.invalid("HOME", "it isn't set")
+  if not is_absolute(folder) { fail error.other("HOME has to be an absolute path") }
+  folder
+}
+
+fn is_absolute(path: Path) -> Bool { path.display().starts_with("/") }
+
 // Makes the folder if it's missing, and refuses one that another user could get into.
 pub fn Home.open() -> Home {
   claim if succeeds {
@@ -23,10 +43,7 @@ pub fn Home.open() -> Home {
     }
   }
 
-  folder = settings.path("HISTKEEP_DIR")
-    else settings.path("XDG_STATE_HOME/histkeep")
-    else settings.path("HOME/.local/state/histkeep")
-    else fail settings.invalid("HOME", "it isn't set")
+  folder = find_folder()
   if not io.exists(folder) { io.make_private_folders(folder) }
 
   details = file_details.metadata(folder, true) else fail io.error(folder, :missing)

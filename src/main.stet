@@ -70,6 +70,9 @@ fn main() -> u8 {
 }
 
 fn perform(action: Action) {
+  // A bad setting is reported before any input is asked for, and even if that would be blank.
+  if action is not :bash_hook | :new_session { _ = home.find_folder() }
+
   match action {
     :serve => daemon.serve(Home.open())
     :suggest(prefix, options) => suggest(prefix?.text(), options)
