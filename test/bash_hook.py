@@ -286,6 +286,18 @@ def check_users_settings():
         same(shell.recorded(), [("1", "", "false")])
 
 
+def check_read_only_variables():
+    """A script that the user sources may make these read-only, before the hooks are loaded or after."""
+    line = "readonly text=a status=b entry=c number=d mark=e pattern=f later=g LC_ALL=C.UTF-8"
+    for settings, typed in [(":", [line]), (line, [])]:
+        with fresh_shell(f"HISTCONTROL=ignoreboth; {settings}") as shell:
+            for keys in typed + ["echo a", "(exit 3)", "(exit 3)", " echo private"]:
+                shell.enter(keys)
+            same(shell.recorded(), [("0", "", text) for text in typed + ["echo a"]] + [("3", "", "(exit 3)")] * 2)
+            shell.enter("echo\x1bs")
+            same(shell.own_history(), typed + ["echo a", "(exit 3)", "echo a"])
+
+
 def check_last_job_and_word():
     """`kill $!` and `rm $_` have to mean the same after Alt-S as when they're typed out."""
     with fresh_shell(":") as shell:
@@ -516,6 +528,8 @@ try:
     while subprocess.run(["histkeep", "list"], capture_output=True).returncode != 0:
         assert time.monotonic() < deadline, "the daemon didn't start"
         time.sleep(0.05)
+
+    check_read_only_variables()  # This comes first, since Alt-S draws on all that's been recorded.
 
     shell = Shell("HISTCONTROL=ignoreboth")
     check_recording(shell)
