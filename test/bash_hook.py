@@ -298,6 +298,51 @@ def check_read_only_variables():
             same(shell.own_history(), typed + ["echo a", "(exit 3)", "echo a"])
 
 
+# README.md lists these as having to stay writable.
+WRITABLE = {"PS0", "PROMPT_COMMAND", "READLINE_LINE", "READLINE_POINT", "HISTCONTROL", "HISTIGNORE"}
+
+
+def check_any_variable():
+    """No variable of the user's matters or is changed, even one named for any word in the hooks."""
+    words = set(re.findall(r"\b[A-Za-z]\w*", subprocess.check_output(["histkeep", "bash-hook"], text=True)))
+    mine = sorted(word for word in words if not word.isupper())
+    special = sorted(words - set(mine) - WRITABLE | {"BASH_REMATCH", "IFS", "LANG", "LC_ALL", "MAPFILE", "REPLY"})
+    look = f" declare -p {' '.join(mine)} >"
+
+    # The trap shows up an assignment that fails with its message hidden.
+    settings = "HISTCONTROL=ignoreboth; shopt -s localvar_inherit; set -E; trap 'echo failed' ERR"
+
+    for attributes, is_early in itertools.product(["-r", "-ri", "-x", "-i", "-u", "-a", "-A", "-n"], [False, True]):
+        value = "target" if attributes == "-n" else "7"
+        assignments = " ".join(f"{name}={value}" for name in mine)
+        declaring = f" readonly target=7 {' '.join(special)}; declare {attributes} {assignments}; {look} before"
+        with fresh_shell(f"{settings}; {declaring if is_early else ':'}") as shell:
+            if not is_early:
+                shell.enter(declaring)
+            shell.enter(f" {HOOKS}")
+            shell.paste(["(exit 3) # any variable", " (exit 7)", "if true\nthen false\nfi", "(exit 4)"])
+            for keys in ["(exit 4)", "(exit 3) # any v\x1bs", f"{look} after"]:
+                shell.enter(keys)
+
+            first, long = ("3", "", "(exit 3) # any variable"), ("1", "", "if true; then false; fi")
+            same(shell.recorded(), [first, long, ("4", "", "(exit 4)"), ("4", "", "(exit 4)"), first], f"{attributes}: ")
+            same(shell.own_history(), [first[2], long[2], "(exit 4)", first[2]], f"{attributes}: ")
+        with open("before") as before, open("after") as after:
+            same(after.read(), before.read(), f"{attributes}: ")
+
+
+def check_any_bytes():
+    """A command is recorded byte for byte, whatever locale the user has fixed."""
+    pieces = [b"a", b" ", b"\t", b"\n", b"\\", b"*", b"1", "é".encode(), b"\xc3", b"\xe2\x82", b"\xf0", b"\xff"]
+    draw = random.Random(1)
+    for locale in ["C", "C.UTF-8"]:
+        texts = [f": {locale} bytes '".encode() + b"".join(draw.choices(pieces, k=8)) + b"'" for _ in range(30)]
+        with fresh_shell(f"readonly LC_ALL={locale}") as shell:
+            shell.paste([os.fsdecode(text) for text in texts])
+        offers = subprocess.check_output(["histkeep", "suggest", "--null", "--limit", "99", f": {locale} bytes"])
+        same(set(offers.split(b"\0")[:-1]), set(texts), f"{locale}: ")
+
+
 def check_last_job_and_word():
     """`kill $!` and `rm $_` have to mean the same after Alt-S as when they're typed out."""
     with fresh_shell(":") as shell:
@@ -367,7 +412,7 @@ def check_any_environment():
     ]
     changes = [
         "readonly $names", "unset $names", "export -n $names", "export $(printf '%s= ' $names)",
-        f"export $(printf '%s={TOP}/elsewhere ' $names)",
+        f"export $(printf '%s={TOP}/elsewhere ' $names)", f"readonly $(printf '%s={TOP}/elsewhere ' $names)",
     ]
     for (settings, hooks), change in itertools.product(beginnings, changes):
         with fresh_shell(f"names='HOME PATH XDG_STATE_HOME TMPDIR'; {settings}", hooks=hooks) as shell:
@@ -460,7 +505,7 @@ BYSTANDERS = [
     "readonly HISTTIMEFORMAT='%s%n'", "IFS=1", "set +H", "set -o pipefail", "set -o noclobber", "set -o noglob", "set -o posix",
     "set -E; trap : ERR", "trap : DEBUG", "shopt -s nocasematch", "shopt -s extglob", "shopt -s failglob",
     "shopt -s nullglob", "shopt -s lastpipe", "shopt -s inherit_errexit", "shopt -s xpg_echo",
-    "shopt -s localvar_inherit", "LC_ALL=C",
+    "shopt -s localvar_inherit", "LC_ALL=C", "readonly LC_ALL", "readonly HISTFILE HISTSIZE",
 ]
 
 
@@ -550,6 +595,8 @@ try:
     check_interrupted_start()
     check_every_interruption()
     check_users_settings()
+    check_any_variable()
+    check_any_bytes()
     check_last_job_and_word()
     check_shell_state()
     check_awkward_suggestions()
