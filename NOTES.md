@@ -35,6 +35,7 @@
    its status to another command, apart from README.md's limit on syntax errors.
 10. Bash's own history ends up as it would without histkeep, except where rule 8 prevents it.
 11. Where my history is kept never depends on the folder that I'm working in.
+12. My own variables don't change what the hooks record, and the hooks don't change them.
 
 ## Other rules
 - A command is known by its session and number. If two reports of one disagree, the first stands.

@@ -45,6 +45,9 @@ never recorded. Every other command is, even a repeat within the same second und
 - With `shopt -u cmdhist`, only the last line of a long command is recorded.
 - The hooks live in `PS0` and `PROMPT_COMMAND`, and need bash's `promptvars` left on. If you replace
   either variable, load them again.
+- Bash's `PS0`, `PROMPT_COMMAND`, `HISTIGNORE` and `HISTCONTROL` have to stay writable, and so do its
+  `READLINE_` variables for Alt-S. Names that begin with `__histkeep` are histkeep's. Your own
+  variables may be read-only: they don't change what's recorded, and the hooks don't change them.
 
 Bash's own history ends up as it would without histkeep, except that under `ignoredups` or
 `ignoreboth` a repeat is let in, and only dropped at the next prompt. So:
@@ -131,8 +134,8 @@ are tested with a simulated second user, but not with a real one.
 - The command line, what's printed, and what `list` and `sessions` select.
 - The bash hooks, in a real bash 5.2, by examples and by random sessions of typed, pasted and private
   lines under each `HISTCONTROL` and a mix of other settings. They're also interrupted, loaded again
-  and run with a changed `HOME` or `PATH`. Bash's own history and the shell's state are compared with
-  those of a bash with no hooks.
+  and run with a changed `HOME` or `PATH`, and beside a user's variable for each word in the script.
+  Bash's own history and the shell's state are compared with those of a bash with no hooks.
 - That commands which arrive out of order take about as long to load as those in order.
 - The files' permissions, and that the bash hooks put no command or folder in a process's arguments.
 
