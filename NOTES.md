@@ -1,22 +1,7 @@
 # Notes
 
 ## Open questions
-- **May bash's history differ under `ignoredups`, in the ways that README.md lists?** Bash treats an
-  ignored repeat just like a private line, so the hook has to let it in to record it. Rule 8 wins
-  where that can't be undone. The most common case is `ignoredups:erasedups` with `history -a`.
-- **Are README.md's two limits within a paste acceptable?** They fall short of rules 8 and 9. Bash
-  runs no prompt hook between pasted lines. Catching a status before a syntax error replaces it
-  would mean editing the user's PS1 or traps, which other tools manage.
-- **Should a command that's run by Ctrl-X Ctrl-E be recorded?** It isn't, which falls short of rule 8.
-  Bash runs no hook for it, so histkeep would have to take over that key. README.md's other limits on
-  `cmdhist`, `promptvars` and a read-only `HISTCONTROL` need settings that few people have.
-- **Is a fast hash enough for a forgotten password?** Whoever gets the file `forgotten`, as from a
-  backup, sees each text's length and can try guesses at the speed of SHA-256. A slow hash would slow
-  every search of the history as well.
-- **Does rule 7 cover exit statuses?** A hook's arguments, which any user can see while it runs,
-  have the session, the command's number and its status. They have no text or folder.
-- **Does rule 5 cover the files' own words?** A forgotten text such as `session` or `2027` leaves
-  every command and folder, but stays in the journal as a field's name or as part of a time or an id.
+None.
 
 ## Rules that must always hold
 1. Each command is recorded once, even if it arrives by both socket and spool.
@@ -25,15 +10,19 @@
 3. The same history always gives the same ranking, whatever order it arrived in and whenever I ask.
 4. I'm only offered commands that I ran, and that begin with what I've typed.
 5. Once I'm told that a text is forgotten, it's in none of the daemon's files, and nor is any command
-   that has it by README.md's rule. A late spool never brings one back.
+   that has it by README.md's rule. A late spool never brings one back. This doesn't cover the files'
+   own words, such as field names, times and ids.
 6. Forgetting a text costs me no other command.
-7. No other user can read my history or add to it.
+7. No other user can read my history or add to it. This doesn't cover the session, number and status
+   in a hook's arguments.
 8. Every command that I run and don't keep private is recorded once with its own status, whether
    typed or pasted, under any `HISTCONTROL`, apart from forgotten texts, README.md's limits and a
-   report that I cut off with Ctrl-C.
+   report that I cut off with Ctrl-C. The owner accepts that loss, and the limits for `ignoredups`,
+   pastes, Ctrl-X Ctrl-E and rare settings.
 9. A private line is never recorded, never makes another command be recorded twice, and never gives
    its status to another command, apart from README.md's limit on syntax errors.
-10. Bash's own history ends up as it would without histkeep, except where rule 8 prevents it.
+10. Bash's own history ends up as it would without histkeep, except where rule 8 prevents it, as
+    README.md lists for `ignoredups`.
 11. Where my history is kept never depends on the folder that I'm working in.
 12. My own variables don't change what the hooks record, and the hooks don't change them.
 
@@ -55,7 +44,8 @@
 - The rule for having a text also covers texts that an earlier build forgot, from the daemon's start.
 - To lift a text that was forgotten by mistake, stop the daemon and delete its line from the file
   `forgotten`, where the newest is last. That restores no command.
-- The daemon keeps the length, the sum of the bytes and a salted hash of each forgotten text.
+- The daemon keeps the length, the sum of the bytes and a salted hash of each forgotten text. The
+  hash is a fast one by the owner's choice, and README.md warns of what it gives away.
 - Forgetting leaves a command's session, number and exit status in the journal. It replaces files,
   and doesn't overwrite the disk's freed blocks or reach backups.
 - A blank command isn't recorded, and nor is a line that bash keeps out of its own history, as with

@@ -34,6 +34,9 @@ So forgetting `pa$$word` erases `echo pa\$\$word`, and forgetting `/work/acme/` 
 every spelling: a text that itself has a backslash or a quote is found only as spelled, so forgetting
 `it's` leaves `echo 'it'\''s'`.
 
+**Change a leaked password anyway.** Whoever gets the file `forgotten`, as from a backup, learns each
+text's length and can test guesses quickly.
+
 A line that you keep out of bash's history, by `ignorespace`, `HISTIGNORE` or `set +o history`, is
 never recorded. Every other command is, even a repeat within the same second under `ignoredups` or
 `erasedups`, with these limits:
