@@ -156,6 +156,11 @@ fn Store.load(edit self, journal: io.File) -> Bool {
     if loaded.add(event) is :forgotten { has_forgotten_text = true }
   })
 
+  // A search finds the proof only if this is stated before the sort.
+  prove every records.decode<Event>(_) returned decoded {
+    if decoded is some(event) { loaded.covers(event) }
+  }
+
   loaded.sort()
   @history = loaded
 
