@@ -223,6 +223,7 @@ pub fn forgetting_spares_others(
   print = Fingerprint.of(secret, salt)
   var before = History.new(earlier), after = History.new(earlier + [print])
   for event in journal {
+    // The second history has kept each command so far that doesn't have the text.
     invariant every command in before.commands {
       if is_free_of(command, secret, salt) { after.commands.has(command) }
     }
@@ -245,9 +246,6 @@ pub fn forgetting_spares_others(
         fingerprints.is_never_mistaken(secret, salt, unquoted_text(command))
         fingerprints.is_never_mistaken(secret, salt, folder_with_slash(command))
       }
-
-      prove is_forgotten(command, after.forgotten)
-        == (is_forgotten(command, before.forgotten) or is_forgotten(command, [print]))
     }
   }
 
