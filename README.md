@@ -122,9 +122,9 @@ say nothing of which file that is, of a crash or of another process.
   read, and then rewritten the journal and emptied the spool.
 
 **Checked at run time:** that the folder is an absolute path, is yours and is closed to others, and
-that the other end of the socket is yours. It's proved that no folder is opened without the first
-three checks, and that no request is sent and no connection taken on without the last. The refusals
-are tested with a simulated second user, but not with a real one.
+that the other end of the socket is yours. It's proved that opening the folder fails without the
+first three checks, and that no request is sent and no connection taken on without the last. The
+refusals are tested with a simulated second user, but not with a real one.
 
 **Only tested:**
 - What ends up in the files: that nothing is lost or recorded twice between socket, spool and

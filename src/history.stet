@@ -240,6 +240,12 @@ pub fn forgetting_spares_others(
     _ = after.add(event)
 
     if event is :started(command) {
+      // Adding the command has just built this text, so it fits in a list.
+      prove folder_with_slash(command).size <= Size.max_items() by {
+        prove after.forgotten.size > 0
+        cases command.folder.ends_with("/")
+      }
+
       prove if is_free_of(command, secret, salt) { not is_forgotten(command, [print]) } by {
         // The fingerprint matches none of the three places.
         fingerprints.is_never_mistaken(secret, salt, command.text)
