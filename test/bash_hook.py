@@ -515,7 +515,8 @@ def draw_session(draw):
     ignored = draw.choice(["", "pwd", "false"])
     settings = "; ".join([
         f"HISTCONTROL={':'.join(words)}", f"HISTIGNORE={ignored}", "alias two_lines=$'true\\n(exit 4)'",
-        draw.choice([":", ":", "HISTSIZE=2", SHARING]), *draw.sample(BYSTANDERS, 4),
+        draw.choice([":", ":", "HISTSIZE=2", SHARING]),
+        *sorted(draw.sample(BYSTANDERS, 4), key=BYSTANDERS.index),  # So LC_ALL is set before it's read-only.
     ])
 
     prompts, expected, folder, is_history_on = [[]], [], "", True
