@@ -8,7 +8,7 @@ None.
 2. A command that a hook has handed over is never lost, even if the daemon is down or killed, or
    the power fails.
 3. The same history always gives the same ranking, whatever order it arrived in and whenever I ask.
-4. I'm only offered commands that I ran, and that begin with what I've typed.
+4. I'm only offered commands that I ran. Those from `suggest` and Alt-S begin with what I've typed.
 5. Once I'm told that a text is forgotten, it's in none of the daemon's files, and nor is any command
    that has it by README.md's rule. A late spool never brings one back. This doesn't cover the files'
    own words, such as field names, times and ids.
@@ -25,6 +25,10 @@ None.
     README.md lists for `ignoredups`.
 11. Where my history is kept never depends on the folder that I'm working in.
 12. My own variables don't change what the hooks record, and the hooks don't change them.
+13. A search shows every command that matches and fits under the limit, once, and no other. Adding a
+    word or a filter never reorders those that remain.
+14. A search never shows a forgotten command, and changes nothing in my history.
+15. Words that I give by Alt-W or standard input are in no file, log or process's arguments.
 
 ## Other rules
 - A command is known by its session and number. If two reports of one disagree, the first stands.
@@ -33,8 +37,17 @@ None.
 - Ctrl-C ends a bash hook, which can lose that one report. Ctrl-Z and Ctrl-\ don't stop one.
 - The daemon empties the spool when it starts, before each question and every 10 s. A spool or a
   journal that's put back by hand keeps a forgotten text on the disk until then.
-- `suggest`, `list`, `sessions` and `forget` need the daemon. `suggest` gives up after 3 s. A failure
-  exits with 1, and a wrong command line with 2.
+- `suggest`, `search`, `list`, `sessions` and `forget` need the daemon. `suggest` and `search` give up
+  after 3 s. A failure exits with 1, and a wrong command line with 2.
+- A search that finds nothing exits with 0. An unreadable TIME, `--worked` with `--failed` and an
+  unknown option are wrong command lines, so a word that looks like an option has to follow `--`.
+- A TIME that's written out is in UTC, with its `T` and `Z`. A day ago is 24 hours ago.
+- `--in` works out `.`, `..` and extra slashes in a run's folder too, since bash keeps the `//` of
+  `cd //work`. For `--in` alone, a relative `--folder` starts from `$PWD`. If that leaves a relative
+  FOLDER with nowhere to start from, the search fails.
+- Alt-W searches at its first press, and further presses go through that answer. An edit that leaves
+  the line as it was doesn't count as one. If nothing was found, the cursor stays too, and the next
+  press searches again.
 - A `forget` that fails may still take effect. Run it again to be sure. It needs room on the disk
   for a copy of the journal, and until it has that, the daemon answers nothing. It also fails if
   hooks keep it from the spool for a second.
@@ -53,7 +66,7 @@ None.
   word in `HISTCONTROL` to `histkeepdups`, and drops the repeat from bash's history itself.
 - A command that's unrecorded or forgotten breaks a sequence, so its neighbors don't count as one.
   A terminal's last command is the recorded one with the highest number, whatever the clock says.
-- Control characters and bytes that aren't UTF-8 are printed as U+FFFD, except by `suggest --null`.
+- Control characters and bytes that aren't UTF-8 are printed as U+FFFD, except with `--null`.
 - A damaged line of the journal is skipped and logged, and stays until the next `forget`. One in the
   spool is dropped and logged. One in `forgotten` stops the daemon from starting and the hooks from
   spooling commands, since its text could otherwise come back.
