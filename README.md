@@ -18,6 +18,7 @@ Now type the start of a command and press **Alt-S** for the best suggestion. Pre
 next one. While the daemon is down, commands wait in a spool file.
 
     histkeep suggest 'git '      # the ten best for this folder
+    histkeep search logs docker  # the ten best that have both words
     histkeep list --limit 20     # time, session, exit status, folder and command
     histkeep sessions            # session, commands, first and last time, and last folder
     histkeep forget              # asks for a text, and erases every command that has it
@@ -74,6 +75,25 @@ The socket and the files are in `$HISTKEEP_DIR`, or else `$XDG_STATE_HOME/histke
 `~/.local/state/histkeep`. The folder has to be yours, with mode 700. An empty setting counts as
 unset, and so does a relative `XDG_STATE_HOME`. A relative `HISTKEEP_DIR`, such as `'~/keep'` in
 quotes, is refused, and so is a relative `HOME` if it would be used.
+
+## Searching
+
+`histkeep search [WORD...]` finds the commands that have every word somewhere in them as written, in
+any order. Their folders aren't searched. Words are literal, and an argument is one word even if it
+has spaces. A word with no capital A to Z matches those letters in either case, and any other word is
+compared exactly. With no words, every command matches. `--stdin` adds the words on standard input,
+split at spaces, tabs and newlines, which keeps them out of the process's arguments and bash's history.
+
+A command that contains `histkeep search` never matches, though it's still recorded, listed and
+suggested. An alias isn't recognized, so a search that you run by one can find itself.
+
+Each text gets one line, with tabs between the time, session, status and folder of its latest run that
+counts, how many of its runs count, and the command. `--null` prints only the exact commands, with a
+NUL after each.
+
+The lines come in the order that `suggest` gives with no prefix and no limit, so what you search for
+never changes a text's points. `--folder` and `--session` say where you are, and filter nothing.
+`--limit`, 10 by default, applies last.
 
 ## The ranking
 

@@ -9,6 +9,7 @@ import tasks
 import ./home { Home }
 import ./protocol { Reply, Request }
 import ./ranking
+import ./search
 import ./store { Store }
 
 const connection_limits = conns.Limits {
@@ -121,6 +122,7 @@ fn Daemon.answer(edit self, request: Request) -> Reply {
       :recorded
     }
     :suggest(query) => :suggestions(ranking.suggest(@store.history, query))
+    :search(wanted) => :hits(search.find(@store.history, wanted))
     :list(listing) => :runs(@store.history.latest_runs(listing.session, listing.limit))
     :sessions => :sessions(@store.history.sessions())
     :forget(secret) => :forgot(@store.forget(secret))

@@ -14,19 +14,23 @@ import ./history { Run, SessionSummary }
 import ./home { Home }
 import ./protocol { Listing, Reply, Request }
 import ./ranking { Query }
+import ./search { Hit, Search }
 
 // These two check who is at the other end, and nothing else talks to anyone.
 claim never uses network except [client.ask, daemon.serve]
 
 const bash_hook: [u8] = embed "hook.bash"
 
-// A key that asks for a suggestion mustn't freeze the terminal for longer than this.
-const suggestion_patience = 3s
+// A key that asks for a suggestion or a search mustn't freeze the terminal for longer than this.
+const key_patience = 3s
+
+const word_separators = ascii_set(" \t\n")
 
 // Gathers the command history of every terminal, and suggests earlier commands.
 type Action =
   | serve  // run the daemon
   | suggest(prefix: cli.AnyText?, SuggestOptions)  // print earlier commands, best first
+  | search(words: List<Text>, SearchOptions)  // print the commands that have all the words
   | list(ListOptions)  // print the latest commands
   | sessions  // print a line for each terminal
   | forget(text: cli.AnyText?)  // erase the commands that contain a text, which it can ask for
@@ -41,6 +45,14 @@ data SuggestOptions {
   limit: Size = 10,      // how many to print
   null: Bool,            // print their exact bytes, with a NUL after each
   stdin: Bool,           // with no PREFIX, read it from standard input, which others can't see
+}
+
+data SearchOptions {
+  folder: cli.AnyText?,  // where you are, if it isn't $PWD
+  session: Session?,     // the terminal, whose last command counts
+  limit: Size = 10,      // how many to print
+  null: Bool,            // print only the commands' exact bytes, with a NUL after each
+  stdin: Bool,           // add the words on standard input, which others can't see
 }
 
 data ListOptions {
@@ -76,6 +88,7 @@ fn perform(action: Action) {
   match action {
     :serve => daemon.serve(Home.open())
     :suggest(prefix, options) => suggest(prefix?.text(), options)
+    :search(words, options) => search_for(words, options)
     :list(options) => list(options)
     :sessions => sessions()
     :forget(text) => forget(text?.text() else ask_for_secret())
@@ -90,11 +103,37 @@ fn suggest(given_prefix: Str?, options: SuggestOptions) {
   prefix: Text = given_prefix else if options.stdin { read_text_input() } else { "" }
   folder = current_folder(options.folder)
   query = Query { prefix, folder, session: options.session, limit: options.limit }
-  reply = ask(:suggest(query), suggestion_patience)
+  reply = ask(:suggest(query), key_patience)
   :suggestions(texts) = reply else fail refusal(reply)
   io.with_stdout(
     add => for text in texts {
-      if options.null { add(system.raw_name_bytes("{text}\0")) } else { add("{printable(text)}\n") }
+      if options.null { add(with_null(text)) } else { add("{printable(text)}\n") }
+    }
+  )
+}
+
+fn search_for(given_words: [Text], options: SearchOptions) {
+  var words = Set.of(given_words)
+  if options.stdin {
+    for word in read_text_input().split_in(word_separators) { words.add(word) }
+  }
+
+  wanted = Search {
+    words: words.keys(),
+    folder: current_folder(options.folder),
+    session: options.session,
+    limit: options.limit,
+  }
+
+  reply = ask(:search(wanted), key_patience)
+  :hits(hits) = reply else fail refusal(reply)
+  io.with_stdout(
+    add => for hit in hits {
+      if options.null {
+        add(with_null(hit.latest.command.text))
+      } else {
+        add("{describe_hit(hit)}\n")
+      }
     }
   )
 }
@@ -169,11 +208,20 @@ fn read_text_input() -> Text {
   system.decode_file_name(input.strip_suffix("\n") else input)
 }
 
-fn describe_run(run: Run) -> Text {
-  Command { id, at, folder, text } = run.command
-  status = if run.status is some(code) { "{code}" } else { "-" }
-  "{at}\t{id.session}\t{status}\t{printable(folder)}\t{printable(text)}"
+fn describe_run(run: Run) -> Text { "{run_details(run)}\t{printable(run.command.text)}" }
+
+fn describe_hit(hit: Hit) -> Text {
+  "{run_details(hit.latest)}\t{hit.runs}\t{printable(hit.latest.command.text)}"
 }
+
+fn run_details(run: Run) -> Text {
+  Command { id, at, folder, .. } = run.command
+  status = if run.status is some(code) { "{code}" } else { "-" }
+  "{at}\t{id.session}\t{status}\t{printable(folder)}"
+}
+
+// Returns a command's exact bytes, and a NUL.
+fn with_null(text: Str) -> List<u8> { system.raw_name_bytes("{text}\0") }
 
 // Keeps a text to one line, and stops it from controlling the terminal.
 fn printable(text: Str) -> Text { printf.replace_control_chars(text) }

@@ -143,16 +143,16 @@ test "a folder's name can't control the terminal" {
   })
 }
 
-test "a daemon that hangs holds up a hook for 250 ms, and a suggestion for 3 s" {
+test "a daemon that hangs holds up a hook for 250 ms, and a suggestion or a search for 3 s" {
   with_daemon(() => {
     set_disk_fault(:stalled("keep/journal"))
     hook_began = Clock.monotonic()
     expect report_start(7, 1, "/", "make") == CommandResult {}
     expect 250ms <= Clock.monotonic() - hook_began < 350ms
 
-    suggestion_began = Clock.monotonic()
-    expect run_command("suggest").exit_code == 1
-    expect 3s <= Clock.monotonic() - suggestion_began < 3.1s
+    question_began = Clock.monotonic()
+    expect run_command(each("suggest", "search")).exit_code == 1
+    expect 3s <= Clock.monotonic() - question_began < 3.1s
 
     set_disk_fault(:ok)
     expect listed() == ["7 - / make"]

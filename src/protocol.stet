@@ -4,14 +4,22 @@ import ./events { Event, Session }
 import ./forgotten { Secret }
 import ./history { Run, SessionSummary }
 import ./ranking { Query }
+import ./search { Hit, Search }
 
-pub type Request = record(Event) | suggest(Query) | list(Listing) | sessions | forget(Secret)
+pub type Request =
+  | record(Event)
+  | suggest(Query)
+  | search(Search)
+  | list(Listing)
+  | sessions
+  | forget(Secret)
 
 pub data Listing { session: Session?, limit: Size }
 
 pub type Reply =
   | recorded
   | suggestions(List<Text>)
+  | hits(List<Hit>)
   | runs(List<Run>)
   | sessions(List<SessionSummary>)
   | forgot(commands: Int)

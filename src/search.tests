@@ -1,0 +1,140 @@
+import server/scenarios {
+  CommandResult, checkpoint, count_files_containing, count_writes_containing, kill, read_file,
+  run_command, start_command, wait,
+}
+import ./machine { enter, listed, output_of, report_start, start_daemon, with_daemon }
+
+with scenarios
+
+fn with_eight_runs(scene: fn()) {
+  with_daemon(() => {
+    enter(1, 1, "/work/api", "docker compose logs -f api")
+    enter(1, 2, "/work/api", "make test", 2)
+    enter(1, 3, "/work/api/src", "make test")
+    enter(1, 4, "/work/apiary", "sudo docker logs API", 1)
+    enter(1, 5, "/work/web", "docker compose logs -f web", 130)
+    enter(1, 6, "/work/web", "make test")
+    expect report_start(1, 7, "/work/web", "grep -r 'a.*b' .") == CommandResult {}
+    wait(1s)
+    enter(1, 8, "/work/web", "histkeep search logs")
+    scene()
+  })
+}
+
+// Returns a search's lines as in "6 (3), 1". Each is the number of the line of `list` that has the
+// same fields, and then the count, unless that's 1.
+fn found(arguments: Str, folder: Str = "/tmp") -> Text {
+  runs = output_of("list")
+  output_of("search --folder {folder} {arguments}")
+    .map(line => {
+      var fields = line.split('\t').list()
+      count = fields.remove(4)
+      index = runs.find(fields.join("\t")) else panic("`list` doesn't have that run")
+      if count == "1" { "{index + 1}" } else { "{index + 1} ({count})" }
+    })
+    .join(", ")
+}
+
+test "each text that has all the words gets a line, best first" {
+  with_eight_runs(() => {
+    expect found("logs docker") == "1, 5, 4"
+    expect found("logs docker", folder: "/work/web") == "5, 1, 4"
+    expect found("logs --limit 1") == "1"
+    expect found("logs --limit 0") == ""
+    expect found("") == "6 (3), 1, 7, 5, 4"
+    expect output_of("search grep")[0].ends_with("\t1\t-\t/work/web\t1\tgrep -r 'a.*b' .")
+  })
+}
+
+test "words are literal, and only a word with a capital heeds case" {
+  with_eight_runs(() => {
+    expect found("api") == "1, 4"
+    expect found("API") == "4"
+    expect found("'docker logs'") == "4"
+    expect found("'a.*b'") == "7"
+    expect found("-- -f") == "1, 5"
+    expect found("'' make") == "6 (3)"
+    for word in ["Docker", "'d.*r'", "work", "histkeep"] { expect found(word) == "" }
+  })
+}
+
+test "only the letters A to Z have a case" {
+  expect is_match("ÉTÉ", ["ÉtÉ"]) and not is_match("ÉTÉ", ["été"]) and not is_match("é", ["É"])
+  expect not is_match("API", ["Api"]) and not is_match("[", ["\{"])
+}
+
+test "a search is still listed and suggested, and a mistyped option isn't taken for a word" {
+  with_eight_runs(() => {
+    expect listed()[7] == "1 0 /work/web histkeep search logs"
+    expect output_of("suggest hist") == ["histkeep search logs"]
+    expect run_command("search --limt").exit_code == 2
+  })
+}
+
+test "standard input adds words, which are split at spaces, tabs and newlines alone" {
+  with_eight_runs(() => {
+    expect run_command("search --null --stdin api", " logs\t\tdocker \n\n-f\n")
+      == CommandResult { stdout: "docker compose logs -f api\0" }
+    expect run_command("search --null --stdin make") == CommandResult { stdout: "make test\0" }
+    expect run_command("search --null make", "logs") == CommandResult { stdout: "make test\0" }
+    expect run_command("search --stdin", "make\rtest") == CommandResult {}
+  })
+}
+
+test "a search needs the daemon, and finds a long command that waited in the spool" {
+  with_eight_runs(() => {
+    kill()
+    expect run_command("search logs").exit_code == 1
+    enter(1, 9, "/work/web", "for x in a b\ndo ping $x\ndone")
+    start_daemon()
+    expect run_command("search --folder /tmp --stdin --null", "ping\tfor")
+      == CommandResult { stdout: "for x in a b\ndo ping $x\ndone\0" }
+    expect found("ping for") == "9"
+  })
+}
+
+test "a word and a command can have any bytes" {
+  with_daemon(() => {
+    text = concat(["echo '\u{1b}", [0xff], "'"])
+    enter(7, 1, "/a\tb", text)
+    enter(7, 2, "/", concat(["echo ", [0xfe]]))
+    expect run_command("search --stdin", [0xff]).stdout.ends_with("\t7\t0\t/a�b\t1\techo '��'\n")
+
+    process = start_command("search --null \"'\"")
+    expect process.wait_for_exit(1s) == 0
+    expect process.stdout_bytes() == concat([text, [0]])
+  })
+}
+
+test "a search shows nothing that's forgotten, and leaves no trace" {
+  with_eight_runs(() => {
+    since = checkpoint()
+    _ = output_of("forget API")
+    journal = read_file("keep/journal")
+    expect found("api") == "1"
+    expect run_command("search --folder /tmp --stdin", "API hunter2") == CommandResult {}
+    for word in ["API", "hunter2"] {
+      expect count_files_containing(word) == 0 and not since.was_logged(word)
+    }
+
+    expect count_writes_containing("hunter2") == 0
+    expect listed().size == 7 and read_file("keep/journal") == journal
+  })
+}
+
+// Among the texts that begin with "git", the sequence would be worth 300 points and not 100.
+test "words don't change the points for a sequence" {
+  with_daemon(() => {
+    for index, text in ["git old", "a", "b", "c", "histkeep search"] {
+      enter(index, 1, "/", "cd")
+      enter(index, 2, "/elsewhere", text)
+    }
+
+    enter(7, 1, "/app", "git here")
+    enter(7, 2, "/", "cd")
+    expect output_of("suggest git --folder /app --session 7") == ["git old", "git here"]
+    expect found("git --session 7", folder: "/app") == "11, 2"
+    expect found("git --session 7", folder: "/tmp") == "2, 11"
+    expect found("git", folder: "/tmp") == "11, 2"
+  })
+}
