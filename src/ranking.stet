@@ -7,7 +7,10 @@ import ./history { History }
 
 pub data Query { prefix: Text, folder: Text?, session: Session?, limit: Size }
 
-type Outcome = worked | failed | unknown
+// A text's runs that passed a filter: how many did, and the latest one's position in the history.
+pub data Passed { runs: Size = 0, latest: Size = 0 }
+
+pub type Outcome = worked | failed | unknown
 type Closeness = same | nearby | elsewhere
 
 // What the history says about one text.
@@ -19,6 +22,7 @@ type Tally {
   runs_in_sequence: Size = 0,  // how often it came straight after the terminal's last command
   successes: Size = 0,
   failures: Size = 0,
+  passed: Passed = Passed {},  // This earns no points.
 }
 
 spec fn Tally.counts(self) -> Counts {
@@ -72,15 +76,39 @@ pub fn suggest(history: History, query: Query) -> List<Text> uses nothing {
     }
   }
 
-  outcomes = history.commands.map(command => outcome(history.statuses.get(command.id)))
-  prove outcomes == outcomes_of(history)
-  rank(history.commands, outcomes, query)
+  tallies = rank(history.commands, outcomes_in(history), query, (_, _) => false)
+  tallies.first_items(query.limit).map(tally => copy tally.text)
 }
 
-fn rank(commands: [Command], outcomes: [Outcome], query: Query) -> List<Text> {
+// Returns the runs of each text that pass a filter, in the order that `suggest` gives the texts. It
+// leaves out those that have none, and ignores the limit. The filter shares the ranking's pass over
+// the history, since grouping the runs by their texts is most of the work.
+pub fn rank_passed(
+  history: History,
+  query: Query,
+  passes: pure fn(Command, Outcome) -> Bool,
+) -> List<Passed> {
+  proved require history.is_sorted()
+
+  tallies = rank(history.commands, outcomes_in(history), query, passes)
+  tallies.map(tally => tally.passed).filter(passed => passed.runs > 0)
+}
+
+fn outcomes_in(history: History) -> List<Outcome> {
+  claim result == outcomes_of(history)
+
+  history.commands.map(command => outcome(history.statuses.get(command.id)))
+}
+
+fn rank(
+  commands: [Command],
+  outcomes: [Outcome],
+  query: Query,
+  passes: pure fn(Command, Outcome) -> Bool,
+) -> List<Tally> {
   proved require outcomes.size == commands.size
 
-  var tallies = tally_matches(commands, outcomes, query)
+  var tallies = tally_matches(commands, outcomes, query, passes)
   all_in_sequence = tallies.sum(tally => tally.runs_in_sequence)
   prove every tally in tallies {
     tally.standing(all_in_sequence) == standing_of(commands, outcomes, query, tally.text)
@@ -91,7 +119,7 @@ fn rank(commands: [Command], outcomes: [Outcome], query: Query) -> List<Text> {
     tally.standing(all_in_sequence) == standing_of(commands, outcomes, query, tally.text)
   }
 
-  tallies.first_items(query.limit).map(tally => copy tally.text)
+  tallies
 }
 
 fn sort_best_first(edit tallies: List<Tally>, all_in_sequence: Size) {
@@ -117,7 +145,12 @@ fn sort_best_first(edit tallies: List<Tally>, all_in_sequence: Size) {
   }
 }
 
-fn tally_matches(commands: [Command], outcomes: [Outcome], query: Query) -> List<Tally> {
+fn tally_matches(
+  commands: [Command],
+  outcomes: [Outcome],
+  query: Query,
+  passes: pure fn(Command, Outcome) -> Bool,
+) -> List<Tally> {
   proved require outcomes.size == commands.size
 
   claim every tally in result {
@@ -187,6 +220,10 @@ fn tally_matches(commands: [Command], outcomes: [Outcome], query: Query) -> List
       :worked => tally.successes += 1
       :failed => tally.failures += 1
       :unknown => {}
+    }
+
+    if passes(command, outcomes[position]) {
+      tally.passed = Passed { runs: tally.passed.runs + 1, latest: position }
     }
 
     prove tally.counts() == counts_of(commands, outcomes, query, command.text, position + 1)

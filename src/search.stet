@@ -1,6 +1,6 @@
 // Finds earlier commands by the words in them. It only chooses among the texts that the ranking
 // has put in order, so nothing that's asked for can change that order.
-import ./events { Command, Session }
+import ./events { Session }
 import ./history { History, Run }
 import ./ranking { Query }
 
@@ -15,21 +15,18 @@ pub data Search {
 // A text that was found, with its latest run that counts and how many of its runs do.
 pub data Hit { latest: Run, runs: Size }
 
-// `latest` is a position among the history's commands.
-type Tally { latest: Size, runs: Size }
-
 // Returns a hit for each of the best texts, best first.
 pub fn find(history: History, search: Search) -> List<Hit> uses nothing {
   proved require history.is_sorted()
 
-  tallies = tally_runs(history, search)
   var hits = List<Hit>()
-  for text in ranking.suggest(history, search.order()) {
+  for passed in ranking.rank_passed(history, search.order(), (_, _) => true) {
     if hits.size == search.limit { break }
-    tally = tallies.get(text) else continue
-    command = history.commands[tally.latest]
+    command = history.commands[passed.latest]
+    if not is_match(command.text, search.words) { continue }
+
     latest = Run { command, status: history.statuses.get(command.id) }
-    hits.push(Hit { latest, runs: tally.runs })
+    hits.push(Hit { latest, runs: passed.runs })
   }
 
   hits
@@ -38,19 +35,6 @@ pub fn find(history: History, search: Search) -> List<Hit> uses nothing {
 // Asks the ranking for every text, since a prefix would change their points.
 fn Search.order(self) -> Query {
   Query { prefix: "", folder: @folder, session: @session, limit: Size.largest() }
-}
-
-fn tally_runs(history: History, search: Search) -> Map<Str, Tally> {
-  var tallies = Map<Str, Tally>()
-  for position, command in history.commands {
-    if not is_match(command.text, search.words) { continue }
-
-    edit tally = tallies.get_or_insert(command.text, Tally { latest: position, runs: 0 })
-    tally.latest = position
-    tally.runs += 1
-  }
-
-  tallies
 }
 
 fn is_match(text: Str, words: [Text]) -> Bool {
