@@ -87,9 +87,16 @@ split at spaces, tabs and newlines, which keeps them out of the process's argume
 A command that contains `histkeep search` never matches, though it's still recorded, listed and
 suggested. An alias isn't recognized, so a search that you run by one can find itself.
 
-Each text gets one line, with tabs between the time, session, status and folder of its latest run that
-counts, how many of its runs count, and the command. `--null` prints only the exact commands, with a
-NUL after each.
+A run counts only if that one run passes every filter that's given:
+- `--worked` or `--failed`: it was a success, or a failure, as the ranking means them. A run with no
+  status is neither.
+- `--since TIME`: it began at or after TIME. `--before TIME`: it began before it. TIME is in the form
+  that `list` prints, with or without the fraction, or is a whole number of minutes, hours or days
+  ago, such as `90m`, `12h` or `7d`.
+
+Each matching text with a run that counts gets one line, with tabs between the time, session, status
+and folder of its latest run that counts, how many of its runs count, and the command. `--null` prints
+only the exact commands, with a NUL after each.
 
 The lines come in the order that `suggest` gives with no prefix and no limit, so what you search for
 never changes a text's points. `--folder` and `--session` say where you are, and filter nothing.

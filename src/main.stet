@@ -14,7 +14,8 @@ import ./history { Run, SessionSummary }
 import ./home { Home }
 import ./protocol { Listing, Reply, Request }
 import ./ranking { Query }
-import ./search { Hit, Search }
+import ./search { Filters, Hit, Search }
+import ./times
 
 // These two check who is at the other end, and nothing else talks to anyone.
 claim never uses network except [client.ask, daemon.serve]
@@ -48,12 +49,21 @@ data SuggestOptions {
 }
 
 data SearchOptions {
+  worked: Bool,  // only runs that succeeded
+  failed: Bool,  // only runs that failed
+  // only runs that began at or after a time, as `list` prints it or as 90m, 12h or 7d ago
+  since: Time?,
+  before: Time?,         // only runs that began before a time
   folder: cli.AnyText?,  // where you are, if it isn't $PWD
   session: Session?,     // the terminal, whose last command counts
   limit: Size = 10,      // how many to print
   null: Bool,            // print only the commands' exact bytes, with a NUL after each
   stdin: Bool,           // add the words on standard input, which others can't see
-}
+} where not (worked and failed), "--worked and --failed can't both be given"
+
+type Time = Text
+  where times.parse(it, Moment.epoch()) is not none,
+    "has to be a time such as 2027-06-04T08:00:00Z, 90m, 12h or 7d"
 
 data ListOptions {
   session: Session?,  // only this terminal's
@@ -73,6 +83,7 @@ data FinishOptions {
 }
 
 Action is cli.Cli
+SearchOptions is cli.Cli { since as "--since TIME", before as "--before TIME" }
 
 fn main() -> u8 {
   system.private_file_modes()
@@ -113,6 +124,7 @@ fn suggest(given_prefix: Str?, options: SuggestOptions) {
 }
 
 fn search_for(given_words: [Text], options: SearchOptions) {
+  filters = filters_of(options)
   var words = Set.of(given_words)
   if options.stdin {
     for word in read_text_input().split_in(word_separators) { words.add(word) }
@@ -120,6 +132,7 @@ fn search_for(given_words: [Text], options: SearchOptions) {
 
   wanted = Search {
     words: words.keys(),
+    filters,
     folder: current_folder(options.folder),
     session: options.session,
     limit: options.limit,
@@ -136,6 +149,19 @@ fn search_for(given_words: [Text], options: SearchOptions) {
       }
     }
   )
+}
+
+fn filters_of(options: SearchOptions) -> Filters {
+  now = Clock.now()
+  Filters {
+    outcome: if options.worked { :worked } else if options.failed { :failed } else { none },
+    since: options.since.map(text => moment_of(text, now)),
+    before: options.before.map(text => moment_of(text, now)),
+  }
+}
+
+fn moment_of(text: Time, now: Moment) -> Moment {
+  times.parse(text, now) else panic("the command line was checked")
 }
 
 fn list(options: ListOptions) {

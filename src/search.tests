@@ -1,8 +1,8 @@
 import server/scenarios {
-  CommandResult, checkpoint, count_files_containing, count_writes_containing, kill, read_file,
-  run_command, start_command, wait,
+  CommandResult, checkpoint, count_files_containing, count_writes_containing, kill, move_clock,
+  read_file, run_command, start_command, wait,
 }
-import ./machine { enter, listed, output_of, report_start, start_daemon, with_daemon }
+import ./machine { enter, listed, output_of, report_start, start_daemon, with_daemon, with_machine }
 
 with scenarios
 
@@ -119,6 +119,46 @@ test "a search shows nothing that's forgotten, and leaves no trace" {
 
     expect count_writes_containing("hunter2") == 0
     expect listed().size == 7 and read_file("keep/journal") == journal
+  })
+}
+
+test "a run that was interrupted or has no status neither worked nor failed" {
+  with_eight_runs(() => {
+    expect found("--failed") == "2, 4"
+    expect found("logs --worked") == "1"
+    expect found("--worked") == "6 (2), 1"
+  })
+}
+
+test "--since includes its time, and --before doesn't" {
+  with_eight_runs(() => {
+    (third, _) = output_of("list")[2].cut('\t')
+    expect found("make --since {third}") == "6 (2)"
+    expect found("make --before {third}") == "2"
+    expect found("make --since {third} --before {third}") == ""
+    expect found("make --since {third} --failed") == ""
+    expect found("make --since 1h") == "6 (3)"
+    expect found("make --before 1h") == ""
+
+    move_clock(2h)
+    expect found("make --since 1h") == ""
+    expect found("make --since 1d --before 90m") == "6 (3)"
+  })
+}
+
+test "an age can reach back before any date" {
+  with_eight_runs(() => {
+    age = each("999999d", "99999999999999999999999d")
+    expect found("make --since {age}") == "6 (3)"
+    expect found("make --before {age}") == ""
+  })
+}
+
+test "an unreadable time, or --worked with --failed, is a wrong command line" {
+  with_machine(() => {
+    for options in ["--since yesterday", "--since 5", "--before 5", "--worked --failed"] {
+      expect run_command("search {options}").exit_code == 2
+    }
   })
 }
 
