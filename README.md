@@ -88,6 +88,8 @@ A command that contains `histkeep search` never matches, though it's still recor
 suggested. An alias isn't recognized, so a search that you run by one can find itself.
 
 A run counts only if that one run passes every filter that's given:
+- `--in FOLDER`: it ran in that folder or below. A relative FOLDER starts from where you are. `.`, `..`
+  and extra slashes are worked out by name, and links aren't followed.
 - `--worked` or `--failed`: it was a success, or a failure, as the ranking means them. A run with no
   status is neither.
 - `--since TIME`: it began at or after TIME. `--before TIME`: it began before it. TIME is in the form

@@ -9,6 +9,7 @@ import unix { Terminal }
 import ./client
 import ./daemon
 import ./events { Command, Exit, Id, Number, Session }
+import ./folders
 import ./forgotten { Secret }
 import ./history { Run, SessionSummary }
 import ./home { Home }
@@ -49,8 +50,9 @@ data SuggestOptions {
 }
 
 data SearchOptions {
-  worked: Bool,  // only runs that succeeded
-  failed: Bool,  // only runs that failed
+  within: cli.AnyText?,  // only runs in a folder or below it
+  worked: Bool,          // only runs that succeeded
+  failed: Bool,          // only runs that failed
   // only runs that began at or after a time, as `list` prints it or as 90m, 12h or 7d ago
   since: Time?,
   before: Time?,         // only runs that began before a time
@@ -83,7 +85,10 @@ data FinishOptions {
 }
 
 Action is cli.Cli
-SearchOptions is cli.Cli { since as "--since TIME", before as "--before TIME" }
+
+SearchOptions is cli.Cli {
+  within as "--in FOLDER", since as "--since TIME", before as "--before TIME"
+}
 
 fn main() -> u8 {
   system.private_file_modes()
@@ -154,6 +159,11 @@ fn search_for(given_words: [Text], options: SearchOptions) {
 fn filters_of(options: SearchOptions) -> Filters {
   now = Clock.now()
   Filters {
+    within: if options.within is some(path) {
+      full_folder(path.text(), options.folder)
+    } else {
+      none
+    },
     outcome: if options.worked { :worked } else if options.failed { :failed } else { none },
     since: options.since.map(text => moment_of(text, now)),
     before: options.before.map(text => moment_of(text, now)),
@@ -221,6 +231,13 @@ fn refusal(reply: Reply) -> error.Error {
 
 fn current_folder(given: cli.AnyText?) -> Text? {
   given.map(path => folder_name(path.text())) else Env.get("PWD").map(path => folder_name(path))
+}
+
+// A relative path starts from --folder, and that in turn from $PWD.
+fn full_folder(path: Str, given: cli.AnyText?) -> Text {
+  here = folders.join(current_folder(none), given?.text() else ".")
+  folders.resolve(folders.join(here, path))
+    else fail error.other("a relative --in needs an absolute --folder or $PWD")
 }
 
 // Folders are compared as text, and tab completion adds a slash that $PWD doesn't have.

@@ -280,7 +280,7 @@ fn closeness(folder: Str, asked: Str?) -> Closeness {
   if is_inside(folder, here) or is_inside(here, folder) { :nearby } else { :elsewhere }
 }
 
-fn is_inside(inner: Str, outer: Str) -> Bool {
+pub fn is_inside(inner: Str, outer: Str) -> Bool {
   claim inner == outer or result == is_below(inner, outer)
 
   inner.strip_prefix(outer) is some(rest) and (rest.starts_with("/") or outer == "/")

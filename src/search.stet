@@ -1,6 +1,7 @@
 // Finds earlier commands by the words in them. It only chooses among the texts that the ranking
 // has put in order, so nothing that's asked for can change that order.
 import ./events { Command, Session }
+import ./folders
 import ./history { History, Run }
 import ./ranking { Outcome, Query }
 
@@ -14,7 +15,12 @@ pub data Search {
 }
 
 // A run counts only if it passes all of these that are given.
-pub data Filters { outcome: Outcome? = none, since: Moment? = none, before: Moment? = none }
+pub data Filters {
+  within: Text? = none,  // a folder, as `folders.resolve` gives it
+  outcome: Outcome? = none,
+  since: Moment? = none,
+  before: Moment? = none,
+}
 
 // A text that was found, with its latest run that counts and how many of its runs do.
 pub data Hit { latest: Run, runs: Size }
@@ -50,7 +56,11 @@ fn Filters.pass(self, command: Command, outcome: Outcome) -> Bool {
   if @outcome is some(wanted) and outcome != wanted { return false }
   if @since is some(since) and command.at < since { return false }
   if @before is some(before) and command.at >= before { return false }
-  true
+
+  // Bash's $PWD keeps the two slashes of `cd //work`.
+  within = @within else return true
+  folder = folders.resolve(command.folder) else return false
+  folder == within or ranking.is_inside(folder, within)
 }
 
 fn is_match(text: Str, words: [Text]) -> Bool {

@@ -130,6 +130,39 @@ test "a run that was interrupted or has no status neither worked nor failed" {
   })
 }
 
+test "--in takes a folder and those below it, and one run has to pass every filter" {
+  with_eight_runs(() => {
+    expect found("make --in /work/api/") == "3 (2)"
+    expect found("make --in /work/api/ --failed") == "2"
+    expect found("make --in /work/web --failed") == ""
+    expect found("--in /work/ap") == ""
+    expect found("--in /") == found("")
+  })
+}
+
+test "a relative --in starts from where I am" {
+  with_eight_runs(() => {
+    expect found("--in ../api", folder: "/work/web") == "3 (2), 1"
+    expect found("--in .//src/", folder: "/work/web/../api") == "3"
+    expect output_of("PWD=/work/api/src search --null --in .") == ["make test\0"]
+    expect output_of("PWD=/work/api search --null --folder src --in .") == ["make test\0"]
+    expect output_of("search --null --in /work/api/src") == ["make test\0"]
+    expect run_command("search --in .") == CommandResult {
+      exit_code: 1,
+      stderr: "histkeep: a relative --in needs an absolute --folder or $PWD\n",
+    }
+  })
+}
+
+test "--in finds a run whose own folder has an extra slash" {
+  with_daemon(() => {
+    enter(7, 1, "//work", "make")
+    enter(7, 2, "work", "ls")
+    expect found("--in .", folder: "//work") == "1"
+    expect found("--in /work") == "1"
+  })
+}
+
 test "--since includes its time, and --before doesn't" {
   with_eight_runs(() => {
     (third, _) = output_of("list")[2].cut('\t')
