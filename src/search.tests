@@ -2,6 +2,7 @@ import server/scenarios {
   CommandResult, checkpoint, count_files_containing, count_writes_containing, kill, move_clock,
   read_file, run_command, start_command, wait,
 }
+import ./samples { Ending, Folder, Line, Small, Typed, events_of, history_of }
 import ./machine { enter, listed, output_of, report_start, start_daemon, with_daemon, with_machine }
 
 with scenarios
@@ -210,4 +211,88 @@ test "words don't change the points for a sequence" {
     expect found("git --session 7", folder: "/tmp") == "2, 11"
     expect found("git", folder: "/tmp") == "11, 2"
   })
+}
+
+// Each word has the samples' lines that it's in, which were worked out by hand.
+table Word | text: Str | lines: List<Line> {
+  git      | "git"     | [:git_add, :git_commit, :git]
+  m        | "m"       | [:git_commit, :make, :make_test]
+  t        | "t"       | [:git_add, :git_commit, :git, :make_test]
+  spaced   | "t a"     | [:git_add]
+  capital  | "Make"    | []
+}
+
+data Question {
+  words: [Word?; 2],
+  within: Folder?,
+  worked: Bool?,
+  since: Second?,
+  before: Second?,
+  folder: Folder?,
+  session: Small?,
+  limit: u8,
+}
+
+type Second = Int where 0 <= it <= 8
+
+fn Question.search(self) -> Search {
+  Search {
+    words: @words.filter_map(word => word?.text).map(text => copy text),
+    filters: Filters {
+      within: @within?.path,
+      outcome: @worked.map(worked => if worked { Outcome.worked } else { Outcome.failed }),
+      since: @since.map(second => Moment.from_seconds(second)),
+      before: @before.map(second => Moment.from_seconds(second)),
+    },
+    folder: @folder?.path,
+    session: @session,
+    limit: @limit % 7,
+  }
+}
+
+// The model follows README.md's words, and takes only its order from the program.
+fn model_counts(run: Typed, question: Question) -> Bool {
+  is_within = match question.within {
+    none | some(:root) => true
+    some(:app) => run.folder is :app | :app_src
+    some(folder) => run.folder == folder
+  }
+
+  ended_so = match question.worked {
+    none => true
+    some(worked) => run.ending == if worked { Ending.worked } else { Ending.failed }
+  }
+
+  is_within
+    and ended_so
+    and (question.since else 0) <= run.second % 8 < (question.before else 8)
+    and question.words.all(given => given is not some(word) or word.lines.has(run.line))
+}
+
+fn model_hits(typed: [Typed], question: Question) -> List<Hit> {
+  query = Query { prefix: "", folder: question.folder?.path, session: question.session, limit: 99 }
+  var hits = List<Hit>()
+  for text in ranking.suggest(history_of(events_of(typed)), query) {
+    runs = List
+      .filled_by(typed.size, i => i)
+      .filter(i => typed[i].line.text == text and model_counts(typed[i], question))
+    last = runs.max_by(i => (typed[i].second % 8, typed[i].session, i)) else continue
+    run = typed[last]
+    number = typed[..last + 1].count(other => other.session == run.session)
+    command = Command {
+      id: events.Id { session: run.session, number },
+      at: Moment.from_seconds(run.second % 8),
+      folder: run.folder.path,
+      text,
+    }
+
+    hits.push(Hit { latest: Run { command, status: run.ending.status }, runs: runs.size })
+  }
+
+  hits.truncate(question.limit % 7)
+  hits
+}
+
+test "a search matches a plain model" (typed: List<Typed>, question: Question) {
+  expect find(history_of(events_of(typed)), question.search()) == model_hits(typed, question)
 }
