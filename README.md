@@ -15,7 +15,8 @@ End ~/.bashrc (bash 5.1 or later) with:
     eval "$(histkeep bash-hook)"
 
 Now type the start of a command and press **Alt-S** for the best suggestion. Press it again for the
-next one. While the daemon is down, commands wait in a spool file.
+next one. Or type any words of a command and press **Alt-W** to search for it. While the daemon is
+down, commands wait in a spool file.
 
     histkeep suggest 'git '      # the ten best for this folder
     histkeep search logs docker  # the ten best that have both words
@@ -50,8 +51,8 @@ never recorded. Every other command is, even a repeat within the same second und
 - The hooks live in `PS0` and `PROMPT_COMMAND`, and need bash's `promptvars` left on. If you replace
   either variable, load them again.
 - Bash's `PS0`, `PROMPT_COMMAND`, `HISTIGNORE` and `HISTCONTROL` have to stay writable, and so do its
-  `READLINE_` variables for Alt-S. Names that begin with `__histkeep` are histkeep's. Your own
-  variables may be read-only: they don't change what's recorded, and the hooks don't change them.
+  `READLINE_` variables for Alt-S and Alt-W. Names that begin with `__histkeep` are histkeep's. Your
+  own variables may be read-only: they don't change what's recorded, and the hooks don't change them.
 
 Bash's own history ends up as it would without histkeep, except that under `ignoredups` or
 `ignoreboth` a repeat is let in, and only dropped at the next prompt. So:
@@ -69,7 +70,7 @@ Hooks for another shell need three commands:
     histkeep finish --session $session --number 1 --status 0
 
 Any user can see a process's arguments. So a hook should export `$PWD` in place of passing
-`--folder`, and send what's been typed to `histkeep suggest --stdin`.
+`--folder`, and send what's been typed to `histkeep suggest --stdin` or `search --stdin`.
 
 The socket and the files are in `$HISTKEEP_DIR`, or else `$XDG_STATE_HOME/histkeep` or
 `~/.local/state/histkeep`. The folder has to be yours, with mode 700. An empty setting counts as
@@ -103,6 +104,11 @@ only the exact commands, with a NUL after each.
 The lines come in the order that `suggest` gives with no prefix and no limit, so what you search for
 never changes a text's points. `--folder` and `--session` say where you are, and filter nothing.
 `--limit`, 10 by default, applies last.
+
+Alt-W searches for the words on your line, split as for `--stdin`, from this folder and terminal. It
+replaces the line with the best match, and doesn't run it. Each further press gives the next of the ten
+best, and then what you typed. With no match, or on a failure, the line stays. After an edit, or on
+changing between Alt-W and Alt-S, a press starts afresh from the line as it stands.
 
 ## The ranking
 

@@ -149,26 +149,31 @@ __histkeep_prepare() {
   fi
 }
 
-# Prints the suggestions for the line, as quoted words.
+# Prints what command $1, suggest or search, offers for the line, as quoted words.
 __histkeep_quote_offers() {
   builtin trap '' TSTP QUIT
-  printf '%s\n' "$READLINE_LINE" | __histkeep_exec suggest --stdin --null | {
+  printf '%s\n' "$READLINE_LINE" | __histkeep_exec "$1" --stdin --null | {
     mapfile -d '' __histkeep_offers
     printf '%s ' "${__histkeep_offers[@]@Q}"
   }
 }
 
-# Replaces the line with the best suggestion for it. Each further press gives the next one, and then
-# what was typed. It's passed $_, which keeps that as it was.
-__histkeep_suggest() {
-  if ((${#__histkeep_offers[@]})) && __histkeep_is_same "$READLINE_LINE" "${__histkeep_offers[__histkeep_offer]}"
+# Replaces the line with the best offer of command $1. Each further press of the same key gives the
+# next one, and then what was typed. It's passed $_ last, which keeps that as it was.
+__histkeep_next_offer() {
+  if ((${#__histkeep_offers[@]})) && [[ $1 == "$__histkeep_offered_by" ]] &&
+    __histkeep_is_same "$READLINE_LINE" "${__histkeep_offers[__histkeep_offer]}"
   then
     __histkeep_offer=$(((__histkeep_offer + 1) % ${#__histkeep_offers[@]}))
   else
     # A process substitution would change $!.
-    builtin eval "__histkeep_offers=($(__histkeep_quote_offers))"
+    builtin eval "__histkeep_offers=($(__histkeep_quote_offers "$1"))"
+
+    # After a search with no answer, the cursor stays too, and the next press tries again.
+    if [[ $1 == search ]] && ((${#__histkeep_offers[@]} == 0)); then return 0; fi
+
     __histkeep_offers+=("$READLINE_LINE")
-    __histkeep_offer=0
+    __histkeep_offer=0 __histkeep_offered_by=$1
   fi
   READLINE_LINE=${__histkeep_offers[__histkeep_offer]}
   READLINE_POINT=${#READLINE_LINE}
@@ -198,7 +203,8 @@ __histkeep_install() {
   PS0=$__histkeep_count${PS0+${PS0//"$__histkeep_count"}}
   if [[ $PS0 != *__histkeep_start* ]]; then PS0+='${__histkeep_session:($(__histkeep_start) + 0):0}'; fi
 
-  bind -x '"\es": __histkeep_suggest "$_"'
+  bind -x '"\es": __histkeep_next_offer suggest "$_"'
+  bind -x '"\ew": __histkeep_next_offer search "$_"'
 }
 
 if [[ $- == *i* ]]; then

@@ -19,6 +19,7 @@ TOP = os.getcwd()
 PROMPT = b"ready> "
 HOOKS = 'eval "$(histkeep bash-hook)"'
 SHARING = "shopt -s histappend; PROMPT_COMMAND='history -a; history -c; history -r'"
+ALT_S, ALT_W, CLEAR = "\x1bs", "\x1bw", "\x05\x15"
 os.mkdir("bin")
 os.symlink(os.environ["PROGRAM"], "bin/histkeep")
 os.makedirs(".local/state")
@@ -74,6 +75,14 @@ class Shell:
     def paste(self, lines):
         return self.enter(pasted(lines))
 
+    def lines_after(self, *steps):
+        """Returns the line after each step's keys, with a | at the cursor, and doesn't run it."""
+        look = r'printf "%s|%s\0" "${READLINE_LINE::READLINE_POINT}" "${READLINE_LINE:READLINE_POINT}" >> ~/lines'
+        self.enter(f""" : > ~/lines; bind -x '"\\C-t": {look}'""")
+        self.enter("".join(f"{keys}\x14" for keys in steps) + CLEAR)
+        with open("lines", "rb") as lines:
+            return os.fsdecode(lines.read()).split("\0")[:-1]
+
     def own_history(self):
         """Returns bash's history, without its times or the line that asks for it."""
         self.enter("history -w ~/shown")
@@ -104,6 +113,23 @@ def wrap_program(folder, script):
     return f"PATH=~/{folder}:$PATH"
 
 
+@contextlib.contextmanager
+def running_daemon(folder):
+    """Meanwhile, new shells and commands use the history in that folder."""
+    earlier, os.environ["HISTKEEP_DIR"] = os.environ["HISTKEEP_DIR"], f"{TOP}/{folder}"
+    daemon = subprocess.Popen(["histkeep", "serve"])
+    try:
+        deadline = time.monotonic() + 60
+        while subprocess.run(["histkeep", "list"], capture_output=True).returncode != 0:
+            assert time.monotonic() < deadline, "the daemon didn't start"
+            time.sleep(0.05)
+        yield
+    finally:
+        daemon.terminate()
+        os.environ["HISTKEEP_DIR"] = earlier
+    same(daemon.wait(), 0)
+
+
 def same(actual, expected, context=""):
     assert actual == expected, f"{context}expected {expected}, but got {actual}"
 
@@ -128,6 +154,54 @@ def check_suggestions(shell):
     shell.enter("echo t\x1bs\x1bs")
     shell.enter("echo t\x1bs\x1bs\x1bs")
     same([text for _, _, text in shell.recorded()[-3:]], ["echo two", "echo two", "echo t"])
+
+
+def check_searches():
+    with running_daemon("foxes"), fresh_shell("HISTCONTROL=ignorespace") as shell:
+        for line in ["echo red fox", "echo red hen", "echo blue fox"]:
+            shell.enter(line)
+        same(shell.lines_after("fox" + ALT_W, ALT_W, ALT_W, ALT_W), [
+            "echo blue fox|", "echo red fox|", "fox|", "echo blue fox|",
+        ])
+        same(shell.lines_after("fox red" + ALT_W, CLEAR + "wolf" + ALT_W, CLEAR + "fox" + ALT_S), [
+            "echo red fox|", "wolf|", "fox|",
+        ])
+        same(shell.lines_after(ALT_W, CLEAR + "wolf\x02" + ALT_W), ["echo blue fox|", "wol|f"])
+
+        # An edit, or the other key, starts afresh.
+        same(shell.lines_after("fox" + ALT_W, "\x17\x17red" + ALT_W, ALT_W, ALT_W), [
+            "echo blue fox|", "echo red hen|", "echo red fox|", "echo red|",
+        ])
+        same(shell.lines_after("fox" + ALT_S, ALT_W, ALT_S, ALT_W, ALT_W), ["fox|"] + ["echo blue fox|"] * 4)
+        same(shell.lines_after("echo r" + ALT_S, ALT_W, ALT_S), ["echo red hen|"] * 3)
+        same(len(listed()), 3)
+        same(subprocess.run(["grep", "-rq", "wolf", "foxes"]).returncode, 1)
+        assert not any("wolf" in line for line in shell.own_history())
+
+        for number in range(12):
+            shell.enter(f": job {number}")
+        same(shell.lines_after("job" + ALT_W, *[ALT_W] * 10), [f": job {11 - n}|" for n in range(10)] + ["job|"])
+
+
+def check_search_order():
+    """Alt-W searches from this folder and this terminal."""
+    os.mkdir("den")
+    with running_daemon("dens"), fresh_shell("HISTCONTROL=ignorespace") as shell:
+        for line in [" cd den", ": fox here", " cd", ": first", ": fox next", ": fox last", ": other", " cd den"]:
+            shell.enter(line)
+        same(shell.lines_after("fox" + ALT_W), [": fox here|"])
+        shell.enter(": first")
+        same(shell.lines_after("fox" + ALT_W), [": fox next|"])
+
+
+def check_failed_search():
+    """The line stays as it is, and the next press tries again."""
+    failing = wrap_program("flaky", '[ "$1" = search ] && rm ~/fail 2> /dev/null && exit 1; exec "$PROGRAM" "$@"')
+    for settings in [":", "set -e -o pipefail; shopt -s inherit_errexit"]:
+        with running_daemon("failures"), fresh_shell(f"{failing}; HISTCONTROL=ignorespace; {settings}") as shell:
+            shell.enter("echo red fox")
+            open("fail", "w").close()
+            same(shell.lines_after("fox\x02" + ALT_W, ALT_W), ["fo|x", "echo red fox|"])
 
 
 def check_shared_history(first, second):
@@ -208,10 +282,12 @@ def check_arguments():
             shell.enter(line)
         shell.enter("echo secret\x1bs")
         same(shell.recorded()[-1], ("0", "/secret \ufffd", "echo secret here"))
+        shell.enter("above secret" + ALT_W)
+        same(shell.recorded()[-1], ("0", "/secret \ufffd", "echo secret above"))
 
     with open("arguments", "rb") as log:
         calls = log.read().splitlines()
-    same({call.split()[0] for call in calls}, {b"bash-hook", b"new-session", b"start", b"finish", b"suggest"})
+    same({call.split()[0] for call in calls}, {b"bash-hook", b"new-session", b"start", b"finish", b"suggest", b"search"})
     same([call for call in calls if b"secret" in call], [])
 
 
@@ -271,6 +347,8 @@ def check_every_interruption():
             shell.enter("echo stalled offer")
             interrupt(shell, "echo stalled\x1bs", "before suggest", key_signal)
             same(shell.recorded(), [("0", "", "echo stalled offer")] * 2)
+            interrupt(shell, "offer stalled" + ALT_W, "before search", key_signal)
+            same(shell.recorded(), [("0", "", "echo stalled offer")] * 3)
 
 
 def check_users_settings():
@@ -321,11 +399,11 @@ def check_any_variable():
                 shell.enter(declaring)
             shell.enter(f" {HOOKS}")
             shell.paste(["(exit 3) # any variable", " (exit 7)", "if true\nthen false\nfi", "(exit 4)"])
-            for keys in ["(exit 4)", "(exit 3) # any v\x1bs", f"{look} after"]:
+            for keys in ["(exit 4)", "(exit 3) # any v\x1bs", "variable any" + ALT_W, f"{look} after"]:
                 shell.enter(keys)
 
             first, long = ("3", "", "(exit 3) # any variable"), ("1", "", "if true; then false; fi")
-            same(shell.recorded(), [first, long, ("4", "", "(exit 4)"), ("4", "", "(exit 4)"), first], f"{attributes}: ")
+            same(shell.recorded(), [first, long, ("4", "", "(exit 4)"), ("4", "", "(exit 4)"), first, first], f"{attributes}: ")
             same(shell.own_history(), [first[2], long[2], "(exit 4)", first[2]], f"{attributes}: ")
         with open("before") as before, open("after") as after:
             same(after.read(), before.read(), f"{attributes}: ")
@@ -364,7 +442,7 @@ state() {
 
 
 def check_shell_state():
-    """The hooks and Alt-S leave the shell just as it would be without them."""
+    """The hooks, Alt-S and Alt-W leave the shell just as it would be without them."""
     probe = 'state "$?" "${PIPESTATUS[*]}" "$_"'
 
     def state_after(keys, hooks):
@@ -375,18 +453,20 @@ def check_shell_state():
             return state.read().splitlines()
 
     plain = state_after(probe, hooks="")
-    for keys in [probe, "state \x1bs", f"state \x1bs\x1bs\x15{probe}", f"no such command\x1bs\x15{probe}"]:
+    suggesting = ["state \x1bs", f"state \x1bs\x1bs\x15{probe}", f"no such command\x1bs\x15{probe}"]
+    for keys in [probe, *suggesting, *(keys.replace(ALT_S, ALT_W) for keys in suggesting)]:
         same(list(difflib.unified_diff(plain, state_after(keys, HOOKS), n=0)), [], f"after {keys!r}: ")
 
 
 def check_awkward_suggestions():
-    """A suggestion comes back byte for byte, and none of it is run before Enter."""
+    """A suggestion or a match comes back byte for byte, and none of it is run before Enter."""
     for index, text in enumerate([
         """'$(touch ran)' "'`:`" \\) * {a,b} ~""", "'a\nb' 'é\udcff' '!x'", "'); touch ran; ('", "[0]=x $'\\''",
     ]):
-        with fresh_shell(":") as shell:
+        with fresh_shell("HISTCONTROL=ignorespace") as shell:
             shell.paste([f": awkward {index} {text}"])
             shell.enter(f": awkward {index}\x1bs")
+            same(shell.lines_after(f"awkward {index}" + ALT_W), [f": awkward {index} {text}|"])
         command = ["histkeep", "suggest", "--null", f": awkward {index}"]
         same(subprocess.check_output(command), os.fsencode(f": awkward {index} {text}\0"))
     assert not os.path.exists("ran")
@@ -434,7 +514,7 @@ def check_relative_folder():
     for settings in [":", "set -e -o pipefail; shopt -s inherit_errexit"]:
         with fresh_shell(f"HISTKEEP_DIR='~/keep'; {settings}") as shell:
             shell.complaint = b"histkeep: HISTKEEP_DIR has to be an absolute path"
-            for keys in ["cd proj", "echo hunter$((1 + 1))", "echo hunter$((1 + 1))\x1bs"]:
+            for keys in ["cd proj", "echo hunter$((1 + 1))", "echo hunter$((1 + 1))\x1bs", "echo hunter$((1 + 1))" + ALT_W]:
                 shown = shell.enter(keys)
                 assert shell.complaint in shown and (b"hunter2" in shown) == ("echo" in keys), shown
             assert b"was 3" in shell.paste(["(exit 3) && :", "echo was $?"])
@@ -568,13 +648,11 @@ def check_own_history(seed):
     same(history_after(settings, HOOKS), history_after(plain, ""), f"session {seed} has {settings} and {prompts}: ")
 
 
-daemon = subprocess.Popen(["histkeep", "serve"])
-try:
-    deadline = time.monotonic() + 60
-    while subprocess.run(["histkeep", "list"], capture_output=True).returncode != 0:
-        assert time.monotonic() < deadline, "the daemon didn't start"
-        time.sleep(0.05)
+check_searches()
+check_search_order()
+check_failed_search()
 
+with running_daemon("keep"):
     check_read_only_variables()  # This comes first, since Alt-S draws on all that's been recorded.
 
     shell = Shell("HISTCONTROL=ignoreboth")
@@ -609,6 +687,3 @@ try:
     for seed in range(int(os.environ.get("SESSIONS", 40))):
         check_random_session(seed)
         check_own_history(seed)
-finally:
-    daemon.terminate()
-same(daemon.wait(), 0)
