@@ -14,6 +14,7 @@ with scenarios
 const every_command: List<Text> = [
   "serve",
   "suggest",
+  "search",
   "list",
   "sessions",
   "forget make",
@@ -97,7 +98,7 @@ test "the daemon tells another user nothing, and takes nothing from them" {
     journal = read_file("keep/journal")
     expect journal?.count("make") == 1
 
-    for question in ["suggest", "list", "sessions", "forget make"] {
+    for question in ["suggest", "search", "list", "sessions", "forget make"] {
       expect run_command(question)
         == CommandResult { exit_code: 1, stderr: "histkeep: the connection was lost\n" }
     }
@@ -115,7 +116,7 @@ test "a client sends nothing to another user's daemon" {
     enter(7, 1, "/", "make")
     journal = read_file("keep/journal")
 
-    for question in ["suggest", "list", "sessions", "forget make"] {
+    for question in ["suggest", "search", "list", "sessions", "forget make"] {
       expect run_visited(question)
         == CommandResult { exit_code: 1, stderr: "histkeep: the daemon is another user's\n" }
     }

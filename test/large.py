@@ -76,6 +76,17 @@ def check_orders(orders):
     os.remove("keep/journal")
 
 
+def check_searches():
+    everything = ["--session", "3", "--folder", "/home/ann", "--null", "--limit", str(COUNT)]
+    assert histkeep("search", *everything) == histkeep("suggest", *everything)
+    assert histkeep("search", "target", "make").count(b"\n") == 10
+    assert histkeep("search", "target", "nowhere") == b""
+
+    lines = histkeep("search", "--in", "/home/ann/project-1", "--failed", "--before", "1d", "--limit", str(COUNT))
+    counts = [int(line.split(b"\t")[4]) for line in lines.splitlines()]
+    assert sum(counts) == sum(index % 37 == 1 and index % 7 == 6 for index in range(COUNT))
+
+
 os.mkdir("keep", 0o700)
 check_orders({
     "shuffled": random.Random(1).sample(range(COUNT), COUNT),
@@ -91,11 +102,13 @@ try:
     assert histkeep("sessions").count(b"\n") == COUNT // 100
     assert histkeep("suggest", "--session", "3", "--folder", "/home/ann").count(b"\n") == 10
     assert histkeep("suggest", "login").count(b"\n") == 10
+    check_searches()
 
     histkeep("finish", "--session", "0", "--number", "101", "--status", "0")
     pasted = b"cat <<END\n" + b"a long pasted line\n" * 500_000 + b"END"
     histkeep("start", "--session", "0", "--number", "101", "--folder", "/", input=pasted)
     assert histkeep("suggest", "--null", "cat") == pasted + b"\0"
+    assert histkeep("search", "--null", "--stdin", input=pasted) == pasted + b"\0"
 
     assert has_secret()
     assert histkeep("forget", "hunter2").startswith(f"Forgot {COUNT // 100:,} commands.".encode())
