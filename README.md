@@ -144,6 +144,14 @@ The proofs cover calls that return. They don't rule out a panic, and they trust 
 - They come in the order given above, which src/ranking_rules.stet restates for the proof. Any text
   that the limit cuts off ranks below all that are shown.
 
+**Proved of a search,** from the words and filters that the daemon is given to the hits that it finds:
+- It shows only commands that are in the history, have the words and have a run that counts, and none
+  twice. None matches a forgotten text's fingerprint. src/search_rules.stet restates the rules.
+- Each hit has its text's latest run that counts, that run's status, and the number that count.
+- They come in the ranking's order with no prefix, and a match is left out only if the limit is filled
+  by better ones. Other words or filters never reorder those that remain.
+- Working out a folder's `.`, `..` and slashes, reading a TIME and splitting words are only tested.
+
 **Proved of the steps that save and load.** These stop at the calls that read and write a file, and
 say nothing of which file that is, of a crash or of another process.
 - An event or a fingerprint is encoded as one line, which decodes to the same value.
@@ -170,12 +178,14 @@ refusals are tested with a simulated second user, but not with a real one.
 - That a fingerprint's digest is a salted SHA-256, and that an earlier build's files can be read.
 - Which setting names the folder, and that a refused one creates nothing.
 - The command line, what's printed, and what `list` and `sessions` select.
+- That a search leaves the journal as it was, and puts its words in none of the daemon's files or its log.
 - The bash hooks, in a real bash 5.2, by examples and by random sessions of typed, pasted and private
   lines under each `HISTCONTROL` and a mix of other settings. They're also interrupted, loaded again
   and run with a changed `HOME` or `PATH`, and beside a user's variable for each word in the script.
   Bash's own history and the shell's state are compared with those of a bash with no hooks.
 - That commands which arrive out of order take about as long to load as those in order.
-- The files' permissions, and that the bash hooks put no command or folder in a process's arguments.
+- The files' permissions, and that the bash hooks put no command, folder or word to search for in a
+  process's arguments.
 
-With a million commands, a hook takes about 3 ms, a suggestion 0.1 to 0.3 s, and starting or
-forgetting 2 to 3 s. The daemon then holds about 350 MB, after a peak of 630 MB.
+With a million commands, a hook takes about 3 ms, a suggestion 0.1 to 0.3 s, a search 0.1 to 0.5 s,
+and starting or forgetting 2 to 3 s. The daemon then holds about 350 MB, after a peak of 630 MB.

@@ -90,8 +90,67 @@ pub fn rank_passed(
 ) -> List<Passed> {
   proved require history.is_sorted()
 
-  tallies = rank(history.commands, outcomes_in(history), query, passes)
-  tallies.map(tally => tally.passed).filter(passed => passed.runs > 0)
+  claim every passed in result {
+    passed.runs > 0
+      and passed.latest < history.commands.size
+      and passed.is_of(
+        history.commands,
+        outcomes_of(history),
+        passes,
+        history.commands[passed.latest].text,
+        history.commands.size,
+      )
+  }
+
+  claim every position, command in history.commands {
+    if command.text.starts_with(query.prefix) and passes(command, outcomes_of(history)[position]) {
+      any passed in result { history.commands[passed.latest].text == command.text }
+    }
+  }
+
+  claim every i in 0..result.size {
+    every j in 0..i {
+      comes_before(
+        history,
+        query,
+        history.commands[result[j].latest].text,
+        history.commands[result[i].latest].text,
+      )
+    }
+  }
+
+  var tallies = rank(history.commands, outcomes_in(history), query, passes)
+  prove every i in 0..tallies.size {
+    every j in 0..i {
+      comes_before(history, query, tallies[j].text, tallies[i].text)
+    }
+  }
+
+  prove every tally in tallies {
+    if tally.passed.runs > 0 { history.commands[tally.passed.latest].text == tally.text }
+  }
+
+  prove every position, command in history.commands {
+    if command.text.starts_with(query.prefix) and passes(command, outcomes_of(history)[position]) {
+      any tally in tallies { tally.text == command.text and tally.passed.runs > 0 }
+    }
+  }
+
+  tallies.retain(tally => tally.passed.runs > 0)
+  prove every position, command in history.commands {
+    if command.text.starts_with(query.prefix) and passes(command, outcomes_of(history)[position]) {
+      any tally in tallies { tally.text == command.text and tally.passed.runs > 0 }
+    }
+  }
+
+  prove every tally in tallies { history.commands[tally.passed.latest].text == tally.text }
+  prove every i in 0..tallies.size {
+    every j in 0..i {
+      comes_before(history, query, tallies[j].text, tallies[i].text)
+    }
+  }
+
+  tallies.map(tally => tally.passed)
 }
 
 fn outcomes_in(history: History) -> List<Outcome> {
@@ -107,6 +166,13 @@ fn rank(
   passes: pure fn(Command, Outcome) -> Bool,
 ) -> List<Tally> {
   proved require outcomes.size == commands.size
+
+  claim every i in 0..result.size {
+    every j in 0..i {
+      standing_of(commands, outcomes, query, result[j].text)
+        .beats(standing_of(commands, outcomes, query, result[i].text))
+    }
+  }
 
   var tallies = tally_matches(commands, outcomes, query, passes)
   all_in_sequence = tallies.sum(tally => tally.runs_in_sequence)
@@ -173,6 +239,10 @@ fn tally_matches(
   claim result.sum(tally => tally.runs_in_sequence)
     == matches_in_sequence(commands, query, commands.size)
 
+  claim every tally in result {
+    tally.passed.is_of(commands, outcomes, passes, tally.text, commands.size)
+  }
+
   precedents = runs_of_last_command(commands, query.session)
   var tallies = Map<Str, Tally>()
   for position, command in commands {
@@ -197,6 +267,25 @@ fn tally_matches(
     invariant tallies.values().sum(tally => tally.runs_in_sequence)
       == matches_in_sequence(commands, query, position)
 
+    invariant every text, tally in tallies {
+      tally.passed.is_of(commands, outcomes, passes, text, position)
+    }
+
+    prove every text, tally in tallies {
+      if text != command.text {
+        tally.passed.is_of(commands, outcomes, passes, text, position + 1)
+      }
+    }
+
+    prove matches_in_sequence(commands, query, position + 1)
+      == matches_in_sequence(commands, query, position)
+        + if command.text.starts_with(query.prefix)
+            and precedents.has((command.id.session, command.id.number - 1)) {
+              1
+            } else {
+              0
+            }
+
     prove every text, tally in tallies {
       if text != command.text {
         tally.counts() == counts_of(commands, outcomes, query, text, position + 1)
@@ -207,29 +296,41 @@ fn tally_matches(
 
     edit tally = tallies.get_or_insert(command.text, Tally { text: command.text })
     prove tally.counts() == counts_of(commands, outcomes, query, command.text, position)
+    prove tally.passed.is_of(commands, outcomes, passes, command.text, position)
     tally.age = commands.size - 1 - position
-    if precedents.has((command.id.session, command.id.number - 1)) { tally.runs_in_sequence += 1 }
-
-    match closeness(command.folder, query.folder) {
-      :same => tally.runs_here += 1
-      :nearby => tally.runs_nearby += 1
-      :elsewhere => {}
-    }
-
-    match outcomes[position] {
-      :worked => tally.successes += 1
-      :failed => tally.failures += 1
-      :unknown => {}
-    }
-
+    is_next = precedents.has((command.id.session, command.id.number - 1))
+    tally.count_run(is_next, closeness(command.folder, query.folder), outcomes[position])
     if passes(command, outcomes[position]) {
       tally.passed = Passed { runs: tally.passed.runs + 1, latest: position }
     }
 
     prove tally.counts() == counts_of(commands, outcomes, query, command.text, position + 1)
+    prove tally.passed.is_of(commands, outcomes, passes, command.text, position + 1)
   }
 
   tallies.values()
+}
+
+fn Tally.count_run(edit self, is_next: Bool, place: Closeness, ending: Outcome) {
+  claim @runs_in_sequence == old @runs_in_sequence + if is_next { 1 } else { 0 }
+  claim @runs_here == old @runs_here + if place is :same { 1 } else { 0 }
+  claim @runs_nearby == old @runs_nearby + if place is :nearby { 1 } else { 0 }
+  claim @successes == old @successes + if ending is :worked { 1 } else { 0 }
+  claim @failures == old @failures + if ending is :failed { 1 } else { 0 }
+
+  if is_next { @runs_in_sequence += 1 }
+
+  match place {
+    :same => @runs_here += 1
+    :nearby => @runs_nearby += 1
+    :elsewhere => {}
+  }
+
+  match ending {
+    :worked => @successes += 1
+    :failed => @failures += 1
+    :unknown => {}
+  }
 }
 
 // Returns the session and number of each run, in any terminal, of this terminal's last command.

@@ -22,7 +22,7 @@ spec fn is_in_sequence(commands: [Command], session: Session?, run: Command) -> 
   }
 }
 
-spec fn is_below(folder: [u8], above: [u8]) -> Bool {
+pub spec fn is_below(folder: [u8], above: [u8]) -> Bool {
   folder != above
     and if above == "/" { above.is_prefix_of(folder) } else { (above + "/").is_prefix_of(folder) }
 }
@@ -74,6 +74,30 @@ spec fn matches_in_sequence(commands: [Command], query: Query, end: Int) -> Int 
   )
 }
 
+// Says whether this describes the runs of `text` that pass, among the first `end` commands.
+pub spec fn Passed.is_of(
+  self,
+  commands: [Command],
+  outcomes: [Outcome],
+  passes: fn(Command, Outcome) -> Bool,
+  text: Str,
+  end: Int,
+) -> Bool {
+  require 0 <= end <= commands.size, outcomes.size == commands.size
+
+  @runs == range_list(0, end)
+      .count(i => commands[i].text == text and passes(commands[i], outcomes[i]))
+    and (@runs == 0
+      or (@latest < end
+        and commands[@latest].text == text
+        and passes(commands[@latest], outcomes[@latest])))
+    and every i in 0..end {
+      if commands[i].text == text and passes(commands[i], outcomes[i]) {
+        @runs > 0 and i <= @latest
+      }
+    }
+}
+
 spec fn points_for(counts: Counts, age: Int, all_in_sequence: Int) -> Int {
   opaque
 
@@ -119,16 +143,16 @@ spec fn Standing.beats(self, other: Standing) -> Bool {
   if @points != other.points { @points > other.points } else { @age < other.age }
 }
 
-spec fn outcomes_of(history: History) -> [Outcome] {
+pub spec fn outcomes_of(history: History) -> [Outcome] {
   history.commands.map(command => outcome_of(history.statuses.get(command.id)))
 }
 
-spec fn outcome_of(status: u8?) -> Outcome {
+pub spec fn outcome_of(status: u8?) -> Outcome {
   code = status else return :unknown
   if code == 0 { :worked } else if code is 130 | 148 | 141 { :unknown } else { :failed }
 }
 
-spec fn comes_before(history: History, query: Query, first: Str, second: Str) -> Bool {
+pub spec fn comes_before(history: History, query: Query, first: Str, second: Str) -> Bool {
   outcomes = outcomes_of(history)
   standing_of(history.commands, outcomes, query, first)
     .beats(standing_of(history.commands, outcomes, query, second))
