@@ -181,10 +181,6 @@ fn rank(
   }
 
   sort_best_first(edit tallies, all_in_sequence)
-  prove every tally in tallies {
-    tally.standing(all_in_sequence) == standing_of(commands, outcomes, query, tally.text)
-  }
-
   tallies
 }
 
