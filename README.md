@@ -1,7 +1,8 @@
 # histkeep
 
 A Linux daemon that gathers the command history of every open terminal, and suggests earlier
-commands by prefix, folder, success and what you ran just before.
+commands by prefix, folder, success and what you ran just before. It also finds them by any words in
+them, and by where, when and how they ran.
 
 ## Running it
 
@@ -187,5 +188,5 @@ refusals are tested with a simulated second user, but not with a real one.
 - The files' permissions, and that the bash hooks put no command, folder or word to search for in a
   process's arguments.
 
-With a million commands, a hook takes about 3 ms, a suggestion 0.1 to 0.3 s, a search 0.1 to 0.5 s,
+With a million commands, a hook takes about 3 ms, a suggestion 0.1 to 0.3 s, a search 0.1 to 0.6 s,
 and starting or forgetting 2 to 3 s. The daemon then holds about 350 MB, after a peak of 630 MB.

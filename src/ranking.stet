@@ -90,6 +90,7 @@ pub fn rank_passed(
 ) -> List<Passed> {
   proved require history.is_sorted()
 
+  // Each one describes the runs of one text.
   claim every passed in result {
     passed.runs > 0
       and passed.latest < history.commands.size
@@ -102,12 +103,14 @@ pub fn rank_passed(
       )
   }
 
+  // No text that has a run that passes is left out.
   claim every position, command in history.commands {
     if command.text.starts_with(query.prefix) and passes(command, outcomes_of(history)[position]) {
       any passed in result { history.commands[passed.latest].text == command.text }
     }
   }
 
+  // They come in README.md's order, whatever the filter is.
   claim every i in 0..result.size {
     every j in 0..i {
       comes_before(
