@@ -77,7 +77,21 @@ pub fn suggest(history: History, query: Query) -> List<Text> uses nothing {
   }
 
   tallies = rank(history.commands, outcomes_in(history), query, (_, _) => false)
-  tallies.first_items(query.limit).map(tally => copy tally.text)
+  texts = tallies.first_items(query.limit).map(tally => copy tally.text)
+
+  // Each tally is shown, or else comes after all that are.
+  prove every i in texts.size..tallies.size {
+    every j in 0..texts.size { comes_before(history, query, texts[j], tallies[i].text) }
+  }
+
+  // A command that was cut off has one of the later tallies.
+  prove every command in history.commands {
+    if command.text.starts_with(query.prefix) and not texts.has(command.text) {
+      any i in texts.size..tallies.size { tallies[i].text == command.text }
+    }
+  }
+
+  texts
 }
 
 // Returns the runs of each text that pass a filter, in the order that `suggest` gives the texts. It
