@@ -10,8 +10,9 @@ None.
 3. The same history always gives the same ranking, whatever order it arrived in and whenever I ask.
 4. I'm only offered commands that I ran. Those from `suggest` and Alt-S begin with what I've typed.
 5. Once I'm told that a text is forgotten, it's in none of the daemon's files, and nor is any command
-   that has it by README.md's rule. A late spool never brings one back. This doesn't cover the files'
-   own words, such as field names, times and ids.
+   that has it by README.md's rule, apart from those that I run after allowing it. A late spool never
+   brings one back, even once the text is allowed. This doesn't cover the files' own words, such as
+   field names, times and ids.
 6. Forgetting a text costs me no other command.
 7. No other user can read my history or add to it. This doesn't cover the session, number and status
    in a hook's arguments.
@@ -29,6 +30,9 @@ None.
     word or a filter never reorders those that remain.
 14. A search never shows a forgotten command, and changes nothing in my history.
 15. Words that I give by Alt-W or standard input are in no file, log or process's arguments.
+16. Once I'm told that a text is allowed, it keeps none of my new commands out until I forget it
+    again, even if the daemon is down, killed or restarted.
+17. Allowing one text lifts no other, and removes no command.
 
 ## Other rules
 - A command is known by its session and number. If two reports of one disagree, the first stands.
@@ -37,8 +41,8 @@ None.
 - Ctrl-C ends a bash hook, which can lose that one report. Ctrl-Z and Ctrl-\ don't stop one.
 - The daemon empties the spool when it starts, before each question and every 10 s. A spool or a
   journal that's put back by hand keeps a forgotten text on the disk until then.
-- `suggest`, `search`, `list`, `sessions` and `forget` need the daemon. `suggest` and `search` give up
-  after 3 s. A failure exits with 1, and a wrong command line with 2.
+- `suggest`, `search`, `list`, `sessions`, `forget` and `allow` need the daemon. `suggest` and `search`
+  give up after 3 s. A failure exits with 1, and a wrong command line with 2.
 - A search that finds nothing exits with 0. An unreadable TIME, `--worked` with `--failed` and an
   unknown option are wrong command lines, so a word that looks like an option has to follow `--`.
 - A TIME that's written out is in UTC, with its `T` and `Z`. A day ago is 24 hours ago.
@@ -52,13 +56,16 @@ None.
   for a copy of the journal, and until it has that, the daemon answers nothing. It also fails if
   hooks keep it from the spool for a second.
 - Prefixes, folders and forgotten texts are compared exactly, with case. A slash at the end of `$PWD`
-  or `--folder` is ignored, but links aren't resolved. A blank text can't be forgotten.
+  or `--folder` is ignored, but links aren't resolved. A blank text can't be forgotten or allowed.
 - The root folder's name already ends with a slash, so forgetting `//` leaves what ran in `/`.
 - The rule for having a text also covers texts that an earlier build forgot, from the daemon's start.
-- To lift a text that was forgotten by mistake, stop the daemon and delete its line from the file
-  `forgotten`, where the newest is last. That restores no command.
-- The daemon keeps the length, the sum of the bytes and a salted hash of each forgotten text. The
-  hash is a fast one by the owner's choice, and README.md warns of what it gives away.
+- A command is new to an `allow` if its hook began after it, whatever the clock says. One that began
+  earlier stays out, even if it comes later in a spool or in a journal that's put back.
+- An `allow` that fails may still take effect. Run it again to be sure: it then succeeds, or says that
+  the text isn't forgotten.
+- The daemon keeps the length, the sum of the bytes and a salted hash of each forgotten text, even
+  once it's allowed. The hash is a fast one by the owner's choice, and README.md warns of what it
+  gives away.
 - Forgetting leaves a command's session, number and exit status in the journal. It replaces files,
   and doesn't overwrite the disk's freed blocks or reach backups.
 - A blank command isn't recorded, and nor is a line that bash keeps out of its own history, as with
