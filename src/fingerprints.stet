@@ -1,7 +1,7 @@
 // Recognizes a forgotten text without keeping it.
 import json { Json }
 import sha256 { Sha256 }
-import ./events { Command }
+import ./events { AllowNumber, Command }
 
 pub type Salt = [u8; 16]
 type TextSize = Int where 1 <= it <= 1 << 48
@@ -12,6 +12,9 @@ pub data Fingerprint {
   byte_sum: u8,
   salt: Salt,
   digest: [u8; 32],
+  // The `allow` that lifted it. It's kept after that, so that a late spool can't bring back an
+  // earlier command.
+  lifted_by: AllowNumber? = none,
 }
 
 pub Fingerprint is Json { is_saved = true }
@@ -62,6 +65,12 @@ pub fn Fingerprint.is_in(self, text: [u8]) -> Bool {
   false
 }
 
+fn Fingerprint.applies_to(self, command: Command) -> Bool {
+  lifted_by = @lifted_by else return true
+  last_allow = command.last_allow else return true
+  last_allow < lifted_by
+}
+
 // A text may have been quoted for the shell. A folder's name is saved with the command, so it has
 // to be free of the text too, even as tab completion spells it.
 pub fn is_forgotten(command: Command, forgotten: [Fingerprint]) -> Bool {
@@ -70,9 +79,27 @@ pub fn is_forgotten(command: Command, forgotten: [Fingerprint]) -> Bool {
   unquoted = command.text.bytes.filter(byte => byte is not '\\' | '\'' | '"')
   folder = if command.folder.ends_with("/") { command.folder } else { command.folder + "/" }
   forgotten.any(print => {
-    print.is_in(command.text)
-      or (unquoted.size < command.text.size and print.is_in(unquoted))
-      or print.is_in(folder)
+    print.applies_to(command)
+      and (print.is_in(command.text)
+        or (unquoted.size < command.text.size and print.is_in(unquoted))
+        or print.is_in(folder))
+  })
+}
+
+// Says whether this is of just that text, and hasn't been lifted.
+pub fn Fingerprint.forgets(self, secret: [u8]) -> Bool {
+  @lifted_by is none and @size == secret.size and @is_in(secret)
+}
+
+pub fn last_allow(prints: [Fingerprint]) -> AllowNumber? {
+  prints.filter_map(print => print.lifted_by).max()
+}
+
+// Returns the fingerprints as they are once the text is allowed.
+pub fn lift(prints: [Fingerprint], secret: [u8]) -> List<Fingerprint> {
+  number = (last_allow(prints) else 0) + 1
+  prints.map(print => {
+    if print.forgets(secret) { Fingerprint { ..print, lifted_by: number } } else { print }
   })
 }
 

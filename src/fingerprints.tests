@@ -1,4 +1,5 @@
 import codec
+import ./events { Id }
 
 const salt: Salt = [7; 16]
 
@@ -31,4 +32,29 @@ test "a search by fingerprint agrees with a search by text" (
 ) {
   secret = spelled([first] + rest.first_items(4))
   expect Fingerprint.of(secret, salt).is_in(spelled(text)) == spelled(text).contains(secret)
+}
+
+// Returns a command that begins while these are the fingerprints.
+fn begun_under(prints: [Fingerprint], text: Str) -> Command {
+  id = Id { session: 7, number: 1 }
+  Command { id, at: Moment.epoch(), folder: "/", text, last_allow: last_allow(prints) }
+}
+
+test "lifting a text lets in the commands that begin later, and no others" {
+  both = [Fingerprint.of("make", salt), Fingerprint.of("make deploy", salt)]
+  one = lift(both, "make")
+  expect not is_forgotten(begun_under(one, "make test"), one)
+  expect is_forgotten(begun_under(both, "make test"), one)
+  expect is_forgotten(begun_under(one, "make deploy"), one)
+
+  neither = lift(one, "make deploy")
+  expect not is_forgotten(begun_under(neither, "make deploy"), neither)
+  expect not is_forgotten(begun_under(one, "make test"), neither)
+  expect is_forgotten(begun_under(one, "make deploy"), neither)
+}
+
+test "only the exact text lifts a fingerprint, and it lifts every copy" {
+  prints = [Fingerprint.of("make", salt), Fingerprint.of("make", [8; 16])]
+  expect lift(prints, each("Make", "mak", "make test", "ekam")) == prints
+  expect not lift(prints, "make").any(print => print.forgets("make"))
 }

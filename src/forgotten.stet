@@ -28,7 +28,7 @@ pub fn add(place: Home, secret: Secret) {
   }
 
   var prints = read(place)
-  if not prints.any(print => print.size == secret.size and print.is_in(secret)) {
+  if not prints.any(print => print.forgets(secret)) {
     var salt: Salt = [0; 16]
     for edit byte in salt { byte = u8(Random.below(256)) }
     prints.push(Fingerprint.of(secret, salt))

@@ -9,7 +9,7 @@ pub type History {
   settled: Size = 0,
   // A status is kept apart from its command, since it may arrive first.
   pub readonly statuses: Map<Id, u8> = Map(),
-  // No command that matches one of these is let in.
+  // No command that matches one of these is let in, unless it began after that one was lifted.
   pub readonly forgotten: List<Fingerprint>,
   ids: Set<Id> = Set(),
 }
