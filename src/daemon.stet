@@ -126,5 +126,10 @@ fn Daemon.answer(edit self, request: Request) -> Reply {
     :list(listing) => :runs(@store.history.latest_runs(listing.session, listing.limit))
     :sessions => :sessions(@store.history.sessions())
     :forget(secret) => :forgot(@store.forget(secret))
+    :allow(secret) => if @store.allow(secret) {
+      :allowed
+    } else {
+      :failed("that text isn't forgotten")
+    }
   }
 }

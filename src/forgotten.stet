@@ -34,5 +34,17 @@ pub fn add(place: Home, secret: Secret) {
     prints.push(Fingerprint.of(secret, salt))
   }
 
+  save(place, prints)
+}
+
+// Returns false, and changes nothing, if the text isn't forgotten.
+pub fn lift(place: Home, secret: Secret) -> Bool {
+  prints = read(place)
+  if not prints.any(print => print.forgets(secret)) { return false }
+  save(place, fingerprints.lift(prints, secret))
+  true
+}
+
+fn save(place: Home, prints: [Fingerprint]) {
   io.save(place.forgotten(), prints.map(print => records.encode(print)).join(""))
 }

@@ -18,6 +18,7 @@ const every_command: List<Text> = [
   "list",
   "sessions",
   "forget make",
+  "allow make",
   "start --session 7 --number 2 --folder /",
   "finish --session 7 --number 2 --status 0",
 ]
@@ -98,7 +99,7 @@ test "the daemon tells another user nothing, and takes nothing from them" {
     journal = read_file("keep/journal")
     expect journal?.count("make") == 1
 
-    for question in ["suggest", "search", "list", "sessions", "forget make"] {
+    for question in ["suggest", "search", "list", "sessions", "forget make", "allow make"] {
       expect run_command(question)
         == CommandResult { exit_code: 1, stderr: "histkeep: the connection was lost\n" }
     }
@@ -116,7 +117,7 @@ test "a client sends nothing to another user's daemon" {
     enter(7, 1, "/", "make")
     journal = read_file("keep/journal")
 
-    for question in ["suggest", "search", "list", "sessions", "forget make"] {
+    for question in ["suggest", "search", "list", "sessions", "forget make", "allow make"] {
       expect run_visited(question)
         == CommandResult { exit_code: 1, stderr: "histkeep: the daemon is another user's\n" }
     }
@@ -157,7 +158,7 @@ test "every command that needs the folder refuses a relative one, and creates no
     names_before = count_names()
 
     // With no input, `start` has nothing to record and `forget` has no text, but they still say so.
-    for command in every_command[1..] + ["forget", "serve"] {
+    for command in every_command[1..] + ["forget", "allow", "serve"] {
       for input in ["echo hunter2", ""] {
         expect run_command("{name}={value} {command}", input) == relative_refusal(name)
       }

@@ -9,6 +9,7 @@ import unix { Terminal }
 import ./client
 import ./daemon
 import ./events { Command, Exit, Id, Number, Session }
+import ./fingerprints
 import ./folders
 import ./forgotten { Secret }
 import ./history { Run, SessionSummary }
@@ -36,6 +37,7 @@ type Action =
   | list(ListOptions)  // print the latest commands
   | sessions  // print a line for each terminal
   | forget(text: cli.AnyText?)  // erase the commands that contain a text, which it can ask for
+  | allow(text: cli.AnyText?)  // record a forgotten text again from now on, which it can ask for
   | bash_hook  // print the prompt hooks for bash
   | new_session  // for a hook: print a number for a new terminal
   | start(StartOptions)  // for a hook: report the command that's on standard input
@@ -107,7 +109,10 @@ fn perform(action: Action) {
     :search(words, options) => search_for(words, options)
     :list(options) => list(options)
     :sessions => sessions()
-    :forget(text) => forget(text?.text() else ask_for_secret())
+    :forget(text) =>
+      forget(text?.text() else ask_for_secret("Text to forget: ", "nothing was forgotten"))
+    :allow(text) =>
+      allow(text?.text() else ask_for_secret("Text to allow: ", "nothing was allowed"))
     :bash_hook => io.write_stdout(bash_hook)
     :new_session => Console.print("{Random.below(events.id_limit)}")
     :start(options) => start(options)
@@ -197,10 +202,17 @@ fn forget(text: Str) {
   )
 }
 
+fn allow(text: Str) {
+  secret = Secret.of(text) else fail error.other("the text to allow can't be blank")
+  reply = ask(:allow(secret))
+  if reply is not :allowed { fail refusal(reply) }
+  Console.print("That text will be recorded from now on.")
+}
+
 // This keeps the text off the command line, and so out of the shell's own history.
-fn ask_for_secret() -> Text {
+fn ask_for_secret(prompt: LogLine, if_canceled: LogLine) -> Text {
   if not Terminal.is_terminal(:input) { return read_text_input() }
-  typed = terminal.read_secret("Text to forget: ") else fail error.other("nothing was forgotten")
+  typed = terminal.read_secret(prompt) else fail error.other(if_canceled)
   system.decode_file_name(typed)
 }
 
@@ -212,7 +224,9 @@ fn start(options: StartOptions) {
 
   id = Id { session: options.session, number: options.number }
   folder = current_folder(options.folder) else fail error.other("it needs --folder or $PWD")
-  client.report(Home.open(), :started(Command { id, at, folder, text }))
+  place = Home.open()
+  last_allow = fingerprints.last_allow(forgotten.read(place))
+  client.report(place, :started(Command { id, at, folder, text, last_allow }))
 }
 
 fn finish(options: FinishOptions) {

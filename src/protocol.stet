@@ -13,6 +13,7 @@ pub type Request =
   | list(Listing)
   | sessions
   | forget(Secret)
+  | allow(Secret)
 
 pub data Listing { session: Session?, limit: Size }
 
@@ -23,6 +24,7 @@ pub type Reply =
   | runs(List<Run>)
   | sessions(List<SessionSummary>)
   | forgot(commands: Int)
+  | allowed
   | failed(Text)
 
 pub Request is Json

@@ -118,6 +118,16 @@ pub fn Store.forget(edit self, secret: Secret) -> Int {
   removed
 }
 
+// Returns false if the text isn't forgotten.
+pub fn Store.allow(edit self, secret: Secret) -> Bool {
+  bookmark = @bookmark.take()
+  is_lifted = forgotten.lift(@place, secret)
+
+  // The history only takes on other fingerprints by being loaded again.
+  @bookmark = if is_lifted { @open_journal().into_bookmark() } else { bookmark }
+  is_lifted
+}
+
 fn Store.open_journal(edit self, always_rewrite: Bool = false) -> io.Appender {
   var journal = io.open_appender(@place.journal(), @bookmark.take(), lock_wait)
   if journal.change is :same and not always_rewrite { return journal }

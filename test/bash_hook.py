@@ -204,6 +204,19 @@ def check_failed_search():
             same(shell.lines_after("fox\x02" + ALT_W, ALT_W), ["fo|x", "echo red fox|"])
 
 
+def check_allowing():
+    """The text isn't shown as it's typed, and a shell that's already open records it at once."""
+    with running_daemon("allowed"), fresh_shell(":") as first, fresh_shell(":") as second:
+        subprocess.run(["histkeep", "forget", "fox"], check=True, capture_output=True)
+        second.enter("echo blue fox")
+        os.write(first.terminal, b"histkeep allow\r")
+        first.read_until(lambda shown: b"Text to allow: " in shown)
+        shown = first.enter("fox")
+        assert b"That text will be recorded from now on." in shown and b"fox" not in shown, shown
+        second.enter("echo red fox")
+        same(second.lines_after("fox" + ALT_W, ALT_W), ["echo red fox|", "fox|"])
+
+
 def check_shared_history(first, second):
     """Each shell reads the other's lines at every prompt, and mustn't report them as its own."""
     first.enter("echo first")
@@ -651,6 +664,7 @@ def check_own_history(seed):
 check_searches()
 check_search_order()
 check_failed_search()
+check_allowing()
 
 with running_daemon("keep"):
     check_read_only_variables()  # This comes first, since Alt-S draws on all that's been recorded.

@@ -78,7 +78,7 @@ stop_daemon
 # A relative HISTKEEP_DIR is refused, and leaves nothing in the working folder.
 mkdir first second third
 for folder in keep '~/keep'; do
-  for command in list sessions suggest search forget serve 'start --session 7 --number 9' \
+  for command in list sessions suggest search forget allow serve 'start --session 7 --number 9' \
     'finish --session 7 --number 9 --status 0'
   do
     said=$(cd first; echo make | HISTKEEP_DIR=$folder timeout 60 "$PROGRAM" $command 2>&1 || echo "exit $?")

@@ -1,0 +1,131 @@
+// Allowing a text that was forgotten.
+import server/scenarios {
+  CommandResult, checkpoint, count_writes_containing, kill, read_file, run_command, start_command,
+  wait, write_file,
+}
+import ./machine { enter, listed, output_of, start_daemon, with_daemon }
+
+with scenarios
+
+fn allowed() -> CommandResult {
+  CommandResult { stdout: "That text will be recorded from now on.\n" }
+}
+
+fn not_forgotten() -> CommandResult {
+  CommandResult { exit_code: 1, stderr: "histkeep: that text isn't forgotten\n" }
+}
+
+fn forget(text: Str) { expect run_command("forget", text).exit_code == 0 }
+fn allow(text: Str) { expect run_command("allow", text) == allowed() }
+
+test "an allowed text is recorded, suggested and found, even if the daemon was down" {
+  with_daemon(() => {
+    enter(1, 1, "/work", "make test")
+    enter(1, 2, "/work", "ls")
+    forget("make")
+    expect run_command("allow make") == allowed()
+    enter(1, 3, "/work", "make install")
+    expect listed() == ["1 0 /work ls", "1 0 /work make install"]
+    expect output_of("suggest make") == ["make install"]
+    expect run_command("search make --null") == CommandResult { stdout: "make install\0" }
+
+    kill()
+    enter(1, 4, "/work", "make docs")
+    for _ in 0..2 {
+      start_daemon()
+      expect listed() == ["1 0 /work ls", "1 0 /work make install", "1 0 /work make docs"]
+    }
+  })
+}
+
+test "a command that also has another forgotten text is still left out" {
+  with_daemon(() => {
+    for text in ["make", "make deploy", "hunter2"] { forget(text) }
+    allow("make")
+    if each(false, true) { kill() }
+    enter(1, 1, "/work", "make test")
+    enter(1, 2, "/work", "make deploy prod")
+    enter(1, 3, "/work", "make PASS=hunter2")
+    start_daemon()
+    expect listed() == ["1 0 /work make test"]
+    expect count_writes_containing("deploy") == 0 and count_writes_containing("hunter2") == 0
+  })
+}
+
+test "only the exact text can be allowed, only once, and only with the daemon running" {
+  with_daemon(() => {
+    expect run_command("allow make") == not_forgotten()
+    expect read_file("keep/forgotten") is none
+
+    forget("make")
+    saved = read_file("keep/forgotten")
+    for text in ["Make", "mak", "'make test'"] {
+      expect run_command("allow {text}") == not_forgotten()
+    }
+
+    blank = CommandResult { exit_code: 1, stderr: "histkeep: the text to allow can't be blank\n" }
+    expect run_command("allow ' '") == blank and run_command("allow", "\n") == blank
+    kill()
+    result = run_command("allow make")
+    expect result.exit_code == 1 and result.stderr.contains("can't reach the daemon")
+
+    start_daemon()
+    enter(1, 1, "/work", "make test")
+    expect listed() == [] and read_file("keep/forgotten") == saved
+    expect run_command("allow make") == allowed()
+    expect run_command("allow make") == not_forgotten()
+  })
+}
+
+test "one allow is enough, and the text can be forgotten and allowed again" {
+  with_daemon(() => {
+    for _ in 0..2 { forget("make") }
+    expect run_command("allow", "make\n") == allowed()
+    enter(1, 1, "/work", "make test")
+    expect output_of("forget make") == ["Forgot 1 command. That text won't be recorded again."]
+    enter(1, 2, "/work", "make all")
+    expect listed() == []
+
+    allow("make")
+    enter(1, 3, "/work", "make docs")
+    expect listed() == ["1 0 /work make docs"]
+  })
+}
+
+test "a text is allowed in a folder's name and without its quotes" {
+  with_daemon(() => {
+    for text in ["/work/acme/", `pa$$word`] { forget(text) }
+    for text in ["/work/acme/", `pa$$word`] { allow(text) }
+    enter(1, 1, "/work/acme/src", "ls")
+    enter(1, 2, "/work", `echo pa\$\$word`)
+    expect listed() == ["1 0 /work/acme/src ls", `1 0 /work echo pa\$\$word`]
+  })
+}
+
+test "at a terminal, the text to allow is asked for, and isn't shown, logged or saved" {
+  with_daemon(() => {
+    since = checkpoint()
+    forget("hunter2")
+    process = start_command("allow", has_terminal: true)
+    wait(1s)
+    process.type_text("hunter2\r")
+    expect process.wait_for_exit(5s) == 0
+    expect process.terminal_output().contains("Text to allow: ")
+    expect not process.terminal_output().contains("hunter2")
+    expect run_command("allow hunter2") == not_forgotten()
+    expect count_writes_containing("hunter2") == 0 and not since.was_logged("hunter2")
+  })
+}
+
+test "a text that an earlier build forgot can be allowed" {
+  print = `60ed1f98 {"size":7,"byte_sum":200,"salt":"Yn8nHHXu08PS/H+hLGH1dw==","digest":"YYtZM6oVgyjWZrHrg9gO3eUzeVaMJgEEx2zZCMEhfpA="}`
+
+  with_daemon(() => {
+    kill()
+    write_file("keep/forgotten", "{print}\n")
+    start_daemon()
+    allow("hunter2")
+    enter(1, 1, "/work", "login hunter2")
+    expect listed() == ["1 0 /work login hunter2"]
+  })
+}
