@@ -129,3 +129,19 @@ test "a text that an earlier build forgot can be allowed" {
     expect listed() == ["1 0 /work login hunter2"]
   })
 }
+
+test "a running daemon goes on recording while the fingerprints are damaged" {
+  with_daemon(() => {
+    for text in ["make", "hunter2"] { forget(text) }
+    is_allowed = each(false, true)
+    if is_allowed { allow("make") }
+    write_file("keep/forgotten", "damaged\n")
+    enter(1, 1, "/work", "ls")
+    enter(1, 2, "/work", "make")
+    enter(1, 3, "/work", "login hunter2")
+    expect listed().join(", ")
+      == if is_allowed { "1 0 /work ls, 1 0 /work make" } else { "1 0 /work ls" }
+    expect run_command("allow hunter2")
+      == CommandResult { exit_code: 1, stderr: "histkeep: \"/here/keep/forgotten\" is damaged\n" }
+  })
+}

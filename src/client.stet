@@ -5,13 +5,27 @@ import net
 import streams
 import system
 import tasks
-import ./events { Event }
+import ./events { AllowNumber, Event }
+import ./fingerprints
+import ./forgotten
 import ./home { Home }
 import ./protocol { Reply, Request }
 import ./spool
 
 // How long a prompt waits for the daemon.
 const hook_patience = 250ms
+
+// Returns the number to mark a command with as it begins.
+pub fn last_allow(place: Home) -> AllowNumber? {
+  prints = forgotten.read(place) catch unreadable {
+    // A daemon that has the fingerprints in memory can go on recording without their file.
+    reply = ask(place, :last_allow, hook_patience) catch _ { fail unreadable }
+    :last_allow(number) = reply else fail unreadable
+    return number
+  }
+
+  fingerprints.last_allow(prints)
+}
 
 // Hands an event to the daemon, or else leaves it in the spool. A daemon that was only slow gets it
 // both ways.

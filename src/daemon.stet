@@ -6,6 +6,7 @@ import json
 import net
 import sockets
 import tasks
+import ./fingerprints
 import ./home { Home }
 import ./protocol { Reply, Request }
 import ./ranking
@@ -131,5 +132,6 @@ fn Daemon.answer(edit self, request: Request) -> Reply {
     } else {
       :failed("that text isn't forgotten")
     }
+    :last_allow => :last_allow(fingerprints.last_allow(@store.history.forgotten))
   }
 }

@@ -9,7 +9,6 @@ import unix { Terminal }
 import ./client
 import ./daemon
 import ./events { Command, Exit, Id, Number, Session }
-import ./fingerprints
 import ./folders
 import ./forgotten { Secret }
 import ./history { Run, SessionSummary }
@@ -225,7 +224,7 @@ fn start(options: StartOptions) {
   id = Id { session: options.session, number: options.number }
   folder = current_folder(options.folder) else fail error.other("it needs --folder or $PWD")
   place = Home.open()
-  last_allow = fingerprints.last_allow(forgotten.read(place))
+  last_allow = client.last_allow(place)
   client.report(place, :started(Command { id, at, folder, text, last_allow }))
 }
 

@@ -1,6 +1,6 @@
 // A connection carries one request and its reply, each as a line of JSON.
 import json { Json }
-import ./events { Event, Session }
+import ./events { AllowNumber, Event, Session }
 import ./forgotten { Secret }
 import ./history { Run, SessionSummary }
 import ./ranking { Query }
@@ -14,6 +14,7 @@ pub type Request =
   | sessions
   | forget(Secret)
   | allow(Secret)
+  | last_allow
 
 pub data Listing { session: Session?, limit: Size }
 
@@ -25,6 +26,7 @@ pub type Reply =
   | sessions(List<SessionSummary>)
   | forgot(commands: Int)
   | allowed
+  | last_allow(AllowNumber?)
   | failed(Text)
 
 pub Request is Json
