@@ -1,9 +1,9 @@
 // Allowing a text that was forgotten.
 import server/scenarios {
-  CommandResult, checkpoint, count_writes_containing, kill, read_file, run_command, start_command,
-  wait, write_file,
+  CommandResult, checkpoint, count_files_containing, count_writes_containing, day, kill, move_clock,
+  read_file, run_command, start_command, wait, write_file,
 }
-import ./machine { enter, listed, output_of, start_daemon, with_daemon }
+import ./machine { enter, listed, output_of, spool_text, start_daemon, with_daemon, with_machine }
 
 with scenarios
 
@@ -143,5 +143,56 @@ test "a running daemon goes on recording while the fingerprints are damaged" {
       == if is_allowed { "1 0 /work ls, 1 0 /work make" } else { "1 0 /work ls" }
     expect run_command("allow hunter2")
       == CommandResult { exit_code: 1, stderr: "histkeep: \"/here/keep/forgotten\" is damaged\n" }
+  })
+}
+
+test "no late spool or journal brings a forgotten command back, however the clock is set" {
+  with_machine(() => {
+    enter(1, 1, "/work", "login hunter2")
+    enter(1, 2, "/work", "ls")
+    late = spool_text()
+    start_daemon()
+    forget("hunter2")
+
+    move_clock(day * each(-1, 0, 1))
+    allow("hunter2")
+    move_clock(day * each(-1, 0, 1))
+    write_file(each("keep/spool", "keep/journal"), late)
+    enter(1, 3, "/work", "echo hunter2")
+    if each(false, true) { start_daemon() }
+    expect listed().sorted() == ["1 0 /work echo hunter2", "1 0 /work ls"]
+    expect count_files_containing("login") == 0
+  })
+}
+
+test "a command from after one allow stays forgotten after the next" {
+  with_daemon(() => {
+    forget("make")
+    allow("make")
+    kill()
+    enter(1, 1, "/work", "make test")
+    late = spool_text()
+    start_daemon()
+    forget("make")
+    allow("make")
+    write_file("keep/spool", late)
+    expect listed() == [] and count_files_containing("make") == 0
+  })
+}
+
+// Every other test reads what the same build wrote, and so can't see a change of format.
+test "files that were written after an allow are read" {
+  lines: [Str] = [
+    `af81f351 {"started":{"id":{"session":1,"number":1},"at":"2027-01-07T08:13:17.835850Z","folder":"/work","text":"make old"}}`,
+    `6da88745 {"started":{"id":{"session":1,"number":2},"at":"2027-01-07T08:13:18.848090Z","folder":"/work","text":"make new","last_allow":1}}`,
+  ]
+  print = `f6fd18c2 {"size":4,"byte_sum":158,"salt":"pDUIYUzjIFj7HsU9CXUMKw==","digest":"Pym03PecVsJlrotgJTthw6hAjrFejFhsl681JtG+G/g=","lifted_by":1}`
+
+  with_daemon(() => {
+    kill()
+    write_file("keep/spool", lines.join("\n") + "\n")
+    write_file("keep/forgotten", "{print}\n")
+    start_daemon()
+    expect listed() == ["1 - /work make new"]
   })
 }

@@ -1,6 +1,6 @@
 import server/scenarios {
   count_files_containing, kill, main_host, power_loss, program_is_running, read_file, remove_file,
-  set_disk_fault, start, write_file, checkpoint,
+  run_command, set_disk_fault, start, write_file, checkpoint,
 }
 import ./machine {
   enter, listed, output_of, spool_text, report_start, start_daemon, with_daemon, with_machine,
@@ -123,47 +123,69 @@ type Step =
   | run_into_lost_spool(Word)  // The spool is taken away, and may come back later.
   | bring_back_spools
   | forget(Word)
+  | allow(Word)
   | stop
   | cut_power
   | restart
 
 type Steps = List<Step> where it.size <= 12
 
-// The model is a list of what was run, and a list of what was forgotten.
-test "any mix of spools, restarts and forgetting leaves each other command once" (steps: Steps) {
+// The model is a list of what was run, a set of what's lost for good, and the forgotten words.
+fn check_steps(steps: [Step]) {
   with_daemon(() => {
-    var ran = List<Text>(), missing = List<Text>(), secrets = List<Word>(), old_spools = ""
+    var ran = List<Text>(), lost = Set<Text>(), secrets = List<Word>(), old_spools = ""
     for index, step in steps + [:bring_back_spools, :restart] {
       match step {
         :run(word) => {
           enter(7, index + 1, "/", "{index.zero_pad(2)} {word.name}")
-          ran.push("7 0 / {index.zero_pad(2)} {word.name}")
+          ran.push("{index.zero_pad(2)} {word.name}")
         }
         :run_into_lost_spool(word) => {
           if program_is_running() { kill() }
           before = spool_text()
           enter(7, index + 1, "/", "{index.zero_pad(2)} {word.name}")
-          missing.push("7 0 / {index.zero_pad(2)} {word.name}")
+          ran.push("{index.zero_pad(2)} {word.name}")
           old_spools.add(spool_text())
           write_file("keep/spool", before)
         }
-        :bring_back_spools => {
-          write_file("keep/spool", spool_text() + old_spools)
-          ran.append(replace(edit missing, []))
-        }
+        :bring_back_spools => write_file("keep/spool", spool_text() + old_spools)
         :forget(word) => {
           start_daemon()
           _ = output_of("forget {word.name}")
           secrets.push(word)
         }
+        :allow(word) => {
+          start_daemon()
+          expect run_command("allow {word.name}").exit_code == if secrets.has(word) { 0 } else { 1 }
+          secrets.retain(other => other != word)
+        }
         :stop => if program_is_running() { kill() }
         :cut_power => power_loss()
         :restart => start_daemon()
       }
+
+      lost.extend(ran.filter(text => secrets.any(word => text.contains(word.name))))
     }
 
-    expect listed()
-      == ran.filter(line => not secrets.any(word => line.contains(word.name))).sorted()
+    expect listed() == ran.filter(text => not lost.has(text)).map(text => "7 0 / {text}")
     for word in secrets { expect count_files_containing(word.name) == 0 }
+    for text in lost { expect count_files_containing(text) == 0 }
   })
+}
+
+test "any mix of spools, restarts and forgetting leaves each other command once" (steps: Steps) {
+  check_steps(steps)
+}
+
+// A drawn `allow` is seldom of a word that's forgotten, unless they all begin so.
+test "allowing keeps each new command once, and brings no old one back" (
+  first: Word,
+  steps: Steps,
+) {
+  check_steps(
+    Word.all.map(word => Step.run_into_lost_spool(word))
+      + Word.all.map(word => Step.forget(word))
+      + [Step.allow(first)]
+      + steps
+  )
 }
