@@ -1,9 +1,13 @@
 // Allowing a text that was forgotten.
+import tasks
 import server/scenarios {
   CommandResult, checkpoint, count_files_containing, count_writes_containing, day, kill, move_clock,
-  read_file, run_command, start_command, wait, write_file,
+  power_loss, read_file, run_command, set_disk_fault, start_command, wait, write_file,
 }
-import ./machine { enter, listed, output_of, spool_text, start_daemon, with_daemon, with_machine }
+import ./machine {
+  enter, is_accepted, kill_during, listed, output_of, report_start, spool_text, start_daemon,
+  with_daemon, with_machine,
+}
 
 with scenarios
 
@@ -194,5 +198,109 @@ test "files that were written after an allow are read" {
     write_file("keep/forgotten", "{print}\n")
     start_daemon()
     expect listed() == ["1 - /work make new"]
+  })
+}
+
+fn forget_two_texts() {
+  enter(1, 1, "/work", "make old")
+  enter(1, 2, "/work", "ls")
+  for text in ["make", "hunter2"] { forget(text) }
+}
+
+// The first try may have taken effect.
+fn allow_again(text: Str) {
+  expect [allowed(), not_forgotten()].has(run_command("allow", text))
+}
+
+fn check_only_make_is_allowed() {
+  enter(1, 3, "/work", "make new")
+  enter(1, 4, "/work", "login hunter2")
+  power_loss()
+  start_daemon()
+  expect listed("--session 1") == ["1 0 /work ls", "1 0 /work make new"]
+}
+
+test "an allow that didn't finish says so, and can be run again" {
+  with_daemon(() => {
+    forget_two_texts()
+    since = checkpoint()
+    set_disk_fault(each(:full, :error))
+    expect run_command("allow make").exit_code == 1
+    expect since.was_logged("a request failed") and not since.was_logged("make")
+    set_disk_fault(:ok)
+    allow("make")
+    check_only_make_is_allowed()
+  })
+}
+
+test "an allow that was killed at any point can be run again, and then outlasts a power failure" {
+  with_daemon(() => {
+    forget_two_texts()
+    kill_during(100, () => _ = run_command("allow make"))
+    start_daemon()
+    allow_again("make")
+    if each(false, true) { power_loss() }
+    check_only_make_is_allowed()
+  })
+}
+
+test "a command that's recorded after a killed allow outlasts a power failure" {
+  with_daemon(() => {
+    forget_two_texts()
+    kill_during(100, () => _ = run_command("allow make"))
+    start_daemon()
+    enter(1, 3, "/work", "make new")
+    recorded = listed()
+    power_loss()
+    start_daemon()
+    expect listed() == recorded
+  })
+}
+
+test "whatever fails, a text is allowed once that's reported, and nothing else changes" {
+  with_daemon(() => {
+    forget_two_texts()
+    (allowing, innocent) = simulate(
+      () => tasks.all(() => run_command("allow make"), () => report_start(2, 1, "/", "pwd"))
+    )
+
+    if allowing != allowed() {
+      if run_command("list").exit_code != 0 { start_daemon() }
+      allow_again("make")
+    }
+
+    check_only_make_is_allowed()
+    lines = listed("--session 2")
+    expect lines == ["2 - / pwd"] or (innocent.exit_code != 0 and lines == [])
+  })
+}
+
+test "of two terminals that allow a text at once, one succeeds, and a third's forget stands" {
+  with_daemon(() => {
+    forget("make")
+    (results, _) = simulate(
+      only: [],
+      () => tasks.all(
+        () => tasks.map_index(2, _ => run_command("allow make")),
+        () => forget("hunter2"),
+      ),
+    )
+
+    expect results.has(allowed()) and results.has(not_forgotten())
+    enter(1, 2, "/work", "ls")
+    check_only_make_is_allowed()
+  })
+}
+
+test "a command that began before an allow stays out, though the daemon only gets it afterwards" {
+  with_daemon(() => {
+    forget_two_texts()
+    set_disk_fault(:slow(1s))
+    (allowing, hook) =
+      tasks.all(() => run_command("allow make"), () => report_start(2, 1, "/", "make late"))
+    set_disk_fault(:ok)
+    expect allowing == allowed() and is_accepted(hook)
+    check_only_make_is_allowed()
+    expect listed("--session 2") == [] and count_writes_containing("make late") == 0
   })
 }
