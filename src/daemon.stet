@@ -114,6 +114,10 @@ fn Daemon.answer(edit self, request: Request) -> Reply {
     request is :forget(secret) and Store.forget(_, secret) returned _
   }
 
+  claim if succeeds and result is :allowed {
+    request is :allow(secret) and Store.allow(_, secret) returned true
+  }
+
   // An answer covers everything that the hooks have handed over, by either way.
   if request is not :record(_) { @store.catch_up() }
 

@@ -92,11 +92,25 @@ pub fn Fingerprint.forgets(self, secret: [u8]) -> Bool {
 }
 
 pub fn last_allow(prints: [Fingerprint]) -> AllowNumber? {
+  claim every print in prints { (print.lifted_by else 0) <= (result else 0) }
+  claim result is none or any print in prints { print.lifted_by == result }
+
   prints.filter_map(print => print.lifted_by).max()
 }
 
 // Returns the fingerprints as they are once the text is allowed.
 pub fn lift(prints: [Fingerprint], secret: [u8]) -> List<Fingerprint> {
+  // The text's own fingerprints get the next number, and nothing else changes.
+  claim result.size == prints.size
+  claim every i in 0..prints.size {
+    if prints[i].forgets(secret) {
+      result[i].lifted_by == (last_allow(prints) else 0) + 1
+        and Fingerprint { ..result[i], lifted_by: none } == prints[i]
+    } else {
+      result[i] == prints[i]
+    }
+  }
+
   number = (last_allow(prints) else 0) + 1
   prints.map(print => {
     if print.forgets(secret) { Fingerprint { ..print, lifted_by: number } } else { print }
@@ -124,4 +138,43 @@ pub proof fn is_never_mistaken(secret: [u8], salt: Salt, text: [u8]) {
   require secret.size > 0, not text.contains(secret), not has_collision(text, secret, salt)
 
   claim not Fingerprint.of(secret, salt).is_in(text)
+}
+
+// A text that's been forgotten can be allowed, and then it's no longer forgotten.
+pub proof fn can_be_lifted(prints: [Fingerprint], secret: [u8], salt: Salt) {
+  require secret.size > 0
+
+  claim Fingerprint.of(secret, salt).forgets(secret)
+  claim every print in lift(prints, secret) { not print.forgets(secret) }
+}
+
+// Allowing one text lifts no other, short of a collision.
+pub proof fn lifts_no_other(prints: [Fingerprint], secret: [u8], other: [u8], salt: Salt) {
+  require other.size > 0, prints.has(Fingerprint.of(other, salt))
+  require secret != other, not has_collision(secret, other, salt)
+
+  claim if lift(prints, secret) returns lifted { lifted.has(Fingerprint.of(other, salt)) }
+}
+
+// Only a fingerprint that hasn't been lifted keeps a new command out.
+pub proof fn new_command_gets_in(prints: [Fingerprint], command: Command) {
+  require command.last_allow == last_allow(prints)
+  require every print in prints {
+    if print.lifted_by is none { not is_forgotten(command, [print]) }
+  }
+
+  claim not is_forgotten(command, prints)
+}
+
+// Allowing a text removes no command, and brings back none that began earlier.
+pub proof fn lifting_spares_the_past(prints: [Fingerprint], secret: [u8], command: Command) {
+  claim if lift(prints, secret) returns lifted
+      and is_forgotten(command, prints) returns was_out
+      and is_forgotten(command, lifted) returns is_out {
+    if (command.last_allow else 0) <= (last_allow(prints) else 0) {
+      is_out == was_out
+    } else {
+      was_out or not is_out
+    }
+  }
 }

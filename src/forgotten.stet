@@ -39,6 +39,20 @@ pub fn add(place: Home, secret: Secret) {
 
 // Returns false, and changes nothing, if the text isn't forgotten.
 pub fn lift(place: Home, secret: Secret) -> Bool {
+  claim if succeeds {
+    last read returned prints and result == prints.any(print => print.forgets(secret))
+  }
+
+  claim if succeeds {
+    if result { io.save returned _ } else { io.save never called }
+  }
+
+  claim before io.save(_, saved, _) {
+    last read returned earlier and every print in fingerprints.lift(earlier, secret) {
+      saved.contains(records.encode(print))
+    }
+  }
+
   prints = read(place)
   if not prints.any(print => print.forgets(secret)) { return false }
   save(place, fingerprints.lift(prints, secret))

@@ -1,5 +1,5 @@
 // Merges the events from every terminal into one history.
-import ./events { Command, Event, Exit, Id, Session }
+import ./events { AllowNumber, Command, Event, Exit, Id, Session }
 import ./fingerprints { Fingerprint, Salt, is_forgotten }
 
 pub type History {
@@ -186,6 +186,20 @@ pub proof fn stays_forgotten(history: History, secret: Text, salt: Salt) {
 
   claim every command in history.commands { not has_text(command, secret) } by {
     // A command that had the text, in any of the three places, would match its fingerprint.
+    fingerprints.is_never_missed(secret, salt, command.text)
+    fingerprints.is_never_missed(secret, salt, unquoted_text(command))
+    fingerprints.is_never_missed(secret, salt, folder_with_slash(command))
+  }
+}
+
+// Once a text is allowed, only the commands that began after that can have it.
+pub proof fn past_stays_forgotten(history: History, secret: Text, salt: Salt, allow: AllowNumber) {
+  require secret.size > 0
+  require history.forgotten.has(Fingerprint { ..Fingerprint.of(secret, salt), lifted_by: allow })
+
+  claim every command in history.commands {
+    if has_text(command, secret) { command.last_allow is some(seen) and seen >= allow }
+  } by {
     fingerprints.is_never_missed(secret, salt, command.text)
     fingerprints.is_never_missed(secret, salt, unquoted_text(command))
     fingerprints.is_never_missed(secret, salt, folder_with_slash(command))

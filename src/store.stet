@@ -120,6 +120,11 @@ pub fn Store.forget(edit self, secret: Secret) -> Int {
 
 // Returns false if the text isn't forgotten.
 pub fn Store.allow(edit self, secret: Secret) -> Bool {
+  claim if succeeds and result { forgotten.lift(_, secret) returned true }
+
+  // The file may have changed, so the next request loads the history again.
+  claim if fails { @bookmark is none }
+
   bookmark = @bookmark.take()
   is_lifted = forgotten.lift(@place, secret)
 
