@@ -121,6 +121,20 @@ try:
     daemon = start_daemon()
     assert not has_secret()
     assert histkeep("list", "--limit", str(COUNT + 1)).count(b"\n") == COUNT - COUNT // 100 + 1
+
+    histkeep("allow", "hunter2")
+    daemon.kill()
+    daemon.wait()
+    write_spool()
+    histkeep("start", "--session", "0", "--number", "102", "--folder", "/", input=b"echo hunter2")
+    daemon = start_daemon()
+    assert histkeep("list", "--limit", str(COUNT + 1)).count(b"\n") == COUNT - COUNT // 100 + 2
+    assert histkeep("search", "--null", "hunter2") == b"echo hunter2\0"
+
+    assert histkeep("forget", input=pasted).startswith(b"Forgot 1 command.")
+    histkeep("allow", input=pasted)
+    histkeep("start", "--session", "0", "--number", "103", "--folder", "/", input=pasted)
+    assert histkeep("suggest", "--null", "cat") == pasted + b"\0"
 finally:
     daemon.kill()
     daemon.wait()
