@@ -76,7 +76,7 @@ None.
 - Control characters and bytes that aren't UTF-8 are printed as U+FFFD, except with `--null`.
 - A damaged line of the journal is skipped and logged, and stays until the next `forget`. One in the
   spool is dropped and logged. One in `forgotten` stops the daemon from starting and the hooks from
-  spooling commands, since its text could otherwise come back.
+  spooling commands, since its text could otherwise come back. `forget` and `allow` then fail.
 - The bash hooks keep the program that PATH gave when they were loaded, and the `HOME` and
   `XDG_STATE_HOME` of the next prompt. They follow a later change of `HISTKEEP_DIR`.
 - Only histkeep's own folder is checked for its owner and mode, and not those above it.

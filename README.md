@@ -24,10 +24,11 @@ down, commands wait in a spool file.
     histkeep list --limit 20     # time, session, exit status, folder and command
     histkeep sessions            # session, commands, first and last time, and last folder
     histkeep forget              # asks for a text, and erases every command that has it
+    histkeep allow               # asks for a forgotten text, and records it again from now on
 
 `forget` also takes the text as an argument or on standard input, but bash keeps an argument in its
-own history, which histkeep doesn't touch. **It's permanent:** a command that has the text is never
-recorded again. A command has a text if that's in any of these:
+own history, which histkeep doesn't touch. A command that has the text isn't recorded again, unless
+you allow it. A command has a text if that's in any of these:
 - the command as it's written;
 - the command with every backslash, single quote and double quote left out;
 - its folder's name, with a slash at the end.
@@ -37,8 +38,13 @@ So forgetting `pa$$word` erases `echo pa\$\$word`, and forgetting `/work/acme/` 
 every spelling: a text that itself has a backslash or a quote is found only as spelled, so forgetting
 `it's` leaves `echo 'it'\''s'`.
 
+**If you forgot a text by mistake, run `allow`.** It takes the text as `forget` does, and that has to be
+exactly what you forgot. Commands that you run from then on are recorded in every terminal, unless they
+have another forgotten text. Those that were erased or left out don't come back, even from a late
+spool. You can forget the text again, and allow it again.
+
 **Change a leaked password anyway.** Whoever gets the file `forgotten`, as from a backup, learns each
-text's length and can test guesses quickly.
+text's length and can test guesses quickly. That goes for a text that you've since allowed, too.
 
 A line that you keep out of bash's history, by `ignorespace`, `HISTIGNORE` or `set +o history`, is
 never recorded. Every other command is, even a repeat within the same second under `ignoredups` or
@@ -130,12 +136,17 @@ Ctrl-C, Ctrl-Z and a closed pipe (statuses 130, 148 and 141) count as neither su
 The proofs cover calls that return. They don't rule out a panic, and they trust Stet's library.
 
 **Proved of the history in memory:**
-- It never has a command twice. A new command is added unless it matches a forgotten text's
-  fingerprint, and adding one loses no other.
+- It never has a command twice. A new command is added unless a forgotten text's fingerprint keeps it
+  out, and adding one loses no other.
 - A status goes to its own command, the first one stands, and no other command's changes.
-- A history that has a text's fingerprint has no command that has the text, by the rule above.
+- A history that has a text's fingerprint has no command that has the text, by the rule above. Once
+  the text is allowed, the only ones that have it are marked as beginning after that.
 - Adding the same events to a history with one more fingerprint, which is how a text is forgotten,
   keeps every status and every command that doesn't have the text, short of a SHA-256 collision.
+- Allowing a text lifts all of its fingerprints, and no other text's, short of a collision. It keeps
+  out no command that was let in before, and lets in none that's marked as beginning earlier.
+- A lifted fingerprint keeps out no command that's marked with the latest `allow`. That a hook puts the
+  right mark on a command is only tested.
 
 **Proved of the ranking:**
 - Two histories with the same commands and statuses give the same ranking, whatever order those
@@ -147,7 +158,7 @@ The proofs cover calls that return. They don't rule out a panic, and they trust 
 
 **Proved of a search,** from the words and filters that the daemon is given to the hits that it finds:
 - It shows only commands that are in the history, have the words and have a run that counts, and none
-  twice. None matches a forgotten text's fingerprint. src/search_rules.stet restates the rules.
+  twice. None is one that a fingerprint keeps out. src/search_rules.stet restates the rules.
 - Each hit has its text's latest run that counts, that run's status, and the number that count.
 - They come in the ranking's order with no prefix, and a match is left out only if the limit is filled
   by better ones. Other words or filters never reorder those that remain.
@@ -157,13 +168,15 @@ The proofs cover calls that return. They don't rule out a panic, and they trust 
 say nothing of which file that is, of a crash or of another process.
 - An event or a fingerprint is encoded as one line, which decodes to the same value.
 - Handing over an event succeeds only if the daemon confirmed it, or it was added to the spool and
-  synced, or it matches a fingerprint. A hook reads the fingerprints after it opens the spool, and
-  spools no command that matches one.
+  synced, or a fingerprint keeps it out. A hook reads the fingerprints after it opens the spool, and
+  spools no command that they keep out.
 - The daemon confirms an event only after adding it to the history, unless it's a repeat or
   forgotten, and syncing any new line. It records each event that it decoded from the spool before
   emptying that, and loading leaves out no decoded event but repeats and forgotten commands.
 - It confirms a `forget` only after it has saved the fingerprints, with all the earlier ones that it
   read, and then rewritten the journal and emptied the spool.
+- It confirms an `allow` only if the text was forgotten, and after it has saved all the fingerprints
+  that it read, with that text's lifted. If the text wasn't forgotten, it doesn't save them.
 
 **Checked at run time:** that the folder is an absolute path, is yours and is closed to others, and
 that the other end of the socket is yours. It's proved that opening the folder fails without the
@@ -175,6 +188,8 @@ refusals are tested with a simulated second user, but not with a real one.
   journal, that a new fingerprint is saved and loaded, and that a rewritten journal has all the
   other commands and no forgotten text. These run the real program under simulated kills, power
   failures and full disks, and stall or kill a hook or a `forget` at each of its file operations.
+- That an `allow` takes effect at once, and lasts through kills, power failures and changes of the
+  clock. One is killed at each of its file operations.
 - Races between terminals: about 300 simulated runs of one or two, and about 150 of ten.
 - That a fingerprint's digest is a salted SHA-256, and that an earlier build's files can be read.
 - Which setting names the folder, and that a refused one creates nothing.
@@ -189,4 +204,5 @@ refusals are tested with a simulated second user, but not with a real one.
   process's arguments.
 
 With a million commands, a hook takes about 3 ms, a suggestion 0.1 to 0.3 s, a search 0.1 to 0.6 s,
-and starting or forgetting 2 to 3 s. The daemon then holds about 350 MB, after a peak of 630 MB.
+allowing about 1 s, and starting or forgetting 2 to 3 s. The daemon then holds about 350 MB, after a
+peak of 680 MB.

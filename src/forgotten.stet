@@ -1,5 +1,5 @@
-// The file that has a fingerprint of each forgotten text. Only the daemon writes it, and always as
-// a whole.
+// The file that has a fingerprint of each text that's ever been forgotten. Only the daemon writes
+// it, and always as a whole.
 import error
 import io
 import ./fingerprints { Fingerprint, Salt }

@@ -200,6 +200,7 @@ pub proof fn past_stays_forgotten(history: History, secret: Text, salt: Salt, al
   claim every command in history.commands {
     if has_text(command, secret) { command.last_allow is some(seen) and seen >= allow }
   } by {
+    // An earlier command that had the text, in any of the three places, would still be kept out.
     fingerprints.is_never_missed(secret, salt, command.text)
     fingerprints.is_never_missed(secret, salt, unquoted_text(command))
     fingerprints.is_never_missed(secret, salt, folder_with_slash(command))
