@@ -135,18 +135,24 @@ Ctrl-C, Ctrl-Z and a closed pipe (statuses 130, 148 and 141) count as neither su
 
 The proofs cover calls that return. They don't rule out a panic, and they trust Stet's library.
 
+A forgotten text is kept as a salted hash, called its *fingerprint*. A hook marks each command with the
+latest `allow` in the file `forgotten`, which is how the daemon tells that it began after that one.
+
 **Proved of the history in memory:**
-- It never has a command twice. A new command is added unless a forgotten text's fingerprint keeps it
-  out, and adding one loses no other.
+- It never has a command twice. A new command is added unless a fingerprint keeps it out, and adding
+  one loses no other.
 - A status goes to its own command, the first one stands, and no other command's changes.
-- A history that has a text's fingerprint has no command that has the text, by the rule above. Once
-  the text is allowed, the only ones that have it are marked as beginning after that.
-- Adding the same events to a history with one more fingerprint, which is how a text is forgotten,
-  keeps every status and every command that doesn't have the text, short of a SHA-256 collision.
-- Allowing a text lifts all of its fingerprints, and no other text's, short of a collision. It keeps
-  out no command that was let in before, and lets in none that's marked as beginning earlier.
-- A lifted fingerprint keeps out no command that's marked with the latest `allow`. That a hook puts the
-  right mark on a command is only tested.
+- While it has a text's fingerprint, none of its commands has that text, by the rule under "Running
+  it". Once the text is allowed, only commands that are marked as beginning later can have it.
+- Forgetting a text keeps every status, and every command that doesn't have the text.
+- Allowing a text leaves every other text forgotten. It removes no command, and brings back none that's
+  marked as beginning earlier.
+- An allowed text keeps out no command that's marked with the latest `allow` that the daemon knows of.
+
+These assume that no two texts have the same SHA-256. They also rely on two things that are only tested:
+- Forgetting and allowing load the history again, and the journal has to give back the same commands.
+- The hooks and the daemon have to agree on the latest `allow`. They may not if you change or remove
+  `forgotten` while the daemon runs, and new commands can then be silently left out. So stop it first.
 
 **Proved of the ranking:**
 - Two histories with the same commands and statuses give the same ranking, whatever order those
@@ -165,23 +171,27 @@ The proofs cover calls that return. They don't rule out a panic, and they trust 
 - Working out a folder's `.`, `..` and slashes, reading a TIME and splitting words are only tested.
 
 **Proved of the steps that save and load.** These stop at the calls that read and write a file, and
-say nothing of which file that is, of a crash or of another process.
+say nothing of which file that is, of a crash or of another process. An *event* is a hook's report of
+a command or of its status.
 - An event or a fingerprint is encoded as one line, which decodes to the same value.
 - Handing over an event succeeds only if the daemon confirmed it, or it was added to the spool and
   synced, or a fingerprint keeps it out. A hook reads the fingerprints after it opens the spool, and
   spools no command that they keep out.
-- The daemon confirms an event only after adding it to the history, unless it's a repeat or
-  forgotten, and syncing any new line. It records each event that it decoded from the spool before
-  emptying that, and loading leaves out no decoded event but repeats and forgotten commands.
-- It confirms a `forget` only after it has saved the fingerprints, with all the earlier ones that it
-  read, and then rewritten the journal and emptied the spool.
-- It confirms an `allow` only if the text was forgotten, and after it has saved all the fingerprints
-  that it read, with that text's lifted. If the text wasn't forgotten, it doesn't save them.
+- The daemon confirms an event only after adding it to the history and syncing its line, unless it's a
+  repeat or forgotten.
+- It records each event that it could decode from the spool before it empties the spool. Loading leaves
+  out no event that it could decode, but for repeats and forgotten commands.
+- It confirms a `forget` only after it has saved all the earlier fingerprints again, and then rewritten
+  the journal and emptied the spool. That it saves the new text's fingerprint with them, and that the
+  text is then gone from the files, is only tested.
+- It confirms an `allow` only if the text was forgotten, and only after saving all the fingerprints,
+  with that text's noted as allowed. If the text wasn't forgotten, it saves no fingerprint. That
+  nothing else in the saved file still keeps the text out is only tested.
 
-**Checked at run time:** that the folder is an absolute path, is yours and is closed to others, and
-that the other end of the socket is yours. It's proved that opening the folder fails without the
-first three checks, and that no request is sent and no connection taken on without the last. The
-refusals are tested with a simulated second user, but not with a real one.
+**Checked at run time:** the folder has to be an absolute path, yours and closed to others, and the
+other end of the socket has to be yours. It's proved that the folder is opened, a request is sent or a
+connection is accepted only if it passes. The refusals are tested with a simulated second user, but not
+with a real one.
 
 **Only tested:**
 - What ends up in the files: that nothing is lost or recorded twice between socket, spool and
