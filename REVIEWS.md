@@ -78,3 +78,62 @@ I tried each of these. They look deliberate, or follow from a rule, but could hu
   names only `history -s`, comments and syntax errors.
 - **Forgotten texts slow every load.** With 100 and a million commands, starting took 7 s and forgetting
   8 s, where README.md gives 2 to 3 s. A suggestion during an `allow` timed out. No command was lost.
+
+## 2027-01-07, second review, at ec44d06
+
+The code hasn't changed since the review above, so I left its cases alone. With bash 5.2.15, I tried:
+- changing `PROMPT_COMMAND` after the hooks are loaded, and comparing ~/.bash_history with a plain bash's;
+- 400 random sessions of here-documents, substitutions, continued lines, expansion errors, Ctrl-C and
+  private lines, typed and pasted;
+- `ulimit`s, aliases for builtins, compatibility levels, a deleted folder and control bytes in commands;
+- tabs, editing keys, long pastes and pastes of several lines at `forget`'s prompt;
+- a daemon with a closed terminal or log, with its folder, socket or lock removed, with a journal that
+  can't grow, stopped through 5,000 hooks, and sent 60,000 requests, most of them broken.
+
+I found no bug in the daemon. Both bugs are in what the hooks do to bash, and histkeep's own history was
+right in both.
+
+### Bugs, worst first
+
+**6. Under `ignoredups`, saving a repeat makes the next command vanish from ~/.bash_history.** It takes a
+`history -a` that's typed, or that's put in `PROMPT_COMMAND` after the hooks, as by a line added to the
+end of ~/.bashrc.
+- Input: with `HISTCONTROL=ignoreboth` and the hooks loaded, set
+  `PROMPT_COMMAND="history -a; $PROMPT_COMMAND"`. Run `ls`, `ls`, `echo precious`, `echo b` and `exit`.
+- Right: ~/.bash_history has `echo precious`, as it does with no hooks (rule 10). README.md says that
+  a repeat may stay, but not that another command may go.
+- Seen: the file has `ls`, `ls`, `echo b` and `exit`, with no message. It happens after every repeat:
+  five rounds of `pwd`, `pwd` and `echo N` saved ten of `pwd` and no `echo`.
+- Also seen with no `PROMPT_COMMAND` of the user's, and the hooks last in ~/.bashrc: run `history -a`,
+  `history -a`, `echo precious`, `echo b` and `exit`. The file lacks `echo precious`.
+
+**7. A prompt command from before the hooks goes on running after it's cleared or replaced.** So bash
+saves lines that the user meant to keep off the disk.
+- Input: ~/.bashrc has `PROMPT_COMMAND='history -a'`, and then the hooks. Run `PROMPT_COMMAND=`, and load
+  the hooks again, as README.md says to. Run `: hunter2`, `history -c` and `exit`.
+- Right: ~/.bash_history has only `exit`, as it does with no hooks (rule 10).
+- Seen: it has `: hunter2`. The same happens without the second load, and after taking `history -a` out
+  of ~/.bashrc and sourcing that.
+- Also seen: change `PROMPT_COMMAND='PS1="old> "'` in ~/.bashrc to `new`, and source it. The prompt stays
+  `old> `. And a hook that's added only if `$PROMPT_COMMAND` lacks it runs twice at each prompt once
+  ~/.bashrc is sourced again.
+
+### For the owner to decide
+I tried each of these.
+- **With the hooks, a typing mistake can crash bash 5.2.15.** After `echo $(ls |)` and a few ordinary
+  commands, some with quotes, bash died in 28 of 100 shells, with an error from the allocator such as
+  `free(): invalid next size`. The fault is bash's own: valgrind shows a bad read under `bash --norc`.
+  But the hooks make it far likelier to be fatal. It killed none of 100 plain shells, and 1 and 3 of 100
+  with two other prompts that run commands.
+- **`unset HISTFILE` and `HISTFILE=/dev/null` don't keep a session private.** They're common ways to keep
+  one off the disk, and histkeep goes on recording. README.md lists the ways that do work, but doesn't
+  warn of these.
+- **Removing `journal` while the daemon is down doesn't clear the whole history,** though NOTES.md says
+  that it does. Commands in the spool are listed after the next start.
+- **`forget`'s prompt ignores the arrow keys unseen.** Mending `huner2` with three Lefts and a `t` says
+  `Forgot 0 commands. That text won't be recorded again.`, exits with 0 and leaves `hunter2`.
+- **A journal that can't grow stalls a long history.** With a million commands and a limit on the file's
+  size, each command's hooks took 0.5 s. After ten commands, `suggest` timed out and `list` took 13 s.
+  No command was lost, and with 100,000 every answer took under 0.2 s.
+- **More rare shell states lose commands,** like those of bug 5, though these print an error:
+  `BASH_XTRACEFD=1; set -x`, `unset PWD`, and a command of 140 KB under `set -a`.
