@@ -58,7 +58,10 @@ class Shell:
         shown = b""
         while not is_done(shown):
             assert select.select([self.terminal], [], [], 60)[0], shown
-            shown += os.read(self.terminal, 65536)
+            try:
+                shown += os.read(self.terminal, 65536)
+            except OSError:
+                raise AssertionError(f"bash died after {shown}") from None
         rest = shown.replace(self.complaint, b"")
         assert b"bash:" not in rest and b"histkeep:" not in rest, shown
         return shown
@@ -582,6 +585,16 @@ def check_every_reload():
         same(shell.recorded(), [("1", "", "false")])
 
 
+def check_typos():
+    """Whether bash survives these depends on how its memory is laid out, so many shells try them."""
+    lines = ["echo $(ls |)", "echo 'a b'", "x=$(fi)", 'echo "c d"', "cat <(ls |)", "(exit 3)"]
+    for index in range(20):
+        with fresh_shell(f"padding={'x' * 16 * index}") as shell:
+            shell.complaint = b"bash: syntax error"
+            same(b"".join(shell.enter(line) for line in lines).count(shell.complaint), 3)
+            same(shell.recorded(), [("0", "", "echo 'a b'"), ("0", "", 'echo "c d"'), ("3", "", "(exit 3)")])
+
+
 # Each is what's typed, what's listed if that differs, and the exit status.
 COMMON = [("echo a", None, 0), ("false", None, 1), ("(exit 3)", None, 3)]
 RARE = [
@@ -698,6 +711,7 @@ with running_daemon("keep"):
     check_relative_folder()
     check_loading_again()
     check_every_reload()
+    check_typos()
     for seed in range(int(os.environ.get("SESSIONS", 40))):
         check_random_session(seed)
         check_own_history(seed)
