@@ -14,6 +14,7 @@ import select
 import signal
 import subprocess
 import time
+import unittest.mock
 
 TOP = os.getcwd()
 PROMPT = b"ready> "
@@ -655,6 +656,40 @@ def check_random_session(seed):
         same(shell.recorded(), expected, f"session {seed} has {settings} and {prompts}: ")
 
 
+MISTAKES = ["ls |", "fi", "; ls", "ls &&", "do", "ls >", "ls ;;", "if true; then", "| ls"]
+SURROUNDINGS = [
+    "{} )", "echo $({})", "x=$({})", 'echo "$({})"', "cat <({})", "echo >({})", "echo ${{x-$({})}}", "echo $(: $({}))",
+]
+
+
+def check_any_typo(seed):
+    """Wherever a mistake is, typed or pasted, bash reports it, and every other command is recorded."""
+    draw = random.Random(seed)
+    settings = "; ".join([
+        f"padding=({'x' * draw.randrange(99)}{{0..{draw.randrange(99)}}})", "HISTCONTROL=ignoreboth",
+        draw.choice([":", SHARING, """PROMPT_COMMAND='title="$PWD"'"""]), draw.choice(BYSTANDERS),
+    ])
+
+    # With no cache of freed blocks, glibc notices damage beside any block that's freed.
+    with unittest.mock.patch.dict(os.environ, GLIBC_TUNABLES="glibc.malloc.tcache_count=0" * (seed % 2)):
+        opened = fresh_shell(settings)
+
+    with opened as shell:
+        shell.complaint, expected = b"bash: ", []  # Bash has several wordings for these.
+        for _ in range(5):
+            typo = draw.choice(SURROUNDINGS).format(draw.choice(MISTAKES))
+            is_paste = draw.random() < 0.5
+
+            # Even with no hooks, bash's history drops a quoted newline that's pasted after a typo.
+            commands = [("echo 'a b'", 0), ('echo "$(echo c)"', 0), ("(exit 3)", 3), ("echo 'a\nb'", 0)]
+            commands = draw.sample(commands[:3] if is_paste else commands, 2)
+            lines = [typo] + [text for text, _ in commands]
+            shown = shell.paste(lines) if is_paste else b"".join(shell.paste([line]) for line in lines)
+            assert b"syntax error" in shown, shown
+            expected += [(str(status), "", text.replace("\n", "\ufffd")) for text, status in commands]
+            same(shell.recorded(), expected, f"session {seed} has {settings} and {lines}: ")
+
+
 def check_own_history(seed):
     """Bash's history ends up as it does with no hooks, apart from what README.md says of ignoredups."""
     settings, prompts, _ = draw_session(random.Random(seed))
@@ -715,3 +750,4 @@ with running_daemon("keep"):
     for seed in range(int(os.environ.get("SESSIONS", 40))):
         check_random_session(seed)
         check_own_history(seed)
+        check_any_typo(seed)
