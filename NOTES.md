@@ -33,6 +33,7 @@ None.
 16. Once I'm told that a text is allowed, it keeps none of my new commands out until I forget it
     again, even if the daemon is down, killed or restarted.
 17. Allowing one text lifts no other, and removes no command.
+18. A typing mistake that bash survives without the hooks, it survives with them.
 
 ## Other rules
 - A command is known by its session and number. If two reports of one disagree, the first stands.

@@ -108,6 +108,10 @@ __histkeep_is_repeat() (
 # Runs at each prompt, before any hook that saves bash's history.
 __histkeep_finish() {
   local __histkeep_status=$? __histkeep_entry
+
+  # Expanding a substitution, even an empty one, puts bash's parser right after a typo. See below.
+  : $()
+
   if ((__histkeep_is_running)); then
     __histkeep_is_running=0
     __histkeep_report_status "$__histkeep_number" "$__histkeep_status"
@@ -179,6 +183,20 @@ __histkeep_next_offer() {
   READLINE_POINT=${#READLINE_LINE}
 }
 
+# After a syntax error in a substitution, such as `echo $(ls |)`, bash 5.2 has one too few on its stack
+# of open quotes. Until its parser is reset, each quote then damages the header of that stack's memory,
+# and bash aborts if it ever frees the block just before. No hook runs between the lines of a paste.
+#
+# So this moves the stack behind a block that's never freed. Bash leaks the words of a command that it
+# can't parse. A thousand of them fill the heap's gaps, and then a 20th open quote outgrows the stack.
+__histkeep_guard_parser() {
+  local - __histkeep_quotes __histkeep_words
+  builtin set +e -B
+  builtin printf -v __histkeep_quotes '"${-+%.0s' {1..19}
+  builtin printf -v __histkeep_words '%030d ' {1..1000}
+  builtin eval "$__histkeep_quotes\$($__histkeep_words '' |)"
+} 2> /dev/null
+
 # Puts the hooks around the user's own. On a second load, those may have removed or passed them.
 __histkeep_install() {
   local __histkeep_hook __histkeep_hooks=() __histkeep_moved=
@@ -216,6 +234,7 @@ if [[ $- == *i* ]]; then
     __histkeep_session=("$("$__histkeep_program" new-session)")
     __histkeep_number=0 __histkeep_is_running=0 __histkeep_mark=0
     __histkeep_repeats=() __histkeep_offers=()
+    if [[ ${BASH_VERSION-} == 5.2.* ]]; then __histkeep_guard_parser || :; fi
   fi
   __histkeep_install
 fi
