@@ -596,6 +596,16 @@ def check_typos():
             same(shell.recorded(), [("0", "", "echo 'a b'"), ("0", "", 'echo "c d"'), ("3", "", "(exit 3)")])
 
 
+def check_relative_path():
+    """A project's own bin/histkeep isn't given the commands that are run there."""
+    wrap_program("project/bin", "touch ~/impostor")
+    with fresh_shell("PATH=./bin:$PATH") as shell:
+        for line in ["cd project", "echo there", "cd .."]:
+            shell.enter(line)
+        same(shell.recorded(), [("0", "", "cd project"), ("0", "/project", "echo there"), ("0", "/project", "cd ..")])
+    assert not os.path.exists("impostor")
+
+
 # Each is what's typed, what's listed if that differs, and the exit status.
 COMMON = [("echo a", None, 0), ("false", None, 1), ("(exit 3)", None, 3)]
 RARE = [
@@ -747,6 +757,7 @@ with running_daemon("keep"):
     check_loading_again()
     check_every_reload()
     check_typos()
+    check_relative_path()
     for seed in range(int(os.environ.get("SESSIONS", 40))):
         check_random_session(seed)
         check_own_history(seed)
