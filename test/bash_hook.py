@@ -606,6 +606,27 @@ def check_relative_path():
     assert not os.path.exists("impostor")
 
 
+def check_any_path():
+    """However the program was found, every hook and key runs that one, from any folder."""
+    for folder in ["maze", "maze/bin", "maze/a", "maze/a/bin"]:
+        wrap_program(folder, "touch ~/impostor")
+    loadings = [(f"PATH={path}:$PATH", HOOKS) for path in ["./bin", "bin", "bin/../bin", "'~/bin'"]] + [
+        ("cd bin; PATH=:$PATH", HOOKS), ("cd bin; PATH=.:$PATH", HOOKS), ("cd app; PATH=../bin:$PATH", HOOKS),
+        ("PATH=./bin:$PATH; PWD=~/maze", HOOKS), ("PATH=./bin:$PATH; unset PWD", HOOKS),
+        ("PATH=./bin:$PATH; histkeep bash-hook > saved", "source ./saved"),
+        ("PATH=~/maze/bin:$PATH", 'eval "$(~/bin/histkeep bash-hook)"'),
+        ("PATH=/usr/bin:/bin", 'eval "$(bin/histkeep bash-hook)"'),
+    ]
+    for settings, hooks in loadings:
+        with fresh_shell(settings, hooks=hooks) as shell:
+            lines = ["cd ~/maze", "(exit 3) # in the maze", "cd a", "hash -r; PATH=.:$PATH"]
+            for keys in lines + ["(exit 3) # in the m" + ALT_S, "maze exit" + ALT_W]:
+                shell.enter(keys)
+            assert not os.path.exists("impostor"), f"{settings}; {hooks} ran another program"
+            rows = [(status, text) for status, _, text in shell.recorded()]
+            same(rows, list(zip("030033", lines + [lines[1]] * 2)), f"{settings}; {hooks}: ")
+
+
 # Each is what's typed, what's listed if that differs, and the exit status.
 COMMON = [("echo a", None, 0), ("false", None, 1), ("(exit 3)", None, 3)]
 RARE = [
@@ -758,6 +779,7 @@ with running_daemon("keep"):
     check_every_reload()
     check_typos()
     check_relative_path()
+    check_any_path()
     for seed in range(int(os.environ.get("SESSIONS", 40))):
         check_random_session(seed)
         check_own_history(seed)
