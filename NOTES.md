@@ -78,8 +78,10 @@ None.
 - A damaged line of the journal is skipped and logged, and stays until the next `forget`. One in the
   spool is dropped and logged. One in `forgotten` stops the daemon from starting and the hooks from
   spooling commands, since its text could otherwise come back. `forget` and `allow` then fail.
-- The bash hooks keep the program that PATH gave when they were loaded, and the `HOME` and
-  `XDG_STATE_HOME` of the next prompt. They follow a later change of `HISTKEEP_DIR`.
+- The bash hooks keep the `histkeep` that printed them, by its absolute path. If that had another
+  name or is gone, they keep the one that PATH gave when they were loaded.
+- They keep the `HOME` and `XDG_STATE_HOME` of the next prompt, and follow a later change of
+  `HISTKEEP_DIR`.
 - Only histkeep's own folder is checked for its owner and mode, and not those above it.
 - Every command but `bash-hook` and `new-session` refuses a relative folder before it reads its input.
   The bash hooks then show the message at each report, and the user's command runs as usual.

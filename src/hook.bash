@@ -197,6 +197,13 @@ __histkeep_guard_parser() {
   builtin eval "$__histkeep_quotes\$($__histkeep_words '' |)"
 } 2> /dev/null
 
+# Settles on the program that printed these hooks, which a line above them names, or else on the one
+# that PATH gives. Its path has to be absolute, or a `cd` would change what it means.
+__histkeep_find_program() {
+  __histkeep_program=$(builtin type -P -- "${__histkeep_program-}" || builtin type -P histkeep)
+  if [[ $__histkeep_program == [!/]* ]]; then __histkeep_program=$(builtin pwd -P)/$__histkeep_program; fi
+}
+
 # Puts the hooks around the user's own. On a second load, those may have removed or passed them.
 __histkeep_install() {
   local __histkeep_hook __histkeep_hooks=() __histkeep_moved=
@@ -226,7 +233,8 @@ __histkeep_install() {
 }
 
 if [[ $- == *i* ]]; then
-  __histkeep_program=$(builtin type -P histkeep) __histkeep_is_new=1
+  __histkeep_is_new=1
+  __histkeep_find_program
   __histkeep_remember_places
 
   # The session is an array, since a child shell can't inherit one, even under `set -a`.

@@ -3,6 +3,7 @@ import cli
 import error
 import io
 import printf
+import shlex
 import system
 import terminal
 import unix { Terminal }
@@ -112,11 +113,19 @@ fn perform(action: Action) {
       forget(text?.text() else ask_for_secret("Text to forget: ", "nothing was forgotten"))
     :allow(text) =>
       allow(text?.text() else ask_for_secret("Text to allow: ", "nothing was allowed"))
-    :bash_hook => io.write_stdout(bash_hook)
+    :bash_hook => print_bash_hook()
     :new_session => Console.print("{Random.below(events.id_limit)}")
     :start(options) => start(options)
     :finish(options) => finish(options)
   }
+}
+
+// Bash sets $_ to the path that it ran. Unlike this program's own path, that may be a link which
+// outlasts an upgrade, or a wrapper.
+fn print_bash_hook() {
+  path = Env.get("_").map(given => copy Str(given)) else ""
+  program = if path.ends_with("/histkeep") { shlex.quote(path) } else { "" }
+  io.write_stdout(concat([system.raw_name_bytes("__histkeep_program={program}\n"), bash_hook]))
 }
 
 fn suggest(given_prefix: Str?, options: SuggestOptions) {

@@ -610,12 +610,13 @@ def check_any_path():
     """However the program was found, every hook and key runs that one, from any folder."""
     for folder in ["maze", "maze/bin", "maze/a", "maze/a/bin"]:
         wrap_program(folder, "touch ~/impostor")
+    wrap_program("odd $(name)'\udcff", 'exec "$PROGRAM" "$@"')
     loadings = [(f"PATH={path}:$PATH", HOOKS) for path in ["./bin", "bin", "bin/../bin", "'~/bin'"]] + [
         ("cd bin; PATH=:$PATH", HOOKS), ("cd bin; PATH=.:$PATH", HOOKS), ("cd app; PATH=../bin:$PATH", HOOKS),
-        ("PATH=./bin:$PATH; PWD=~/maze", HOOKS), ("PATH=./bin:$PATH; unset PWD", HOOKS),
+        ("PATH=./bin:$PATH; PWD=~/maze", HOOKS), ("PATH=./bin:$PATH; unset PWD", f"{HOOKS}; cd"),
         ("PATH=./bin:$PATH; histkeep bash-hook > saved", "source ./saved"),
         ("PATH=~/maze/bin:$PATH", 'eval "$(~/bin/histkeep bash-hook)"'),
-        ("PATH=/usr/bin:/bin", 'eval "$(bin/histkeep bash-hook)"'),
+        ("PATH=/usr/bin:/bin", 'eval "$(odd*/histkeep bash-hook)"'),
     ]
     for settings, hooks in loadings:
         with fresh_shell(settings, hooks=hooks) as shell:
