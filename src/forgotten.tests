@@ -89,6 +89,24 @@ test "the text can come on standard input, and can't be blank" {
   })
 }
 
+test "an option isn't taken for the text" {
+  with_daemon(() => {
+    enter(7, 1, "/", "login hunter2")
+    enter(7, 2, "/", "git hash-object --stdin")
+    enter(7, 3, "/", "mysql -pswordfish")
+    for arguments in ["forget -", "forget -pswordfish", "forget --stdin login", "allow -x"] {
+      expect run_command(arguments).exit_code == 2
+    }
+
+    expect listed().size == 3
+    forgot = CommandResult { stdout: "Forgot 1 command. That text won't be recorded again.\n" }
+    expect run_command("forget --stdin", "hunter2\n") == forgot
+    expect run_command("forget -- -pswordfish") == forgot
+    expect listed() == ["7 0 / git hash-object --stdin"]
+    expect run_command("allow --stdin", "hunter2\n").exit_code == 0
+  })
+}
+
 test "at a terminal, the text is asked for and isn't shown" {
   with_daemon(() => {
     enter(7, 1, "/", "login hunter2")
