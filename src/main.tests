@@ -1,8 +1,9 @@
 // What a user sees of each command.
 import file_details
+import shlex
 import tasks
 import server/scenarios {
-  CommandResult, day, main_host, move_clock, run_command, set_disk_fault, start_command,
+  CommandResult, day, main_host, move_clock, read_file, run_command, set_disk_fault, start_command,
 }
 import ./machine {
   enter, is_accepted, listed, output_of, report_finish, report_start, start_daemon, with_daemon,
@@ -37,6 +38,58 @@ test "a number that's out of range is refused" {
     expect report_start(-1, 1, "/", "ls").exit_code == 2
     expect report_start(7, 0, "/", "ls").exit_code == 2
     expect report_finish(7, 1, 256).exit_code == 2
+  })
+}
+
+type Meaning = wrong | help | text(Text)
+
+// Says what the arguments of forget or allow mean, if standard input has "piped".
+fn meaning_of(arguments: [Str]) -> Meaning {
+  end = arguments.find("--") else arguments.size
+  options = arguments[..end].filter(word => word.starts_with("-"))
+  var texts = arguments[..end].filter(word => not word.starts_with("-"))
+  if end < arguments.size { texts.extend(arguments[end + 1..]) }
+
+  if options.any(word => word is not "--stdin" | "--help" | "-h") { return :wrong }
+  if options.has("--help") or options.has("-h") { return :help }
+  match texts {
+    [] => :text("piped")
+    [text] if options.is_empty() => :text(text)
+    else => :wrong
+  }
+}
+
+fn check_meaning(action: Str, arguments: [Str]) {
+  line = "{action} {arguments.map(word => shlex.quote(word)).join(" ")}"
+  meaning = meaning_of(arguments)
+
+  // Only the exact text can be allowed, which shows what each command took.
+  if meaning is :text(text) {
+    if action == "allow" { expect run_command("forget", text).exit_code == 0 }
+    expect run_command(line, "piped").exit_code == 0
+    if action == "forget" { expect run_command("allow", text).exit_code == 0 }
+    return
+  }
+
+  saved = read_file("keep/forgotten")
+  result = run_command(line, "piped")
+  expect result.exit_code == if meaning is :help { 0 } else { 2 }
+  expect read_file("keep/forgotten") == saved and not result.stderr.contains("secret")
+}
+
+test "forget and allow act on just the text that's meant, or else change nothing" {
+  words: [Str] = [
+    "word", "help", "a-b", "--", "--stdin", "--help", "-h", "-", "-3", "-.5", "- secret",
+    "-psecret", "-hsecret", "-hh", "--secret", "--stdin=secret", "---",
+  ]
+
+  action = each("forget", "allow")
+  first = words[each(0..words.size)]
+  with_daemon(() => {
+    check_meaning(action, [first])
+    for second in words { check_meaning(action, [first, second]) }
+    check_meaning(action, ["--stdin", "--", first])
+    check_meaning(action, ["--", "--", first])
   })
 }
 
