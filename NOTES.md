@@ -46,6 +46,8 @@ None.
   give up after 3 s. A failure exits with 1, and a wrong command line with 2.
 - A search that finds nothing exits with 0. An unreadable TIME, `--worked` with `--failed` and an
   unknown option are wrong command lines, so a word that looks like an option has to follow `--`.
+- For `forget` and `allow`, `--stdin` beside a text is a wrong command line. So is any argument before
+  `--` that begins with `-`, other than `--stdin`, `--help` and `-h`, and the message doesn't repeat it.
 - A TIME that's written out is in UTC, with its `T` and `Z`. A day ago is 24 hours ago.
 - `--in` works out `.`, `..` and extra slashes in a run's folder too, since bash keeps the `//` of
   `cd //work`. For `--in` alone, a relative `--folder` starts from `$PWD`. If that leaves a relative

@@ -27,8 +27,11 @@ down, commands wait in a spool file.
     histkeep allow               # asks for a forgotten text, and records it again from now on
 
 `forget` also takes the text as an argument or on standard input, but bash keeps an argument in its
-own history, which histkeep doesn't touch. A command that has the text isn't recorded again, unless
-you allow it. A command has a text if that's in any of these:
+own history, which histkeep doesn't touch. `--stdin` is the same as giving no text. A text that begins
+with `-` has to follow `--`, as in `histkeep forget -- -pswordfish`.
+
+A command that has the text isn't recorded again, unless you allow it. A command has a text if that's
+in any of these:
 - the command as it's written;
 - the command with every backslash, single quote and double quote left out;
 - its folder's name, with a slash at the end.

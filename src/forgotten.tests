@@ -110,7 +110,7 @@ test "an option isn't taken for the text" {
 test "at a terminal, the text is asked for and isn't shown" {
   with_daemon(() => {
     enter(7, 1, "/", "login hunter2")
-    process = start_command("forget", has_terminal: true)
+    process = start_command(each("forget", "forget --stdin"), has_terminal: true)
     wait(1s)
     process.type_text("hunter2\r")
     expect process.wait_for_exit(5s) == 0

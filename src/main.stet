@@ -36,8 +36,8 @@ type Action =
   | search(words: List<Text>, SearchOptions)  // print the commands that have all the words
   | list(ListOptions)  // print the latest commands
   | sessions  // print a line for each terminal
-  | forget(text: cli.AnyText?)  // erase the commands that contain a text, which it can ask for
-  | allow(text: cli.AnyText?)  // record a forgotten text again from now on, which it can ask for
+  | forget(TextOptions)  // erase the commands that contain a text, which it can ask for
+  | allow(TextOptions)  // record a forgotten text again from now on, which it can ask for
   | bash_hook  // print the prompt hooks for bash
   | new_session  // for a hook: print a number for a new terminal
   | start(StartOptions)  // for a hook: report the command that's on standard input
@@ -74,6 +74,11 @@ data ListOptions {
   limit: Size = 50,   // how many to print
 }
 
+data TextOptions {
+  text: Text?,  // the text, after -- if it begins with a dash
+  stdin: Bool,  // read it from standard input, which is the same as giving no TEXT
+} where not (stdin and text is not none), "--stdin and a text can't both be given"
+
 data StartOptions {
   session: Session,      // the terminal
   number: Number,        // which of the terminal's commands it is, counting from 1
@@ -87,6 +92,7 @@ data FinishOptions {
 }
 
 Action is cli.Cli
+TextOptions is cli.Cli { text as "TEXT" }
 
 SearchOptions is cli.Cli {
   within as "--in FOLDER", since as "--since TIME", before as "--before TIME"
@@ -94,9 +100,23 @@ SearchOptions is cli.Cli {
 
 fn main() -> u8 {
   system.private_file_modes()
-  action = cli.read<Action>("histkeep") catch e { return cli.report(e) }
+  action = read_action() catch e { return cli.report(e) }
   perform(action) catch e { return io.report(1, "histkeep: {e}") }
   0
+}
+
+// By itself, cli would take `-` or `-3` for the text to forget, and `-hunter2` for a call for help.
+fn read_action() -> Action {
+  arguments = Env.args().map(argument => copy Str(argument))
+  if arguments is ["forget" | "allow", ..] {
+    for argument in arguments[..arguments.find("--") else arguments.size] {
+      if argument.starts_with("-") and argument is not "--stdin" | "--help" | "-h" {
+        fail cli.invalid("histkeep", "unknown option. A text that begins with - has to follow --")
+      }
+    }
+  }
+
+  cli.read<Action>("histkeep")
 }
 
 fn perform(action: Action) {
@@ -109,10 +129,10 @@ fn perform(action: Action) {
     :search(words, options) => search_for(words, options)
     :list(options) => list(options)
     :sessions => sessions()
-    :forget(text) =>
-      forget(text?.text() else ask_for_secret("Text to forget: ", "nothing was forgotten"))
-    :allow(text) =>
-      allow(text?.text() else ask_for_secret("Text to allow: ", "nothing was allowed"))
+    :forget(options) =>
+      forget(options.text else ask_for_secret("Text to forget: ", "nothing was forgotten"))
+    :allow(options) =>
+      allow(options.text else ask_for_secret("Text to allow: ", "nothing was allowed"))
     :bash_hook => print_bash_hook()
     :new_session => Console.print("{Random.below(events.id_limit)}")
     :start(options) => start(options)
