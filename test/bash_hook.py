@@ -628,6 +628,31 @@ def check_any_path():
             same(rows, list(zip("030033", lines + [lines[1]] * 2)), f"{settings}; {hooks}: ")
 
 
+def saved_after(settings, prompts, hooks=HOOKS):
+    """Returns the lines of ~/.bash_history, once each prompt's lines and `exit` have been entered."""
+    with fresh_shell(settings, hooks=hooks) as shell:
+        for lines in prompts:
+            shell.paste([lines] if isinstance(lines, str) else lines)
+        os.write(shell.terminal, b"exit\r")
+        os.waitid(os.P_PID, shell.pid, os.WEXITED | os.WNOWAIT)
+    with open(".bash_history") as history:
+        return history.read().splitlines()
+
+
+def check_saving_repeats():
+    """A repeat that bash has saved costs no other command its place in the file."""
+    lines = ["ls", "ls", "echo precious", "echo b"]
+    saved = saved_after("HISTCONTROL=ignoreboth", lines, f'{HOOKS}; PROMPT_COMMAND="history -a; $PROMPT_COMMAND"')
+    assert saved in [lines + ["exit"], lines[1:] + ["exit"]], saved
+    same([text for _, _, text in listed("--limit", "5")], lines + ["exit"])
+
+    same(saved_after("HISTCONTROL=ignoreboth; PROMPT_COMMAND='history -a'", lines), lines[1:] + ["exit"])
+
+    lines = ["history -a", "history -a", "echo precious"]
+    saved = saved_after("HISTCONTROL=ignoreboth", lines)
+    assert saved in [lines + ["exit"], lines[1:] + ["exit"]], saved
+
+
 # Each is what's typed, what's listed if that differs, and the exit status.
 COMMON = [("echo a", None, 0), ("false", None, 1), ("(exit 3)", None, 3)]
 RARE = [
@@ -781,6 +806,7 @@ with running_daemon("keep"):
     check_typos()
     check_relative_path()
     check_any_path()
+    check_saving_repeats()
     for seed in range(int(os.environ.get("SESSIONS", 40))):
         check_random_session(seed)
         check_own_history(seed)
