@@ -713,6 +713,35 @@ def check_random_session(seed):
         same(shell.recorded(), expected, f"session {seed} has {settings} and {prompts}: ")
 
 
+SAVERS = [
+    "history -a", "builtin history -a", "history -a; history -n", "history -a; history -c; history -r",
+    "builtin history -a; builtin history -c; builtin history -r",
+]
+
+
+def check_any_saving(seed):
+    """Wherever and whenever bash saves its history, the file differs only by repeats that stay."""
+    draw = random.Random(seed)
+    saver = draw.choice(SAVERS)
+    before, after = draw.choice([
+        (":", ":"), (f"PROMPT_COMMAND='{saver}'", ":"), (f"PROMPT_COMMAND=(true '{saver}')", ":"),
+        (":", f'PROMPT_COMMAND="{saver}; ${{PROMPT_COMMAND-}}"'), (":", f"PROMPT_COMMAND+=('{saver}')"),
+    ])
+    settings = f"HISTCONTROL={draw.choice(['ignoreboth', 'ignoredups'])}; shopt -{draw.choice('su')} histappend; {before}"
+
+    prompts, line = [[]], "echo first"
+    for number in range(16):
+        if prompts[-1] and draw.random() < 0.6:
+            prompts.append([])
+        prompts[-1].append(line)
+        line = draw.choice([line, line, f"echo {number}", f"echo {number}", " echo private", draw.choice(SAVERS)])
+
+    def saved_with(hooks):
+        return [line for line, _ in itertools.groupby(saved_after(settings, prompts, f"{hooks}; {after}"))]
+
+    same(saved_with(HOOKS), saved_with(":"), f"session {seed} has {settings}, {after} and {prompts}: ")
+
+
 MISTAKES = ["ls |", "fi", "; ls", "ls &&", "do", "ls >", "ls ;;", "if true; then", "| ls"]
 SURROUNDINGS = [
     "{} )", "echo $({})", "x=$({})", 'echo "$({})"', "cat <({})", "echo >({})", "echo ${{x-$({})}}", "echo $(: $({}))",
@@ -810,4 +839,5 @@ with running_daemon("keep"):
     for seed in range(int(os.environ.get("SESSIONS", 40))):
         check_random_session(seed)
         check_own_history(seed)
+        check_any_saving(seed)
         check_any_typo(seed)
