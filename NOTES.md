@@ -34,6 +34,7 @@ None.
     again, even if the daemon is down, killed or restarted.
 17. Allowing one text lifts no other, and removes no command.
 18. A typing mistake that bash survives without the hooks, it survives with them.
+19. Every command that bash would save without the hooks is saved, though a saved repeat may stay.
 
 ## Other rules
 - A command is known by its session and number. If two reports of one disagree, the first stands.

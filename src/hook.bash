@@ -95,10 +95,12 @@ __histkeep_start() {
   echo "__histkeep_mark = $__histkeep_new_mark, __histkeep_is_running = $__histkeep_is_kept"
 }
 
-# Succeeds if bash's history has an entry number $1, and it's the same as the one before.
-__histkeep_is_repeat() (
+# Succeeds if bash's history has an entry number $1 that's the same as the one before, and hasn't been
+# saved. Bash only counts its unsaved entries, so dropping any other would leave one of them out.
+__histkeep_is_unsaved_repeat() (
   local __histkeep_entry __histkeep_text __histkeep_later
   while builtin history -d "$(($1 + 1))" 2> /dev/null; do :; done
+  [[ $(builtin history -a /dev/stdout) ]] || return
   __histkeep_read_entry
   __histkeep_later=$__histkeep_text
   builtin history -d "$1" 2> /dev/null && __histkeep_read_entry &&
@@ -121,7 +123,7 @@ __histkeep_finish() {
   while [[ ${__histkeep_repeats[*]-} ]]; do
     __histkeep_entry=${__histkeep_repeats[-1]}
     unset '__histkeep_repeats[-1]'
-    if __histkeep_is_repeat "$__histkeep_entry"; then builtin history -d "$__histkeep_entry"; fi
+    if __histkeep_is_unsaved_repeat "$__histkeep_entry"; then builtin history -d "$__histkeep_entry"; fi
   done
 }
 
