@@ -653,6 +653,21 @@ def check_saving_repeats():
     assert saved in [lines + ["exit"], lines[1:] + ["exit"]], saved
 
 
+def check_removed_prompt_command():
+    """A prompt command from before the hooks can still be cleared, replaced and looked for."""
+    for loading in [[], [HOOKS]]:
+        lines = ["PROMPT_COMMAND=", *loading, ": hunter2", "history -c"]
+        same(saved_after("PROMPT_COMMAND='history -a'", lines), ["exit"])
+
+    with fresh_shell("""PROMPT_COMMAND='PS1="ready> "; echo was old'""") as shell:
+        shell.enter("sed -i s/old/new/ bashrc; source bashrc")
+        same(re.findall(rb"was \w+", shell.enter("")), [b"was new"])
+
+    adding = '[[ ${PROMPT_COMMAND-} == *tick* ]] || PROMPT_COMMAND="echo tick; ${PROMPT_COMMAND-}"'
+    with fresh_shell(adding) as shell:
+        same([shell.enter(line).count(b"tick") for line in ["", "source bashrc", ""]], [1, 1, 1])
+
+
 # Each is what's typed, what's listed if that differs, and the exit status.
 COMMON = [("echo a", None, 0), ("false", None, 1), ("(exit 3)", None, 3)]
 RARE = [
@@ -836,6 +851,7 @@ with running_daemon("keep"):
     check_relative_path()
     check_any_path()
     check_saving_repeats()
+    check_removed_prompt_command()
     for seed in range(int(os.environ.get("SESSIONS", 40))):
         check_random_session(seed)
         check_own_history(seed)
