@@ -757,6 +757,45 @@ def check_any_saving(seed):
     same(saved_with(HOOKS), saved_with(":"), f"session {seed} has {settings}, {after} and {prompts}: ")
 
 
+# Each @ becomes a new prompt command. The hooks survive these changes.
+PROMPT_CHANGES = [
+    "PROMPT_COMMAND='@'", "PROMPT_COMMAND=", "PROMPT_COMMAND+=('@')", "PROMPT_COMMAND[0]='@'",
+    'PROMPT_COMMAND="@${PROMPT_COMMAND:+; $PROMPT_COMMAND}"', 'PROMPT_COMMAND="${PROMPT_COMMAND:+$PROMPT_COMMAND; }@"',
+    "[[ ${PROMPT_COMMAND-} == ran* ]] || PROMPT_COMMAND='@'",
+    'PROMPT_COMMAND=${PROMPT_COMMAND-}; PROMPT_COMMAND=${PROMPT_COMMAND#*; }',
+]
+
+
+def check_any_prompt_command(seed):
+    """The user's prompt commands run when they would with no hooks, and see what they would."""
+    draw = random.Random(seed)
+    names = itertools.count()
+
+    def change(choices):
+        return draw.choice(choices).replace("@", f"ran {next(names)}")
+
+    # These remove the hooks too, so they're loaded again.
+    replacements = ["unset PROMPT_COMMAND", "PROMPT_COMMAND=('@' true)", "PROMPT_COMMAND=()"]
+    settings = "; ".join([
+        "set +u", """ran() { echo "<$1 $? ${PIPESTATUS[*]} $_>"; }""", f"HISTCONTROL={draw.choice(['', 'ignoreboth'])}",
+        change([":", *PROMPT_CHANGES]), change([":", *PROMPT_CHANGES]),
+    ])
+    lines = [": first"]
+    for _ in range(8):
+        lines += [change(draw.choice([PROMPT_CHANGES] * 4 + [[f"{line}; load" for line in replacements], ["load"]]))]
+        lines += ['echo "<${PROMPT_COMMAND-}>"; : word; (exit 3) | (exit 4)'] * draw.choice([1, 2])
+
+    def shown_with(hooks):
+        with fresh_shell(f"load() {{ {hooks}; }}; {settings}", hooks="load") as shell:
+            shown = [re.findall(rb"<[^$<]*>\r", shell.enter(line)) for line in lines]
+            return shown, shell.recorded() if hooks == HOOKS else None
+
+    context = f"session {seed} has {settings} and {lines}: "
+    shown, recorded = shown_with(HOOKS)
+    same(shown, shown_with(":")[0], context)
+    same(recorded, [("4" if "exit" in line else "0", "", line) for line in lines], context)
+
+
 MISTAKES = ["ls |", "fi", "; ls", "ls &&", "do", "ls >", "ls ;;", "if true; then", "| ls"]
 SURROUNDINGS = [
     "{} )", "echo $({})", "x=$({})", 'echo "$({})"', "cat <({})", "echo >({})", "echo ${{x-$({})}}", "echo $(: $({}))",
@@ -856,4 +895,5 @@ with running_daemon("keep"):
         check_random_session(seed)
         check_own_history(seed)
         check_any_saving(seed)
+        check_any_prompt_command(seed)
         check_any_typo(seed)
