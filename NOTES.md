@@ -35,6 +35,7 @@ None.
 17. Allowing one text lifts no other, and removes no command.
 18. A typing mistake that bash survives without the hooks, it survives with them.
 19. Every command that bash would save without the hooks is saved, though a saved repeat may stay.
+20. A prompt command that I removed never runs.
 
 ## Other rules
 - A command is known by its session and number. If two reports of one disagree, the first stands.
@@ -75,6 +76,8 @@ None.
 - A blank command isn't recorded, and nor is a line that bash keeps out of its own history, as with
   `ignorespace` or `HISTIGNORE`. A repeat is recorded even under `ignoredups`: the hook changes that
   word in `HISTCONTROL` to `histkeepdups`, and drops the repeat from bash's history itself.
+- `$PROMPT_COMMAND` is mine alone. The hooks are items 1000000 and 1000001 of that array, and so run
+  after my prompt commands. Under `set -u`, loading them makes an unset `$PROMPT_COMMAND` empty.
 - A command that's unrecorded or forgotten breaks a sequence, so its neighbors don't count as one.
   A terminal's last command is the recorded one with the highest number, whatever the clock says.
 - Control characters and bytes that aren't UTF-8 are printed as U+FFFD, except with `--null`.

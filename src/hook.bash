@@ -107,9 +107,31 @@ __histkeep_is_unsaved_repeat() (
     __histkeep_is_same "$__histkeep_text" "$__histkeep_later"
 )
 
-# Runs at each prompt, before any hook that saves bash's history.
+# Stands in for ignoredups. It looks again, in case a command has edited the history.
+__histkeep_drop_repeats() {
+  local __histkeep_entry
+  while [[ ${__histkeep_repeats[*]-} ]]; do
+    __histkeep_entry=${__histkeep_repeats[-1]}
+    unset '__histkeep_repeats[-1]'
+    if __histkeep_is_unsaved_repeat "$__histkeep_entry"; then builtin history -d "$__histkeep_entry"; fi
+  done
+}
+
+# The user's prompt commands come before the hooks, so their `history -a` has to drop the repeats that
+# it would save. A repeat that's still running is number HISTCMD, and stays for `history -s` to replace.
+__histkeep_wrap_history() {
+  if builtin declare -F history > /dev/null; then return; fi
+  function history {
+    if [[ ${__histkeep_repeats[*]-} ]] && ((${HISTCMD-0} > __histkeep_repeats[-1])); then
+      __histkeep_drop_repeats
+    fi
+    builtin history "$@"
+  }
+}
+
+# Runs at each prompt, after the user's prompt commands. Bash gives each of them the same $?.
 __histkeep_finish() {
-  local __histkeep_status=$? __histkeep_entry
+  local __histkeep_status=$?
 
   # Expanding a substitution, even an empty one, puts bash's parser right after a typo. See below.
   : $()
@@ -118,13 +140,7 @@ __histkeep_finish() {
     __histkeep_is_running=0
     __histkeep_report_status "$__histkeep_number" "$__histkeep_status"
   fi
-
-  # This stands in for ignoredups. It looks again, in case a command has edited the history.
-  while [[ ${__histkeep_repeats[*]-} ]]; do
-    __histkeep_entry=${__histkeep_repeats[-1]}
-    unset '__histkeep_repeats[-1]'
-    if __histkeep_is_unsaved_repeat "$__histkeep_entry"; then builtin history -d "$__histkeep_entry"; fi
-  done
+  __histkeep_drop_repeats
 }
 
 # Keeps these as the startup files exported them, so that changing one for the sake of another
@@ -152,6 +168,12 @@ __histkeep_prepare() {
   if [[ (${HISTCONTROL-} == *ignoredups* || ${HISTCONTROL-} == *ignoreboth*) && ${HISTCONTROL@a} != *r* ]]; then
     HISTCONTROL=${HISTCONTROL//ignoredups/histkeepdups}
     HISTCONTROL=${HISTCONTROL//ignoreboth/ignorespace:histkeepdups}
+  fi
+  if [[ ${HISTCONTROL-} == *histkeepdups* ]]; then __histkeep_wrap_history; fi
+
+  # With no hooks, the first command that's added by += would be the one in $PROMPT_COMMAND.
+  if [[ ${PROMPT_COMMAND-__histkeep_finish} == __histkeep_finish ]] && ((${#PROMPT_COMMAND[@]} > 2)); then
+    __histkeep_place_hooks
   fi
 }
 
@@ -206,21 +228,26 @@ __histkeep_find_program() {
   if [[ $__histkeep_program == [!/]* ]]; then __histkeep_program=$(builtin pwd -P)/$__histkeep_program; fi
 }
 
-# Puts the hooks around the user's own. On a second load, those may have removed or passed them.
-__histkeep_install() {
-  local __histkeep_hook __histkeep_hooks=() __histkeep_moved=
-  for __histkeep_hook in "${PROMPT_COMMAND[@]}"; do
-    case $__histkeep_hook in
-      # The last load may have moved a copy of the first item.
-      __histkeep_finish) __histkeep_moved=${PROMPT_COMMAND-} ;;
-      '' | : | __histkeep_prepare | "$__histkeep_moved") ;;
-      *) __histkeep_hooks+=("$__histkeep_hook") ;;
+# Puts the hooks far along PROMPT_COMMAND, and each of the user's items where it would be without them.
+# So the user can read, change and remove those as usual.
+__histkeep_place_hooks() {
+  local __histkeep_index __histkeep_is_past=0 __histkeep_added=()
+  for __histkeep_index in "${!PROMPT_COMMAND[@]}"; do
+    case ${PROMPT_COMMAND[__histkeep_index]} in
+      __histkeep_finish | __histkeep_prepare) __histkeep_is_past=1 ;;
+      *) if ((__histkeep_is_past)); then __histkeep_added+=("${PROMPT_COMMAND[__histkeep_index]}"); fi ;;
     esac
+    if ((__histkeep_is_past)); then unset 'PROMPT_COMMAND[__histkeep_index]'; fi
   done
+  PROMPT_COMMAND+=("${__histkeep_added[@]}" [1000000]=__histkeep_finish __histkeep_prepare)
+}
 
-  # An assignment to PROMPT_COMMAND replaces its first item, so that one is left to the user. It's a
-  # colon if there was a command there, so that they can still add "; more" to it.
-  PROMPT_COMMAND=("${PROMPT_COMMAND:+:}" __histkeep_finish "${__histkeep_hooks[@]}" __histkeep_prepare)
+# Adds the hooks to the user's own. On a second load, those may have removed or passed them.
+__histkeep_install() {
+  __histkeep_place_hooks
+
+  # A later line of ~/.bashrc may add to "$PROMPT_COMMAND", which `set -u` refuses if it's unset.
+  if [[ -o nounset ]]; then PROMPT_COMMAND=${PROMPT_COMMAND-}; fi
 
   # These expand to nothing, but their offsets are arithmetic, which makes the assignments. The first
   # comes before the user's own PS0, since a command in that would change $?.
