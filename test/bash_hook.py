@@ -42,6 +42,17 @@ def listed(*options):
     return [(status, folder.removeprefix(TOP), text) for _, _, status, folder, text in rows]
 
 
+def wait_until(is_done):
+    deadline = time.monotonic() + 60
+    while not is_done():
+        assert time.monotonic() < deadline, "it didn't happen in time"
+        time.sleep(0.01)
+
+
+def forget(text):
+    subprocess.run(["histkeep", "forget", text], check=True, capture_output=True)
+
+
 class Shell:
     complaint = b"\0"  # The one error message that a test expects, if any.
 
@@ -80,12 +91,25 @@ class Shell:
         return self.enter(pasted(lines))
 
     def lines_after(self, *steps):
-        """Returns the line after each step's keys, with a | at the cursor, and doesn't run it."""
+        """Returns the line after each step's keys, with a | at the cursor, and doesn't run it.
+
+        A step may be a function, which is called once the keys before it have been dealt with.
+        """
         look = r'printf "%s|%s\0" "${READLINE_LINE::READLINE_POINT}" "${READLINE_LINE:READLINE_POINT}" >> ~/lines'
         self.enter(f""" : > ~/lines; bind -x '"\\C-t": {look}'""")
-        self.enter("".join(f"{keys}\x14" for keys in steps) + CLEAR)
-        with open("lines", "rb") as lines:
-            return os.fsdecode(lines.read()).split("\0")[:-1]
+
+        def lines():
+            with open("lines", "rb") as file:
+                return os.fsdecode(file.read()).split("\0")[:-1]
+
+        for index, step in enumerate(steps):
+            if callable(step):
+                wait_until(lambda: len(lines()) == sum(not callable(earlier) for earlier in steps[:index]))
+                step()
+            else:
+                os.write(self.terminal, os.fsencode(f"{step}\x14"))
+        self.enter(CLEAR)
+        return lines()
 
     def own_history(self):
         """Returns bash's history, without its times or the line that asks for it."""
@@ -208,10 +232,21 @@ def check_failed_search():
             same(shell.lines_after("fox\x02" + ALT_W, ALT_W), ["fo|x", "echo red fox|"])
 
 
+def check_forgotten_offer():
+    """A further press passes over a command that's been forgotten since the first."""
+    for typed, key in [("login", ALT_W), ("echo login", ALT_S)]:
+        with running_daemon(f"offers {typed}"), fresh_shell("HISTCONTROL=ignorespace") as shell:
+            for name in ["bob", "hunter2", "ann"]:
+                shell.enter(f"echo login {name}")
+            same(shell.lines_after(typed + key, lambda: forget("hunter2"), key, key), [
+                "echo login ann|", "echo login bob|", f"{typed}|",
+            ])
+
+
 def check_allowing():
     """The text isn't shown as it's typed, and a shell that's already open records it at once."""
     with running_daemon("allowed"), fresh_shell(":") as first, fresh_shell(":") as second:
-        subprocess.run(["histkeep", "forget", "fox"], check=True, capture_output=True)
+        forget("fox")
         second.enter("echo blue fox")
         os.write(first.terminal, b"histkeep allow\r")
         first.read_until(lambda shown: b"Text to allow: " in shown)
@@ -852,6 +887,7 @@ def check_own_history(seed):
 check_searches()
 check_search_order()
 check_failed_search()
+check_forgotten_offer()
 check_allowing()
 
 with running_daemon("keep"):
