@@ -96,7 +96,7 @@ class Shell:
         A step may be a function, which is called once the keys before it have been dealt with.
         """
         look = r'printf "%s|%s\0" "${READLINE_LINE::READLINE_POINT}" "${READLINE_LINE:READLINE_POINT}" >> ~/lines'
-        self.enter(f""" : > ~/lines; bind -x '"\\C-t": {look}'""")
+        self.enter(f""" : >| ~/lines; bind -x '"\\C-t": {look}'""")
 
         def lines():
             with open("lines", "rb") as file:
@@ -831,6 +831,47 @@ def check_any_prompt_command(seed):
     same(recorded, [("4" if "exit" in line else "0", "", line) for line in lines], context)
 
 
+def check_any_presses(seed):
+    """Whatever happens between presses, they go in order through what's left of the first answer."""
+    draw = random.Random(seed)
+    key, action = draw.choice([(ALT_W, "search"), (ALT_S, "suggest")])
+    home, numbers = f"presses {seed}", itertools.count(1)
+
+    def hand_over(text, folder):
+        command = ["histkeep", "start", "--session", "1", "--number", str(next(numbers)), "--folder", folder]
+        subprocess.run(command, input=os.fsencode(text), check=True)
+
+    with running_daemon(home), fresh_shell(f"HISTCONTROL=ignorespace; {draw.choice(BYSTANDERS)}") as shell:
+        # Some texts begin with others, and some were run in two folders.
+        texts = [f"job {draw.choice('abcd')}{draw.choice(['', ' x', ' y', ' z'])}" for _ in range(14)]
+        runs = [(text, draw.choice(["/one", "/two"])) for text in texts]
+        for run in runs:
+            hand_over(*run)
+        command = ["histkeep", action, "job", "--folder", TOP, "--session", shell.session]
+        answer = subprocess.check_output([*command, "--null"], text=True).split("\0")[:-1]
+
+        steps, expected, waiting = ["job" + key], [answer[0]], answer[1:]
+        for _ in range(14):
+            event = draw.choice(["nothing"] * 5 + ["forget"] * 2 + ["crowd", "outage"])
+            if event == "forget":
+                secret = draw.choice(["job a", "job b", " x", " y", "/one/"])
+                steps.append(lambda secret=secret: forget(secret))
+                runs = [(text, folder) for text, folder in runs if secret not in text and secret != folder + "/"]
+            elif event == "crowd":
+                steps.append(lambda: [hand_over(f"job new {number}", TOP) for number in range(10)])
+
+            waiting = [text for text in waiting if text in dict(runs) and event != "outage"]
+            expected.append(waiting[0] if waiting else "job")
+            waiting = waiting[1:] if waiting else answer
+            if event == "outage":
+                steps += [lambda: os.rename(f"{home}/socket", "hidden"), key, lambda: os.rename("hidden", f"{home}/socket")]
+            else:
+                steps.append(key)
+
+        shell.complaint = b"histkeep: can't reach the daemon"
+        same(shell.lines_after(*steps), [f"{line}|" for line in expected], f"session {seed}: ")
+
+
 MISTAKES = ["ls |", "fi", "; ls", "ls &&", "do", "ls >", "ls ;;", "if true; then", "| ls"]
 SURROUNDINGS = [
     "{} )", "echo $({})", "x=$({})", 'echo "$({})"', "cat <({})", "echo >({})", "echo ${{x-$({})}}", "echo $(: $({}))",
@@ -889,6 +930,8 @@ check_search_order()
 check_failed_search()
 check_forgotten_offer()
 check_allowing()
+for seed in range(12):
+    check_any_presses(seed)
 
 with running_daemon("keep"):
     check_read_only_variables()  # This comes first, since Alt-S draws on all that's been recorded.
