@@ -36,6 +36,7 @@ None.
 18. A typing mistake that bash survives without the hooks, it survives with them.
 19. Every command that bash would save without the hooks is saved, though a saved repeat may stay.
 20. A prompt command that I removed never runs.
+21. Once I'm told that a text is forgotten, no key offers me a command that it erased.
 
 ## Other rules
 - A command is known by its session and number. If two reports of one disagree, the first stands.
@@ -44,7 +45,7 @@ None.
 - Ctrl-C ends a bash hook, which can lose that one report. Ctrl-Z and Ctrl-\ don't stop one.
 - The daemon empties the spool when it starts, before each question and every 10 s. A spool or a
   journal that's put back by hand keeps a forgotten text on the disk until then.
-- `suggest`, `search`, `list`, `sessions`, `forget` and `allow` need the daemon. `suggest` and `search`
+- `suggest`, `search`, `has`, `list`, `sessions`, `forget` and `allow` need the daemon. The first three
   give up after 3 s. A failure exits with 1, and a wrong command line with 2.
 - A search that finds nothing exits with 0. An unreadable TIME, `--worked` with `--failed` and an
   unknown option are wrong command lines, so a word that looks like an option has to follow `--`.
@@ -57,6 +58,8 @@ None.
 - Alt-W searches at its first press, and further presses go through that answer. An edit that leaves
   the line as it was doesn't count as one. If nothing was found, the cursor stays too, and the next
   press searches again.
+- An offer that's passed over isn't replaced by an eleventh. What I typed is given back even if it has
+  a forgotten text, and the press after that begins the round again.
 - A `forget` that fails may still take effect. Run it again to be sure. It needs room on the disk
   for a copy of the journal, and until it has that, the daemon answers nothing. It also fails if
   hooks keep it from the spool for a second.

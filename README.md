@@ -80,7 +80,8 @@ Hooks for another shell need three commands:
     histkeep finish --session $session --number 1 --status 0
 
 Any user can see a process's arguments. So a hook should export `$PWD` in place of passing
-`--folder`, and send what's been typed to `histkeep suggest --stdin` or `search --stdin`.
+`--folder`, and send what's been typed to `histkeep suggest --stdin` or `search --stdin`. Before it shows a
+command from an earlier answer, it should send that to `histkeep has`, which prints `yes` or `no`.
 
 The socket and the files are in `$HISTKEEP_DIR`, or else `$XDG_STATE_HOME/histkeep` or
 `~/.local/state/histkeep`. The folder has to be yours, with mode 700. An empty setting counts as
@@ -119,6 +120,9 @@ Alt-W searches for the words on your line, split as for `--stdin`, from this fol
 replaces the line with the best match, and doesn't run it. Each further press gives the next of the ten
 best, and then what you typed. With no match, or on a failure, the line stays. After an edit, or on
 changing between Alt-W and Alt-S, a press starts afresh from the line as it stands.
+
+A further press of either key passes over any command that's been forgotten since the first. If it gets
+no answer from the daemon, it gives back what you typed.
 
 ## The ranking
 

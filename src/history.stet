@@ -125,6 +125,16 @@ pub fn History.sort(edit self) {
   @settled = @commands.size
 }
 
+// Says whether some command is exactly that text.
+pub fn History.has_text(self, text: Str) -> Bool {
+  // It never vouches for one that's been forgotten.
+  claim result == any command in @commands {
+    command.text == text and not is_forgotten(command, @forgotten)
+  }
+
+  @commands.any(command => command.text == text)
+}
+
 // Returns the latest commands of one session or of all, oldest first.
 pub fn History.latest_runs(self, session: Session?, limit: Size) -> List<Run> {
   proved require @is_sorted()

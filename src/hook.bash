@@ -49,7 +49,7 @@ __histkeep_ask_bash() {
 __histkeep_exec() {
   builtin trap '' TSTP QUIT
   builtin export -n HOME XDG_STATE_HOME
-  builtin set -- "$__histkeep_program" "$@" --session "$__histkeep_session"
+  builtin set -- "$__histkeep_program" "$@"
 
   # Only another program can give a read-only variable its earlier value.
   builtin export PWD "${__histkeep_places[@]}" 2> /dev/null ||
@@ -59,7 +59,7 @@ __histkeep_exec() {
 
 # Reports status $2 for command number $1. The substitution keeps it from being one of the user's jobs.
 __histkeep_report_status() {
-  : "$(__histkeep_exec finish --number "$1" --status "$2")"
+  : "$(__histkeep_exec finish --session "$__histkeep_session" --number "$1" --status "$2")"
 }
 
 # Runs just before each command. That's in a subshell, so it prints assignments for PS0 to make.
@@ -85,7 +85,8 @@ __histkeep_start() {
   fi
 
   if ((__histkeep_is_kept)); then
-    printf '%s\n' "$__histkeep_text" | __histkeep_exec start --number "$__histkeep_number"
+    printf '%s\n' "$__histkeep_text" |
+      __histkeep_exec start --session "$__histkeep_session" --number "$__histkeep_number"
   fi
 
   # With erasedups, bash has dropped the earlier line itself.
@@ -180,10 +181,23 @@ __histkeep_prepare() {
 # Prints what command $1, suggest or search, offers for the line, as quoted words.
 __histkeep_quote_offers() {
   builtin trap '' TSTP QUIT
-  printf '%s\n' "$READLINE_LINE" | __histkeep_exec "$1" --stdin --null | {
+  printf '%s\n' "$READLINE_LINE" | __histkeep_exec "$1" --session "$__histkeep_session" --stdin --null | {
     mapfile -d '' __histkeep_offers
     printf '%s ' "${__histkeep_offers[@]@Q}"
   }
+}
+
+# Moves on from an offer that's been forgotten since the first press. If the daemon doesn't say, that
+# leaves only the last, which is what was typed.
+__histkeep_pass_forgotten() {
+  local __histkeep_last=$((${#__histkeep_offers[@]} - 1))
+  while ((__histkeep_offer < __histkeep_last)); do
+    case $(builtin trap '' TSTP QUIT; printf '%s\n' "${__histkeep_offers[__histkeep_offer]}" | __histkeep_exec has) in
+      yes) break ;;
+      no) __histkeep_offer=$((__histkeep_offer + 1)) ;;
+      *) __histkeep_offer=$__histkeep_last ;;
+    esac
+  done
 }
 
 # Replaces the line with the best offer of command $1. Each further press of the same key gives the
@@ -193,6 +207,7 @@ __histkeep_next_offer() {
     __histkeep_is_same "$READLINE_LINE" "${__histkeep_offers[__histkeep_offer]}"
   then
     __histkeep_offer=$(((__histkeep_offer + 1) % ${#__histkeep_offers[@]}))
+    __histkeep_pass_forgotten
   else
     # A process substitution would change $!.
     builtin eval "__histkeep_offers=($(__histkeep_quote_offers "$1"))"

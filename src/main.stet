@@ -42,6 +42,7 @@ type Action =
   | new_session  // for a hook: print a number for a new terminal
   | start(StartOptions)  // for a hook: report the command that's on standard input
   | finish(FinishOptions)  // for a hook: report a command's exit status
+  | has  // for a hook: print yes or no, for whether the command on standard input is recorded
 
 data SuggestOptions {
   folder: cli.AnyText?,  // where you are, if it isn't $PWD
@@ -137,6 +138,7 @@ fn perform(action: Action) {
     :new_session => Console.print("{Random.below(events.id_limit)}")
     :start(options) => start(options)
     :finish(options) => finish(options)
+    :has => has()
   }
 }
 
@@ -260,6 +262,12 @@ fn start(options: StartOptions) {
 fn finish(options: FinishOptions) {
   id = Id { session: options.session, number: options.number }
   client.report(Home.open(), :finished(Exit { id, status: options.status }))
+}
+
+fn has() {
+  reply = ask(:has(read_text_input()), key_patience)
+  :has(is_recorded) = reply else fail refusal(reply)
+  Console.print(if is_recorded { "yes" } else { "no" })
 }
 
 fn ask(request: Request, patience: Duration = forever) -> Reply {

@@ -160,6 +160,17 @@ test "--null gives a command back byte for byte" {
   })
 }
 
+test "has knows a command by its exact bytes, until it's forgotten" {
+  with_daemon(() => {
+    text = concat(["login\n", [0xff]])
+    enter(7, 1, "/", text)
+    expect run_command("has", concat([text, "\n"])) == CommandResult { stdout: "yes\n" }
+    expect run_command("has", "login") == CommandResult { stdout: "no\n" }
+    _ = output_of("forget login")
+    expect run_command("has", text) == CommandResult { stdout: "no\n" }
+  })
+}
+
 test "each terminal is a session" {
   with_daemon(() => {
     enter_a_day()
@@ -204,7 +215,7 @@ test "a daemon that hangs holds up a hook for 250 ms, and a suggestion or a sear
     expect 250ms <= Clock.monotonic() - hook_began < 350ms
 
     question_began = Clock.monotonic()
-    expect run_command(each("suggest", "search")).exit_code == 1
+    expect run_command(each("suggest", "search", "has")).exit_code == 1
     expect 3s <= Clock.monotonic() - question_began < 3.1s
 
     set_disk_fault(:ok)

@@ -10,6 +10,7 @@ pub type Request =
   | record(Event)
   | suggest(Query)
   | search(Search)
+  | has(Text)
   | list(Listing)
   | sessions
   | forget(Secret)
@@ -22,6 +23,7 @@ pub type Reply =
   | recorded
   | suggestions(List<Text>)
   | hits(List<Hit>)
+  | has(Bool)
   | runs(List<Run>)
   | sessions(List<SessionSummary>)
   | forgot(commands: Int)

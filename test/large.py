@@ -109,6 +109,7 @@ try:
     histkeep("start", "--session", "0", "--number", "101", "--folder", "/", input=pasted)
     assert histkeep("suggest", "--null", "cat") == pasted + b"\0"
     assert histkeep("search", "--null", "--stdin", input=pasted) == pasted + b"\0"
+    assert histkeep("has", input=pasted) == b"yes\n" and histkeep("has", input=b"make target") == b"no\n"
 
     assert has_secret()
     assert histkeep("forget", "hunter2").startswith(f"Forgot {COUNT // 100:,} commands.".encode())
