@@ -703,6 +703,14 @@ def check_removed_prompt_command():
         same([shell.enter(line).count(b"tick") for line in ["", "source bashrc", ""]], [1, 1, 1])
 
 
+def check_changed_pwd():
+    """PWD is only a variable, and a command's folder is where bash is."""
+    lines = ["cd app", "unset PWD", "echo a", "echo was ${PWD-none}", "PWD=hunter2", "echo b"]
+    with fresh_shell(":") as shell:
+        assert b"was none" in b"".join(shell.enter(line) for line in lines)
+        same(shell.recorded(), [("0", "/app" if index else "", line) for index, line in enumerate(lines)])
+
+
 # Each is what's typed, what's listed if that differs, and the exit status.
 COMMON = [("echo a", None, 0), ("false", None, 1), ("(exit 3)", None, 3)]
 RARE = [
@@ -970,6 +978,7 @@ with running_daemon("keep"):
     check_any_path()
     check_saving_repeats()
     check_removed_prompt_command()
+    check_changed_pwd()
     for seed in range(int(os.environ.get("SESSIONS", 40))):
         check_random_session(seed)
         check_own_history(seed)
