@@ -711,6 +711,30 @@ def check_changed_pwd():
         same(shell.recorded(), [("0", "/app" if index else "", line) for index, line in enumerate(lines)])
 
 
+def check_any_pwd():
+    """Whatever is done to PWD, commands and keys go by the folder that `cd` went to."""
+    os.makedirs("real/odd \n")
+    os.symlink("real", "link")
+    changes = [
+        "unset PWD", "PWD=", "PWD=/", "PWD=.", "PWD=~/real", "PWD=(a b)", "declare -u PWD; PWD=$PWD", "declare -i PWD=1",
+        "unset PWD; declare -n PWD=HOME", "readonly PWD=/", "unset PWD; readonly PWD", "set -P; PWD=/", "pwd() { :; }; PWD=/",
+    ]
+    for index, change in enumerate(changes):
+        name = f": pwd{index}."
+        with fresh_shell("HISTCONTROL=ignorespace") as shell:
+            for line in [" cd link/odd*", f"{name} here", " cd /", f"{name} there", " cd -", f" {change}"]:
+                shell.enter(line)
+            same(shell.lines_after(name + ALT_S, CLEAR + name + ALT_W), [f"{name} here|"] * 2, f"{change}: ")
+            shell.enter("false")
+            same(shell.recorded()[-1], ("1", "/link/odd \ufffd", "false"), f"{change}: ")
+
+    for settings in [":", "set -o posix"]:
+        with fresh_shell(settings) as shell:
+            for line in ["mkdir gone; cd gone", "rmdir ../gone; unset PWD", "false"]:
+                shell.enter(line)
+            same(shell.recorded()[-1], ("1", "/gone", "false"), f"{settings}: ")
+
+
 # Each is what's typed, what's listed if that differs, and the exit status.
 COMMON = [("echo a", None, 0), ("false", None, 1), ("(exit 3)", None, 3)]
 RARE = [
@@ -979,6 +1003,7 @@ with running_daemon("keep"):
     check_saving_repeats()
     check_removed_prompt_command()
     check_changed_pwd()
+    check_any_pwd()
     for seed in range(int(os.environ.get("SESSIONS", 40))):
         check_random_session(seed)
         check_own_history(seed)
