@@ -91,6 +91,8 @@ None.
   name or is gone, they keep the one that PATH gave when they were loaded.
 - They keep the `HOME` and `XDG_STATE_HOME` of the next prompt, and follow a later change of
   `HISTKEEP_DIR`.
+- The bash hooks take the folder from `pwd -L`, whatever `$PWD` says, and pass it on in the variable
+  `__histkeep_folder`. Only a bash that began in a deleted folder goes by `$PWD`.
 - Only histkeep's own folder is checked for its owner and mode, and not those above it.
 - Every command but `bash-hook` and `new-session` refuses a relative folder before it reads its input.
   The bash hooks then show the message at each report, and the user's command runs as usual.

@@ -1,6 +1,7 @@
 # Prompt hooks for bash 5.1 or later. End ~/.bashrc with: eval "$(histkeep bash-hook)"
 #
-# Any user can read a process's arguments, so texts go by standard input, and the folder by $PWD.
+# Any user can read a process's arguments, so texts go by standard input, and the folder by the
+# environment.
 #
 # Even a local's name begins with __histkeep, since a local can't hide a user's read-only variable.
 
@@ -52,9 +53,21 @@ __histkeep_exec() {
   builtin set -- "$__histkeep_program" "$@"
 
   # Only another program can give a read-only variable its earlier value.
-  builtin export PWD "${__histkeep_places[@]}" 2> /dev/null ||
+  builtin export __histkeep_folder "${__histkeep_places[@]}" 2> /dev/null ||
     builtin set -- /usr/bin/env "${__histkeep_places[@]}" "$@"
   builtin exec "$@"
+}
+
+# Runs command $1 of histkeep, as above, from this terminal and the folder that bash is in. The user may
+# have changed $PWD. The dot keeps a newline at the end of the folder's name.
+__histkeep_exec_here() {
+  __histkeep_folder=$(
+    builtin set +o posix
+    builtin pwd -L 2> /dev/null || builtin printf '%s\n' "${PWD-}"  # Bash began in a deleted folder.
+    builtin echo .
+  )
+  __histkeep_folder=${__histkeep_folder%?.}
+  __histkeep_exec "$@" --session "$__histkeep_session"
 }
 
 # Reports status $2 for command number $1. The substitution keeps it from being one of the user's jobs.
@@ -85,8 +98,7 @@ __histkeep_start() {
   fi
 
   if ((__histkeep_is_kept)); then
-    printf '%s\n' "$__histkeep_text" |
-      __histkeep_exec start --session "$__histkeep_session" --number "$__histkeep_number"
+    printf '%s\n' "$__histkeep_text" | __histkeep_exec_here start --number "$__histkeep_number"
   fi
 
   # With erasedups, bash has dropped the earlier line itself.
@@ -181,7 +193,7 @@ __histkeep_prepare() {
 # Prints what command $1, suggest or search, offers for the line, as quoted words.
 __histkeep_quote_offers() {
   builtin trap '' TSTP QUIT
-  printf '%s\n' "$READLINE_LINE" | __histkeep_exec "$1" --session "$__histkeep_session" --stdin --null | {
+  printf '%s\n' "$READLINE_LINE" | __histkeep_exec_here "$1" --stdin --null | {
     mapfile -d '' __histkeep_offers
     printf '%s ' "${__histkeep_offers[@]@Q}"
   }

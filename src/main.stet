@@ -279,8 +279,10 @@ fn refusal(reply: Reply) -> error.Error {
   error.other(system.unquoted_line(reason))
 }
 
+// The bash hooks have a variable of their own, since they can't put a read-only $PWD right.
 fn current_folder(given: cli.AnyText?) -> Text? {
-  given.map(path => folder_name(path.text())) else Env.get("PWD").map(path => folder_name(path))
+  if given is some(path) { return folder_name(path.text()) }
+  (Env.get("__histkeep_folder") else Env.get("PWD")).map(path => folder_name(path))
 }
 
 // A relative path starts from --folder, and that in turn from $PWD.
