@@ -304,3 +304,18 @@ test "a command that began before an allow stays out, though the daemon only get
     expect listed("--session 2") == [] and count_writes_containing("make late") == 0
   })
 }
+
+test "a hook that's still reading its command doesn't get past a forget and an allow" {
+  with_daemon(() => {
+    hook = start_command("start --session 1 --number 1 --folder /work")
+    hook.type_text("make slow")
+    wait(1s)
+    forget("make")
+    allow("make")
+    hook.close_input()
+    expect hook.wait_for_exit(5s) == 0
+
+    enter(1, 2, "/work", "make new")
+    expect listed() == ["1 0 /work make new"] and count_writes_containing("make slow") == 0
+  })
+}
