@@ -248,6 +248,13 @@ fn ask_for_secret(prompt: LogLine, if_canceled: LogLine) -> Text {
 
 // The text comes on standard input, since any user can see a process's arguments.
 fn start(options: StartOptions) {
+  // The input can take any time to come, so a command is marked with the `allow` from before that.
+  claim before io.read_stdin(_) { client.last_allow returned _ }
+  claim client.last_allow.calls.size <= 1
+  claim before client.report(_, event) {
+    event is :started(command) and client.last_allow returned command.last_allow
+  }
+
   at = Clock.now()
   text = read_text_input()
   if text.is_blank() { return }
