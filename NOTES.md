@@ -68,7 +68,8 @@ None.
 - The root folder's name already ends with a slash, so forgetting `//` leaves what ran in `/`.
 - The rule for having a text also covers texts that an earlier build forgot, from the daemon's start.
 - A command is new to an `allow` if its hook began after it, whatever the clock says. One that began
-  earlier stays out, even if it comes later in a spool or in a journal that's put back.
+  earlier stays out, even if it comes later in a spool or in a journal that's put back. A hook begins
+  when `start` reads `forgotten`, which it does before it waits for its input.
 - An `allow` that fails may still take effect. Run it again to be sure: it then succeeds, or says that
   the text isn't forgotten.
 - The daemon keeps the length, the sum of the bytes and a salted hash of each forgotten text, even

@@ -256,13 +256,13 @@ fn start(options: StartOptions) {
   }
 
   at = Clock.now()
+  place = Home.open()
+  last_allow = client.last_allow(place)
   text = read_text_input()
   if text.is_blank() { return }
 
   id = Id { session: options.session, number: options.number }
   folder = current_folder(options.folder) else fail error.other("it needs --folder or $PWD")
-  place = Home.open()
-  last_allow = client.last_allow(place)
   client.report(place, :started(Command { id, at, folder, text, last_allow }))
 }
 
