@@ -1,165 +1,18 @@
 #!/usr/bin/env python3
-"""Types into a real bash that has the prompt hooks, and checks what $PROGRAM records.
-
-SESSIONS sets how many random sessions it tries.
-"""
-import contextlib
+"""Types into a real bash that has the prompt hooks, and checks what $PROGRAM records."""
 import difflib
 import itertools
 import os
-import pty
 import random
 import re
-import select
 import signal
 import subprocess
 import time
-import unittest.mock
 
-TOP = os.getcwd()
-PROMPT = b"ready> "
-HOOKS = 'eval "$(histkeep bash-hook)"'
-SHARING = "shopt -s histappend; PROMPT_COMMAND='history -a; history -c; history -r'"
-ALT_S, ALT_W, CLEAR = "\x1bs", "\x1bw", "\x05\x15"
-os.mkdir("bin")
-os.symlink(os.environ["PROGRAM"], "bin/histkeep")
-os.makedirs(".local/state")
-os.symlink(f"{TOP}/keep", ".local/state/histkeep")
-os.environ.pop("XDG_STATE_HOME", None)
-os.environ.update(
-    HISTKEEP_DIR=f"{TOP}/keep", HOME=TOP, PATH=f"{TOP}/bin:{os.environ['PATH']}", LC_ALL="C.UTF-8",
-    TERM="xterm",
+from shells import (
+    ALT_S, ALT_W, CLEAR, HOOKS, SHARING, Shell, TOP, forget, fresh_shell, listed, pasted, running_daemon, same,
+    saved_after, wrap_program,
 )
-
-
-def pasted(lines):
-    return "\x1b[200~" + "\n".join(lines) + "\x1b[201~"
-
-
-def listed(*options):
-    listing = subprocess.check_output(["histkeep", "list", *options], text=True)
-    rows = [line.split("\t") for line in listing.splitlines()]
-    return [(status, folder.removeprefix(TOP), text) for _, _, status, folder, text in rows]
-
-
-def wait_until(is_done):
-    deadline = time.monotonic() + 60
-    while not is_done():
-        assert time.monotonic() < deadline, "it didn't happen in time"
-        time.sleep(0.01)
-
-
-def forget(text):
-    subprocess.run(["histkeep", "forget", text], check=True, capture_output=True)
-
-
-class Shell:
-    complaint = b"\0"  # The one error message that a test expects, if any.
-
-    def __init__(self, settings, hooks=HOOKS):
-        with open("bashrc", "w") as bashrc:
-            bashrc.write(f'set -u; PS1="ready> "; {settings}\n{hooks}\n')
-            bashrc.write('echo "=${__histkeep_session-}="\n')
-        self.pid, self.terminal = pty.fork()
-        if self.pid == 0:
-            os.execvp("bash", ["bash", "--rcfile", "bashrc"])
-        os.set_inheritable(self.terminal, False)  # Or the next shell would keep this one open.
-        self.session = self.read_until(lambda shown: shown.endswith(PROMPT)).split(b"=")[-2].decode()
-
-    def read_until(self, is_done):
-        shown = b""
-        while not is_done(shown):
-            assert select.select([self.terminal], [], [], 60)[0], shown
-            try:
-                shown += os.read(self.terminal, 65536)
-            except OSError:
-                raise AssertionError(f"bash died after {shown}") from None
-        rest = shown.replace(self.complaint, b"")
-        assert b"bash:" not in rest and b"histkeep:" not in rest, shown
-        return shown
-
-    def enter(self, keys):
-        """Presses the keys and Enter, and returns what's shown up to the next prompt."""
-        os.write(self.terminal, os.fsencode(keys) + b"\r")
-        return self.read_to_prompt()
-
-    def read_to_prompt(self):
-        # Readline turns bracketed paste off when it has a line, and on again at the next prompt.
-        return self.read_until(lambda shown: shown.endswith(b"\x1b[?2004h" + PROMPT) and b"\x1b[?2004l" in shown)
-
-    def paste(self, lines):
-        return self.enter(pasted(lines))
-
-    def lines_after(self, *steps):
-        """Returns the line after each step's keys, with a | at the cursor, and doesn't run it.
-
-        A step may be a function, which is called once the keys before it have been dealt with.
-        """
-        look = r'printf "%s|%s\0" "${READLINE_LINE::READLINE_POINT}" "${READLINE_LINE:READLINE_POINT}" >> ~/lines'
-        self.enter(f""" : >| ~/lines; bind -x '"\\C-t": {look}'""")
-
-        def lines():
-            with open("lines", "rb") as file:
-                return os.fsdecode(file.read()).split("\0")[:-1]
-
-        for index, step in enumerate(steps):
-            if callable(step):
-                wait_until(lambda: len(lines()) == sum(not callable(earlier) for earlier in steps[:index]))
-                step()
-            else:
-                os.write(self.terminal, os.fsencode(f"{step}\x14"))
-        self.enter(CLEAR)
-        return lines()
-
-    def own_history(self):
-        """Returns bash's history, without its times or the line that asks for it."""
-        self.enter("history -w ~/shown")
-        with open("shown") as shown:
-            return [line for line in shown.read().splitlines() if not re.fullmatch(r"#\d+", line)][:-1]
-
-    def recorded(self):
-        return listed("--session", self.session)
-
-    def close(self):
-        os.close(self.terminal)
-        os.waitpid(self.pid, 0)
-
-
-def fresh_shell(settings, earlier=(), hooks=HOOKS):
-    """Starts a shell whose own history has just the earlier lines."""
-    with open(".bash_history", "w") as history:
-        history.writelines(f"{line}\n" for line in earlier)
-    return contextlib.closing(Shell(settings, hooks))
-
-
-def wrap_program(folder, script):
-    """Makes a `histkeep` that runs the script, and returns the setting that puts it on the PATH."""
-    os.makedirs(folder, exist_ok=True)
-    with open(f"{folder}/histkeep", "w") as wrapper:
-        wrapper.write(f"#!/bin/sh\n{script}\n")
-    os.chmod(f"{folder}/histkeep", 0o700)
-    return f"PATH=~/{folder}:$PATH"
-
-
-@contextlib.contextmanager
-def running_daemon(folder):
-    """Meanwhile, new shells and commands use the history in that folder."""
-    earlier, os.environ["HISTKEEP_DIR"] = os.environ["HISTKEEP_DIR"], f"{TOP}/{folder}"
-    daemon = subprocess.Popen(["histkeep", "serve"])
-    try:
-        deadline = time.monotonic() + 60
-        while subprocess.run(["histkeep", "list"], capture_output=True).returncode != 0:
-            assert time.monotonic() < deadline, "the daemon didn't start"
-            time.sleep(0.05)
-        yield
-    finally:
-        daemon.terminate()
-        os.environ["HISTKEEP_DIR"] = earlier
-    same(daemon.wait(), 0)
-
-
-def same(actual, expected, context=""):
-    assert actual == expected, f"{context}expected {expected}, but got {actual}"
 
 
 def check_recording(shell):
@@ -663,17 +516,6 @@ def check_any_path():
             same(rows, list(zip("030033", lines + [lines[1]] * 2)), f"{settings}; {hooks}: ")
 
 
-def saved_after(settings, prompts, hooks=HOOKS):
-    """Returns the lines of ~/.bash_history, once each prompt's lines and `exit` have been entered."""
-    with fresh_shell(settings, hooks=hooks) as shell:
-        for lines in prompts:
-            shell.paste([lines] if isinstance(lines, str) else lines)
-        os.write(shell.terminal, b"exit\r")
-        os.waitid(os.P_PID, shell.pid, os.WEXITED | os.WNOWAIT)
-    with open(".bash_history") as history:
-        return history.read().splitlines()
-
-
 def check_saving_repeats():
     """A repeat that bash has saved costs no other command its place in the file."""
     lines = ["ls", "ls", "echo precious", "echo b"]
@@ -735,235 +577,11 @@ def check_any_pwd():
             same(shell.recorded()[-1], ("1", "/gone", "false"), f"{settings}: ")
 
 
-# Each is what's typed, what's listed if that differs, and the exit status.
-COMMON = [("echo a", None, 0), ("false", None, 1), ("(exit 3)", None, 3)]
-RARE = [
-    ("echo old", None, 0), ("echo A", None, 0), ("pwd", None, 0), ("cd ~/app", None, 0), ("cd ~", None, 0), ("two_lines", None, 4),
-    ("for x in 1 2\ndo false\ndone", "for x in 1 2; do false; done", 1), ("echo 'a\nb'", "echo 'a\ufffdb'", 0),
-    ("history -d 1 2>&- || :", None, 0), ("history -c", None, 0), ("history -r", None, 0),
-    ("history -s other", None, 0), ("set +o history", None, 0), ("set -o history", None, 0),
-]
-
-
-# What's recorded mustn't depend on any of these.
-BYSTANDERS = [
-    "PS0='$(true)'", "PS0='$(exit 9)'", "histchars=", "histchars='%^'",
-    "readonly HISTTIMEFORMAT='%s%n'", "IFS=1", "set +H", "set -o pipefail", "set -o noclobber", "set -o noglob", "set -o posix",
-    "set -E; trap : ERR", "trap : DEBUG", "shopt -s nocasematch", "shopt -s extglob", "shopt -s failglob",
-    "shopt -s nullglob", "shopt -s lastpipe", "shopt -s inherit_errexit", "shopt -s xpg_echo",
-    "shopt -s localvar_inherit", "LC_ALL=C", "readonly LC_ALL", "readonly HISTFILE HISTSIZE",
-]
-
-
-def draw_session(draw):
-    """Returns settings, the lines to enter at each prompt, and what has to be recorded."""
-    words = [word for word in ["ignorespace", "ignoredups", "ignoreboth", "erasedups"] if draw.random() < 0.5]
-    ignored = draw.choice(["", "pwd", "false"])
-    settings = "; ".join([
-        f"HISTCONTROL={':'.join(words)}", f"HISTIGNORE={ignored}", "alias two_lines=$'true\\n(exit 4)'",
-        draw.choice([":", ":", "HISTSIZE=2", SHARING]),
-        *sorted(draw.sample(BYSTANDERS, 4), key=BYSTANDERS.index),  # So LC_ALL is set before it's read-only.
-    ])
-
-    prompts, expected, folder, is_history_on = [[]], [], "", True
-    for _ in range(30):
-        if draw.random() < 0.1:
-            prompts[-1].append(draw.choice(["", "# a comment"]))
-        if prompts[-1] and draw.random() < 0.3:
-            prompts.append([])
-
-        typed, shown, status = draw.choice(draw.choice([COMMON, COMMON, RARE]))
-        if not is_history_on and draw.random() < 0.5:
-            typed, shown, status = "set -o history", None, 0
-        space = " " if draw.random() < 0.2 else ""
-        prompts[-1].append(space + typed)
-
-        is_private = space + typed == ignored or space and ("ignorespace" in words or "ignoreboth" in words)
-        if is_history_on and not is_private:
-            expected.append((str(status), folder, space + (shown or typed)))
-        folder = {"cd ~/app": "/app", "cd ~": ""}.get(typed, folder)
-        is_history_on = {"set +o history": False, "set -o history": True}.get(typed, is_history_on)
-    return settings, prompts, expected
-
-
-def check_random_session(seed):
-    """Every command that isn't private is recorded once, in order, with its own folder and status."""
-    settings, prompts, expected = draw_session(random.Random(seed))
-    with fresh_shell(settings, earlier=["echo old", "echo other"]) as shell:
-        for lines in prompts:
-            shell.paste(lines)
-        same(shell.recorded(), expected, f"session {seed} has {settings} and {prompts}: ")
-
-
-SAVERS = [
-    "history -a", "builtin history -a", "history -a; history -n", "history -a; history -c; history -r",
-    "builtin history -a; builtin history -c; builtin history -r",
-]
-
-
-def check_any_saving(seed):
-    """Wherever and whenever bash saves its history, the file differs only by repeats that stay."""
-    draw = random.Random(seed)
-    saver = draw.choice(SAVERS)
-    before, after = draw.choice([
-        (":", ":"), (f"PROMPT_COMMAND='{saver}'", ":"), (f"PROMPT_COMMAND=(true '{saver}')", ":"),
-        (":", f'PROMPT_COMMAND="{saver}; ${{PROMPT_COMMAND-}}"'), (":", f"PROMPT_COMMAND+=('{saver}')"),
-    ])
-    settings = f"HISTCONTROL={draw.choice(['ignoreboth', 'ignoredups'])}; shopt -{draw.choice('su')} histappend; {before}"
-
-    prompts, line = [[]], "echo first"
-    for number in range(16):
-        if prompts[-1] and draw.random() < 0.6:
-            prompts.append([])
-        prompts[-1].append(line)
-        line = draw.choice([line, line, f"echo {number}", f"echo {number}", " echo private", draw.choice(SAVERS)])
-
-    def saved_with(hooks):
-        return [line for line, _ in itertools.groupby(saved_after(settings, prompts, f"{hooks}; {after}"))]
-
-    same(saved_with(HOOKS), saved_with(":"), f"session {seed} has {settings}, {after} and {prompts}: ")
-
-
-# Each @ becomes a new prompt command. The hooks survive these changes.
-PROMPT_CHANGES = [
-    "PROMPT_COMMAND='@'", "PROMPT_COMMAND=", "PROMPT_COMMAND+=('@')", "PROMPT_COMMAND[0]='@'",
-    'PROMPT_COMMAND="@${PROMPT_COMMAND:+; $PROMPT_COMMAND}"', 'PROMPT_COMMAND="${PROMPT_COMMAND:+$PROMPT_COMMAND; }@"',
-    "[[ ${PROMPT_COMMAND-} == ran* ]] || PROMPT_COMMAND='@'",
-    'PROMPT_COMMAND=${PROMPT_COMMAND-}; PROMPT_COMMAND=${PROMPT_COMMAND#*; }',
-]
-
-
-def check_any_prompt_command(seed):
-    """The user's prompt commands run when they would with no hooks, and see what they would."""
-    draw = random.Random(seed)
-    names = itertools.count()
-
-    def change(choices):
-        return draw.choice(choices).replace("@", f"ran {next(names)}")
-
-    # These remove the hooks too, so they're loaded again.
-    replacements = ["unset PROMPT_COMMAND", "PROMPT_COMMAND=('@' true)", "PROMPT_COMMAND=()"]
-    settings = "; ".join([
-        "set +u", """ran() { echo "<$1 $? ${PIPESTATUS[*]} $_>"; }""", f"HISTCONTROL={draw.choice(['', 'ignoreboth'])}",
-        change([":", *PROMPT_CHANGES]), change([":", *PROMPT_CHANGES]),
-    ])
-    lines = [": first"]
-    for _ in range(8):
-        lines += [change(draw.choice([PROMPT_CHANGES] * 4 + [[f"{line}; load" for line in replacements], ["load"]]))]
-        lines += ['echo "<${PROMPT_COMMAND-}>"; : word; (exit 3) | (exit 4)'] * draw.choice([1, 2])
-
-    def shown_with(hooks):
-        with fresh_shell(f"load() {{ {hooks}; }}; {settings}", hooks="load") as shell:
-            shown = [re.findall(rb"<[^$<]*>\r", shell.enter(line)) for line in lines]
-            return shown, shell.recorded() if hooks == HOOKS else None
-
-    context = f"session {seed} has {settings} and {lines}: "
-    shown, recorded = shown_with(HOOKS)
-    same(shown, shown_with(":")[0], context)
-    same(recorded, [("4" if "exit" in line else "0", "", line) for line in lines], context)
-
-
-def check_any_presses(seed):
-    """Whatever happens between presses, they go in order through what's left of the first answer."""
-    draw = random.Random(seed)
-    key, action = draw.choice([(ALT_W, "search"), (ALT_S, "suggest")])
-    home, numbers = f"presses {seed}", itertools.count(1)
-
-    def hand_over(text, folder):
-        command = ["histkeep", "start", "--session", "1", "--number", str(next(numbers)), "--folder", folder]
-        subprocess.run(command, input=os.fsencode(text), check=True)
-
-    with running_daemon(home), fresh_shell(f"HISTCONTROL=ignorespace; {draw.choice(BYSTANDERS)}") as shell:
-        # Some texts begin with others, and some were run in two folders.
-        texts = [f"job {draw.choice('abcd')}{draw.choice(['', ' x', ' y', ' z'])}" for _ in range(14)]
-        runs = [(text, draw.choice(["/one", "/two"])) for text in texts]
-        for run in runs:
-            hand_over(*run)
-        command = ["histkeep", action, "job", "--folder", TOP, "--session", shell.session]
-        answer = subprocess.check_output([*command, "--null"], text=True).split("\0")[:-1]
-
-        steps, expected, waiting = ["job" + key], [answer[0]], answer[1:]
-        for _ in range(14):
-            event = draw.choice(["nothing"] * 5 + ["forget"] * 2 + ["crowd", "outage"])
-            if event == "forget":
-                secret = draw.choice(["job a", "job b", " x", " y", "/one/"])
-                steps.append(lambda secret=secret: forget(secret))
-                runs = [(text, folder) for text, folder in runs if secret not in text and secret != folder + "/"]
-            elif event == "crowd":
-                steps.append(lambda: [hand_over(f"job new {number}", TOP) for number in range(10)])
-
-            waiting = [text for text in waiting if text in dict(runs) and event != "outage"]
-            expected.append(waiting[0] if waiting else "job")
-            waiting = waiting[1:] if waiting else answer
-            if event == "outage":
-                steps += [lambda: os.rename(f"{home}/socket", "hidden"), key, lambda: os.rename("hidden", f"{home}/socket")]
-            else:
-                steps.append(key)
-
-        shell.complaint = b"histkeep: can't reach the daemon"
-        same(shell.lines_after(*steps), [f"{line}|" for line in expected], f"session {seed}: ")
-
-
-MISTAKES = ["ls |", "fi", "; ls", "ls &&", "do", "ls >", "ls ;;", "if true; then", "| ls"]
-SURROUNDINGS = [
-    "{} )", "echo $({})", "x=$({})", 'echo "$({})"', "cat <({})", "echo >({})", "echo ${{x-$({})}}", "echo $(: $({}))",
-]
-
-
-def check_any_typo(seed):
-    """Wherever a mistake is, typed or pasted, bash reports it, and every other command is recorded."""
-    draw = random.Random(seed)
-    settings = "; ".join([
-        f"padding=({'x' * draw.randrange(99)}{{0..{draw.randrange(99)}}})", "HISTCONTROL=ignoreboth",
-        draw.choice([":", SHARING, """PROMPT_COMMAND='title="$PWD"'"""]), draw.choice(BYSTANDERS),
-    ])
-
-    # With no cache of freed blocks, glibc notices damage beside any block that's freed.
-    with unittest.mock.patch.dict(os.environ, GLIBC_TUNABLES="glibc.malloc.tcache_count=0" * (seed % 2)):
-        opened = fresh_shell(settings)
-
-    with opened as shell:
-        shell.complaint, expected = b"bash: ", []  # Bash has several wordings for these.
-        for _ in range(5):
-            typo = draw.choice(SURROUNDINGS).format(draw.choice(MISTAKES))
-            is_paste = draw.random() < 0.5
-
-            # Even with no hooks, bash's history drops a quoted newline that's pasted after a typo.
-            commands = [("echo 'a b'", 0), ('echo "$(echo c)"', 0), ("(exit 3)", 3), ("echo 'a\nb'", 0)]
-            commands = draw.sample(commands[:3] if is_paste else commands, 2)
-            lines = [typo] + [text for text, _ in commands]
-            shown = shell.paste(lines) if is_paste else b"".join(shell.paste([line]) for line in lines)
-            assert b"syntax error" in shown, shown
-            expected += [(str(status), "", text.replace("\n", "\ufffd")) for text, status in commands]
-            same(shell.recorded(), expected, f"session {seed} has {settings} and {lines}: ")
-
-
-def check_own_history(seed):
-    """Bash's history ends up as it does with no hooks, apart from what README.md says of ignoredups."""
-    settings, prompts, _ = draw_session(random.Random(seed))
-    plain = settings
-    if "ignoredups" in settings or "ignoreboth" in settings:
-        prompts = [[line for line in lines if not line.lstrip().startswith(("history", "#"))] for lines in prompts]
-        prompts.append(["set -o history", "echo last"])  # This refills a history that a repeat left short.
-        if "erasedups" in settings and SHARING in settings:
-            plain = settings.replace("ignoredups", "").replace("ignoreboth", "ignorespace")
-
-    def history_after(settings, hooks):
-        with fresh_shell(settings, ["echo old", "echo other"], hooks) as shell:
-            for lines in prompts:
-                shell.paste(lines)
-            return shell.own_history()
-
-    same(history_after(settings, HOOKS), history_after(plain, ""), f"session {seed} has {settings} and {prompts}: ")
-
-
 check_searches()
 check_search_order()
 check_failed_search()
 check_forgotten_offer()
 check_allowing()
-for seed in range(12):
-    check_any_presses(seed)
 
 with running_daemon("keep"):
     check_read_only_variables()  # This comes first, since Alt-S draws on all that's been recorded.
@@ -1004,9 +622,3 @@ with running_daemon("keep"):
     check_removed_prompt_command()
     check_changed_pwd()
     check_any_pwd()
-    for seed in range(int(os.environ.get("SESSIONS", 40))):
-        check_random_session(seed)
-        check_own_history(seed)
-        check_any_saving(seed)
-        check_any_prompt_command(seed)
-        check_any_typo(seed)
