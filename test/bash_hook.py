@@ -530,6 +530,18 @@ def check_saving_repeats():
     assert saved in [lines + ["exit"], lines[1:] + ["exit"]], saved
 
 
+def check_history_function():
+    """Under ignoredups, `history` is a function. It does what the builtin does, and replaces no other."""
+    lines = ["pick() { ((n++)) && history -s picked; }; n=0", "pick", "pick", "history -d 99 2>&-", "echo $? > ~/status"]
+    saved = saved_after("HISTCONTROL=ignoreboth; PROMPT_COMMAND='history -a'", lines)
+    same(saved, [lines[0], "pick", "picked", *lines[3:], "exit"])
+    with open("status") as status:
+        same(status.read(), "1\n")
+
+    with fresh_shell("HISTCONTROL=ignoreboth; history() { echo mine; }") as shell:
+        assert b"mine" in shell.enter("history")
+
+
 def check_removed_prompt_command():
     """A prompt command from before the hooks can still be cleared, replaced and looked for."""
     for loading in [[], [HOOKS]]:
@@ -619,6 +631,7 @@ with running_daemon("keep"):
     check_relative_path()
     check_any_path()
     check_saving_repeats()
+    check_history_function()
     check_removed_prompt_command()
     check_changed_pwd()
     check_any_pwd()
