@@ -1,7 +1,11 @@
 # Notes
 
 ## Open questions
-None.
+- Under `ignoredups`, a repeat has to be let into bash's history to be recorded (rule 8). In a full
+  history that pushes out the oldest line, which breaks rule 19 if the line isn't saved yet. Rule 8 wins,
+  and README.md gives the limit. Is that acceptable?
+- To leave `$PROMPT_COMMAND` as I wrote it, the hooks run after my prompt commands. So Ctrl-C in one of
+  those gives the last command the status 130. Does that count as rule 8's report that I cut off?
 
 ## Rules that must always hold
 1. Each command is recorded once, even if it arrives by both socket and spool.
@@ -34,7 +38,8 @@ None.
     again, even if the daemon is down, killed or restarted.
 17. Allowing one text lifts no other, and removes no command.
 18. A typing mistake that bash survives without the hooks, it survives with them.
-19. Every command that bash would save without the hooks is saved, though a saved repeat may stay.
+19. Every command that bash would save without the hooks is saved, though a saved repeat may stay. The
+    first open question has the one exception.
 20. A prompt command that I removed never runs.
 21. Once I'm told that a text is forgotten, no key offers me a command that it erased.
 
@@ -98,4 +103,5 @@ None.
 - Every command but `bash-hook` and `new-session` refuses a relative folder before it reads its input.
   The bash hooks then show the message at each report, and the user's command runs as usual.
 - Each bash that loads the hooks has its own session. Loading them again keeps it.
-- Nothing expires. Removing the file `journal` clears the history.
+- Nothing expires. Removing the file `journal` leaves the commands in the spool, so clearing the history
+  takes removing both, with the daemon stopped.

@@ -15,6 +15,9 @@ End ~/.bashrc (bash 5.1 or later) with:
 
     eval "$(histkeep bash-hook)"
 
+The hooks keep to the program that this line runs. If your PATH has a relative folder, such as `./bin`,
+give the full path there, so that a terminal which opens in a project doesn't load that project's.
+
 Now type the start of a command and press **Alt-S** for the best suggestion. Press it again for the
 next one. Or type any words of a command and press **Alt-W** to search for it. While the daemon is
 down, commands wait in a spool file.
@@ -58,17 +61,24 @@ never recorded. Every other command is, even a repeat within the same second und
 - A command that ends the shell, such as `exit` or `exec`, gets no status.
 - What's run from the editor by Ctrl-X Ctrl-E isn't recorded.
 - With `shopt -u cmdhist`, only the last line of a long command is recorded.
-- The hooks live in `PS0` and `PROMPT_COMMAND`, and need bash's `promptvars` left on. If you replace
-  either variable, load them again.
+- The hooks live in `PS0` and at the end of the array `PROMPT_COMMAND`, and need bash's `promptvars`
+  left on. You can read, set and clear `$PROMPT_COMMAND` as usual. If you replace `PS0`, or unset or
+  replace that whole array, load them again. Remove an item of your own by its index, and not by -1.
+- Your own prompt commands run before the hooks. If you stop one with Ctrl-C, the command before it
+  gets the status 130.
 - Bash's `PS0`, `PROMPT_COMMAND`, `HISTIGNORE` and `HISTCONTROL` have to stay writable, and so do its
   `READLINE_` variables for Alt-S and Alt-W. Names that begin with `__histkeep` are histkeep's. Your
   own variables may be read-only: they don't change what's recorded, and the hooks don't change them.
 
 Bash's own history ends up as it would without histkeep, except that under `ignoredups` or
 `ignoreboth` a repeat is let in, and only dropped at the next prompt. So:
-- A repeat stays if the shell exits, or a command edits or saves the history, before that prompt. So
-  does a repeated comment, syntax error or `history -s`.
-- A repeat pushes the oldest line out of a full history.
+- `history` is a function, which drops the repeats and then calls the builtin, so that a `history -a` at
+  the prompt doesn't save them. If you have a function of that name, it's left alone.
+- A repeat stays if it's saved first, as by `builtin history -a`, or if the shell exits or a command
+  edits the history first. So does a repeated comment, syntax error or `history -s`, and a repeat by
+  `fc -s`, `!!:p` or Ctrl-X Ctrl-E.
+- A repeat pushes the oldest line out of a full history, even one that isn't saved yet. `history -a` at
+  the prompt, or a larger `HISTSIZE`, keeps it.
 - With `erasedups` as well, bash acts as under `erasedups` alone, so each repeat adds a line to what
   it appends to the history file.
 - If `HISTCONTROL` is exported, a child bash that doesn't load the hooks keeps its repeats.
@@ -87,6 +97,37 @@ The socket and the files are in `$HISTKEEP_DIR`, or else `$XDG_STATE_HOME/histke
 `~/.local/state/histkeep`. The folder has to be yours, with mode 700. An empty setting counts as
 unset, and so does a relative `XDG_STATE_HOME`. A relative `HISTKEEP_DIR`, such as `'~/keep'` in
 quotes, is refused, and so is a relative `HOME` if it would be used.
+
+## Other limits
+
+Privacy and forgetting:
+- **`unset HISTFILE` doesn't make a session private,** and nor does `HISTFILE=/dev/null`. Use
+  `set +o history`.
+- **`forget` takes an arrow key or a carriage return as part of its text,** and a second newline too. It
+  then says `Forgot 0 commands.` and leaves the secret. Mend a typo with Backspace, pipe the text
+  through `tr -d '\r'`, and check the count.
+- **Don't edit, remove or put back the file `forgotten` by hand.** Use `forget` and `allow`. Nothing
+  notices a lost line, so its text can be recorded again or come back from a late spool. Losing an
+  allowed text's line silently keeps that text out until the daemon is restarted. An older copy erases
+  the commands that were recorded since an `allow`.
+- If `forgotten` is damaged, all recording stops at the next start, `forget` or `allow`, and the hooks
+  say why. As a last resort, stop the daemon, remove the file, start it and forget each text again.
+- Removing `journal` doesn't clear the commands that wait in `spool`. Stop the daemon, and remove both.
+
+In bash:
+- **In vi mode, Esc and then `s` or `w` can be taken for Alt-S or Alt-W.** Put
+  `bind 'set keyseq-timeout 20'` in ~/.bashrc, or give up the keys with `bind -r '\es'; bind -r '\ew'`.
+- With `set +m; shopt -s lastpipe`, repeats stay in bash's history, and an alias of several lines is
+  recorded once for each. Keep that setting for scripts.
+- Commands can be lost or recorded wrongly after you define a function named `printf`, or after
+  `unset LINENO`, `set -k`, `set -T` with a DEBUG trap that prints, or `BASH_XTRACEFD=1; set -x`. So can
+  one of about 128 KB or more under `set -a`. Undo the setting, or open a new shell.
+
+With a million commands:
+- Each forgotten text slows loading. With 100, starting or forgetting takes 7 to 8 s, and a key that's
+  pressed during a `forget` or an `allow` can time out. Press it again afterward.
+- If the journal can't grow, as on a full disk, each command's hooks take 0.5 s and questions can time
+  out. Commands wait in the spool, if that can still be written. Free some room.
 
 ## Searching
 
@@ -155,11 +196,13 @@ latest `allow` in the file `forgotten`, which is how the daemon tells that it be
 - Allowing a text leaves every other text forgotten. It removes no command, and brings back none that's
   marked as beginning earlier.
 - An allowed text keeps out no command that's marked with the latest `allow` that the daemon knows of.
+- Asked whether it has a text, it says yes just if a command that isn't forgotten is exactly that. That
+  the keys ask, and heed the answer, is only tested.
 
 These assume that no two texts have the same SHA-256. They also rely on two things that are only tested:
 - Forgetting and allowing load the history again, and the journal has to give back the same commands.
-- The hooks and the daemon have to agree on the latest `allow`. They may not if you change or remove
-  `forgotten` while the daemon runs, and new commands can then be silently left out. So stop it first.
+- The hooks and the daemon have to agree on the latest `allow`. They may not if `forgotten` is changed
+  by hand.
 
 **Proved of the ranking:**
 - Two histories with the same commands and statuses give the same ranking, whatever order those
@@ -181,6 +224,7 @@ These assume that no two texts have the same SHA-256. They also rely on two thin
 say nothing of which file that is, of a crash or of another process. An *event* is a hook's report of
 a command or of its status.
 - An event or a fingerprint is encoded as one line, which decodes to the same value.
+- `start` looks up the latest `allow` once, before it reads its input, and marks the command with that.
 - Handing over an event succeeds only if the daemon confirmed it, or it was added to the spool and
   synced, or a fingerprint keeps it out. A hook reads the fingerprints after it opens the spool, and
   spools no command that they keep out.
@@ -210,12 +254,20 @@ with a real one.
 - Races between terminals: about 300 simulated runs of one or two, and about 150 of ten.
 - That a fingerprint's digest is a salted SHA-256, and that an earlier build's files can be read.
 - Which setting names the folder, and that a refused one creates nothing.
-- The command line, what's printed, and what `list` and `sessions` select.
+- The command line, what's printed, and what `list` and `sessions` select. For `forget` and `allow`,
+  every pair of 17 awkward arguments is compared with a model.
 - That a search leaves the journal as it was, and puts its words in none of the daemon's files or its log.
 - The bash hooks, in a real bash 5.2, by examples and by random sessions of typed, pasted and private
   lines under each `HISTCONTROL` and a mix of other settings. They're also interrupted, loaded again
   and run with a changed `HOME` or `PATH`, and beside a user's variable for each word in the script.
   Bash's own history and the shell's state are compared with those of a bash with no hooks.
+- That bash survives typos, typed or pasted. Bash 5.2 damages its own memory after a syntax error inside
+  `$(…)`. The hooks work around that, in a way that's been tried only with bash 5.2.15 and glibc 2.36.
+- That ~/.bash_history differs from a plain bash's only by repeats, and that your prompt commands run as
+  they would there, in random sessions that save and change them.
+- That the hooks run the program that loaded them under a relative `PATH`, and record bash's own folder
+  whatever is done to `PWD`.
+- That the keys pass over forgotten commands, with forgets, new commands and outages between presses.
 - That commands which arrive out of order take about as long to load as those in order.
 - The files' permissions, and that the bash hooks put no command, folder or word to search for in a
   process's arguments.

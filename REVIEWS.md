@@ -1,5 +1,9 @@
 # Reviews
 
+Each review describes the program as it was then. Bugs 2, 3, 6 and 7 have since been fixed, and so have
+the cases of `PWD`, of Alt-W after a forget, and of the crash after a typo. README.md gives the rest as
+limits.
+
 ## 2027-01-07, at 6238c77
 
 I tried the built program, with its hooks in bash 5.2:

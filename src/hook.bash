@@ -1,7 +1,6 @@
 # Prompt hooks for bash 5.1 or later. End ~/.bashrc with: eval "$(histkeep bash-hook)"
 #
-# Any user can read a process's arguments, so texts go by standard input, and the folder by the
-# environment.
+# Any user can read a process's arguments, so texts go by standard input, and the folder in a variable.
 #
 # Even a local's name begins with __histkeep, since a local can't hide a user's read-only variable.
 
@@ -146,7 +145,7 @@ __histkeep_wrap_history() {
 __histkeep_finish() {
   local __histkeep_status=$?
 
-  # Expanding a substitution, even an empty one, puts bash's parser right after a typo. See below.
+  # Expanding a substitution, even an empty one, resets the parser. __histkeep_guard_parser says why.
   : $()
 
   if ((__histkeep_is_running)); then
