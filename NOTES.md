@@ -1,61 +1,62 @@
 # Notes
 
-## Open questions
-- Under `ignoredups`, a repeat has to be let into bash's history to be recorded (rule 8). In a full
-  history that pushes out the oldest line, which breaks rule 19 if the line isn't saved yet. Rule 8 wins,
-  and README.md gives the limit. Is that acceptable?
-- To leave `$PROMPT_COMMAND` as I wrote it, the hooks run after my prompt commands. So Ctrl-C in one of
-  those gives the last command the status 130. Does that count as rule 8's report that I cut off?
-
 ## Rules that must always hold
-1. Each command is recorded once, even if it arrives by both socket and spool.
-2. A command that a hook has handed over is never lost, even if the daemon is down or killed, or
-   the power fails.
-3. The same history always gives the same ranking, whatever order it arrived in and whenever I ask.
-4. I'm only offered commands that I ran. Those from `suggest` and Alt-S begin with what I've typed.
-5. Once I'm told that a text is forgotten, it's in none of the daemon's files, and nor is any command
-   that has it by README.md's rule, apart from those that I run after allowing it. A late spool never
-   brings one back, even once the text is allowed. This doesn't cover the files' own words, such as
-   field names, times and ids.
-6. Forgetting a text costs me no other command.
-7. No other user can read my history or add to it. This doesn't cover the session, number and status
-   in a hook's arguments.
-8. Every command that I run and don't keep private is recorded once with its own status, whether
-   typed or pasted, under any `HISTCONTROL`, apart from forgotten texts, README.md's limits and a
-   report that I cut off with Ctrl-C. The owner accepts that loss, and the limits for `ignoredups`,
-   pastes, Ctrl-X Ctrl-E and rare settings.
-9. A private line is never recorded, never makes another command be recorded twice, and never gives
+1. Each command is recorded once, even if it arrives by both socket and spool. Once a hook has handed
+   it over, it's never lost, even if the daemon is down or killed, or the power fails.
+2. Every command that I run and don't keep private is recorded with its own status, whether typed or
+   pasted, under any `HISTCONTROL`, apart from forgotten texts and README.md's limits.
+3. A private line is never recorded, never makes another command be recorded twice, and never gives
    its status to another command, apart from README.md's limit on syntax errors.
-10. Bash's own history ends up as it would without histkeep, except where rule 8 prevents it, as
-    README.md lists for `ignoredups`.
-11. Where my history is kept never depends on the folder that I'm working in.
-12. My own variables don't change what the hooks record, and the hooks don't change them.
-13. A search shows every command that matches and fits under the limit, once, and no other. Adding a
-    word or a filter never reorders those that remain.
-14. A search never shows a forgotten command, and changes nothing in my history.
-15. Words that I give by Alt-W or standard input are in no file, log or process's arguments.
-16. Once I'm told that a text is allowed, it keeps none of my new commands out until I forget it
-    again, even if the daemon is down, killed or restarted.
-17. Allowing one text lifts no other, and removes no command.
-18. A typing mistake that bash survives without the hooks, it survives with them.
-19. Every command that bash would save without the hooks is saved, though a saved repeat may stay. The
-    first open question has the one exception.
-20. A prompt command that I removed never runs.
-21. Once I'm told that a text is forgotten, no key offers me a command that it erased.
+4. The same history always gives the same ranking, whatever order it arrived in and whenever I ask.
+5. I'm only offered commands that I ran. Those from `suggest` and Alt-S begin with what I've typed.
+6. A search shows every command that matches and fits under the limit, once, and no other. Adding a
+   word or a filter never reorders those that remain. A search changes nothing in my history.
+7. Once I'm told that a text is forgotten, it's in none of the daemon's files, and nor is any command
+   that has it by README.md's rule, apart from those that I run after allowing it. No search or key
+   shows me such a command, and no late spool brings one back, even once the text is allowed. This
+   doesn't cover the files' own words, such as field names, times and ids.
+8. Forgetting a text costs me no other command. Allowing one removes no command, and leaves every other
+   text forgotten.
+9. Once I'm told that a text is allowed, it keeps none of my new commands out until I forget it
+   again, even if the daemon is down, killed or restarted.
+10. No other user can read my history or add to it. This doesn't cover the session, number and status
+    in a hook's arguments.
+11. Words that I give by Alt-W or standard input are in no file, log or process's arguments.
+12. Where my history is kept never depends on the folder that I'm working in.
+13. Bash's own history ends up as it would without histkeep, and every command that bash would save is
+    saved. Rule 2 wins where they clash, which is in README.md's limits for `ignoredups`.
+14. My own variables don't change what the hooks record, and the hooks don't change them. A prompt
+    command that I removed never runs.
+15. A typing mistake that bash survives without the hooks, it survives with them.
 
 ## Other rules
+
+### Recording
 - A command is known by its session and number. If two reports of one disagree, the first stands.
+- A blank command isn't recorded. Nothing that's recorded expires.
 - A hook waits 250 ms for the daemon, and then waits as long as it takes for its turn at the spool.
   It says so after 10 s. If it can't write there, as on a full disk, it prints why and exits with 1.
-- Ctrl-C ends a bash hook, which can lose that one report. Ctrl-Z and Ctrl-\ don't stop one.
 - The daemon empties the spool when it starts, before each question and every 10 s. A spool or a
   journal that's put back by hand keeps a forgotten text on the disk until then.
+- A damaged line of the journal is skipped and logged, and stays until the next `forget`. One in the
+  spool is dropped and logged. One in `forgotten` stops the daemon from starting and the hooks from
+  spooling commands, since its text could otherwise come back. `forget` and `allow` then fail.
+
+### The command line
 - `suggest`, `search`, `has`, `list`, `sessions`, `forget` and `allow` need the daemon. The first three
   give up after 3 s. A failure exits with 1, and a wrong command line with 2.
+- Control characters and bytes that aren't UTF-8 are printed as U+FFFD, except with `--null`.
+- Prefixes and folders are compared exactly, with case. A slash at the end of `$PWD` or `--folder` is
+  ignored, but links aren't resolved.
+- Only histkeep's own folder is checked for its owner and mode, and not those above it.
+- Every command but `bash-hook` and `new-session` refuses a relative folder before it reads its input.
+  The bash hooks then show the message at each report, and my command runs as usual.
+
+### Suggesting and searching
+- A command that's unrecorded or forgotten breaks a sequence, so its neighbors don't count as one.
+  A terminal's last command is the recorded one with the highest number, whatever the clock says.
 - A search that finds nothing exits with 0. An unreadable TIME, `--worked` with `--failed` and an
   unknown option are wrong command lines, so a word that looks like an option has to follow `--`.
-- For `forget` and `allow`, `--stdin` beside a text is a wrong command line. So is any argument before
-  `--` that begins with `-`, other than `--stdin`, `--help` and `-h`, and the message doesn't repeat it.
 - A TIME that's written out is in UTC, with its `T` and `Z`. A day ago is 24 hours ago.
 - `--in` works out `.`, `..` and extra slashes in a run's folder too, since bash keeps the `//` of
   `cd //work`. For `--in` alone, a relative `--folder` starts from `$PWD`. If that leaves a relative
@@ -65,43 +66,35 @@
   press searches again.
 - An offer that's passed over isn't replaced by an eleventh. What I typed is given back even if it has
   a forgotten text, and the press after that begins the round again.
-- A `forget` that fails may still take effect. Run it again to be sure. It needs room on the disk
-  for a copy of the journal, and until it has that, the daemon answers nothing. It also fails if
-  hooks keep it from the spool for a second.
-- Prefixes, folders and forgotten texts are compared exactly, with case. A slash at the end of `$PWD`
-  or `--folder` is ignored, but links aren't resolved. A blank text can't be forgotten or allowed.
+
+### Forgetting and allowing
+- A blank text can't be forgotten or allowed. `--stdin` beside a text is a wrong command line. So is any
+  argument before `--` that begins with `-`, other than `--stdin`, `--help` and `-h`, and the message
+  doesn't repeat it.
+- A `forget` or an `allow` that fails may still take effect, so run it again to be sure. An `allow` then
+  succeeds, or says that the text isn't forgotten.
+- A `forget` needs room on the disk for a copy of the journal, and until it has that, the daemon answers
+  nothing. It also fails if hooks keep it from the spool for a second.
 - The root folder's name already ends with a slash, so forgetting `//` leaves what ran in `/`.
 - The rule for having a text also covers texts that an earlier build forgot, from the daemon's start.
 - A command is new to an `allow` if its hook began after it, whatever the clock says. One that began
   earlier stays out, even if it comes later in a spool or in a journal that's put back. A hook begins
   when `start` reads `forgotten`, which it does before it waits for its input.
-- An `allow` that fails may still take effect. Run it again to be sure: it then succeeds, or says that
-  the text isn't forgotten.
-- The daemon keeps the length, the sum of the bytes and a salted hash of each forgotten text, even
-  once it's allowed. The hash is a fast one by the owner's choice, and README.md warns of what it
-  gives away.
+- A fingerprint is a text's length, the sum of its bytes and a salted hash, which is a fast one by the
+  owner's choice.
 - Forgetting leaves a command's session, number and exit status in the journal. It replaces files,
   and doesn't overwrite the disk's freed blocks or reach backups.
-- A blank command isn't recorded, and nor is a line that bash keeps out of its own history, as with
-  `ignorespace` or `HISTIGNORE`. A repeat is recorded even under `ignoredups`: the hook changes that
-  word in `HISTCONTROL` to `histkeepdups`, and drops the repeat from bash's history itself.
-- `$PROMPT_COMMAND` is mine alone. The hooks are items 1000000 and 1000001 of that array, and so run
-  after my prompt commands. Under `set -u`, loading them makes an unset `$PROMPT_COMMAND` empty.
-- A command that's unrecorded or forgotten breaks a sequence, so its neighbors don't count as one.
-  A terminal's last command is the recorded one with the highest number, whatever the clock says.
-- Control characters and bytes that aren't UTF-8 are printed as U+FFFD, except with `--null`.
-- A damaged line of the journal is skipped and logged, and stays until the next `forget`. One in the
-  spool is dropped and logged. One in `forgotten` stops the daemon from starting and the hooks from
-  spooling commands, since its text could otherwise come back. `forget` and `allow` then fail.
-- The bash hooks keep the `histkeep` that printed them, by its absolute path. If that had another
-  name or is gone, they keep the one that PATH gave when they were loaded.
+
+### The bash hooks
+- Each interactive bash that loads the hooks has its own session. Loading them again keeps it, even if
+  the first were an earlier build's. In a bash that isn't interactive, they do nothing.
+- Ctrl-Z and Ctrl-\ don't stop a hook.
+- To record a repeat under `ignoredups`, the hooks change that word in `HISTCONTROL` to `histkeepdups`.
+- The hooks are items 1000000 and 1000001 of `PROMPT_COMMAND`. Under `set -u`, loading them makes an
+  unset `$PROMPT_COMMAND` empty.
+- They keep the `histkeep` that printed them, by its absolute path. If that had another name or is gone,
+  they keep the one that PATH gave when they were loaded.
 - They keep the `HOME` and `XDG_STATE_HOME` of the next prompt, and follow a later change of
   `HISTKEEP_DIR`.
-- The bash hooks take the folder from `pwd -L`, whatever `$PWD` says, and pass it on in the variable
+- They take the folder from `pwd -L`, whatever `$PWD` says, and pass it on in the variable
   `__histkeep_folder`. Only a bash that began in a deleted folder goes by `$PWD`.
-- Only histkeep's own folder is checked for its owner and mode, and not those above it.
-- Every command but `bash-hook` and `new-session` refuses a relative folder before it reads its input.
-  The bash hooks then show the message at each report, and the user's command runs as usual.
-- Each bash that loads the hooks has its own session. Loading them again keeps it.
-- Nothing expires. Removing the file `journal` leaves the commands in the spool, so clearing the history
-  takes removing both, with the daemon stopped.

@@ -58,6 +58,7 @@ never recorded. Every other command is, even a repeat within the same second und
 - If a paste itself turns on `ignoredups`, a later line that repeats the one just before is left out.
   So is any such repeat if `HISTCONTROL` is read-only.
 - In a paste, a command that's straight before a line with a syntax error gets that error's status, 2.
+- Ctrl-C ends a hook, which can lose that one report.
 - A command that ends the shell, such as `exit` or `exec`, gets no status.
 - What's run from the editor by Ctrl-X Ctrl-E isn't recorded.
 - With `shopt -u cmdhist`, only the last line of a long command is recorded.
