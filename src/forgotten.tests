@@ -118,6 +118,27 @@ test "at a terminal, the text is asked for and isn't shown" {
   })
 }
 
+test "Ctrl-C at the prompt of forget or allow changes nothing" {
+  with_daemon(() => {
+    enter(7, 1, "/", "login hunter2")
+    _ = output_of("forget make")
+    saved = file_text("forgotten")
+    for (action, text, message) in [
+      ("forget", "hunter2", "histkeep: nothing was forgotten"),
+      ("allow", "make", "histkeep: nothing was allowed"),
+    ] {
+      process = start_command(action, has_terminal: true)
+      wait(1s)
+      process.type_text("{text}\u{3}")
+      expect process.wait_for_exit(5s) == 1
+      expect process.terminal_output().contains(message)
+      expect not process.terminal_output().contains(text)
+    }
+
+    expect listed() == ["7 0 / login hunter2"] and file_text("forgotten") == saved
+  })
+}
+
 test "a forget that didn't finish says so" {
   with_daemon(() => {
     enter(7, 1, "/", "login hunter2")

@@ -172,6 +172,19 @@ test "every command that needs the folder refuses a relative one, and creates no
   })
 }
 
+test "has gives no answer from a folder that's refused" {
+  with_daemon(() => {
+    enter(7, 1, "/", "make")
+    expect run_command("has", "make\n") == CommandResult { stdout: "yes\n" }
+    main_host().run_function(() => file_details.chmod("keep", 0o750) catch e { panic("{e}") })
+    expect run_command("has", "make\n") == folder_refusal()
+
+    names_before = count_names()
+    expect run_command("HISTKEEP_DIR=rel has", "make\n") == relative_refusal("HISTKEEP_DIR")
+    expect count_names() == names_before
+  })
+}
+
 // Returns the word that sets a variable, and its value if that isn't empty.
 fn each_setting(name: Str, absolute: Str) -> (Text, Text?) {
   value = each(none, some(""), some(absolute), some("rel"), some("~/rel"), some(" {absolute}"))

@@ -25,6 +25,15 @@ test "the commands of several terminals are listed in the order that they were r
   })
 }
 
+test "list shows the latest 50, and succeeds with nothing to show" {
+  with_daemon(() => {
+    for number in 1..=52 { enter(1, number, "/", "job {number}") }
+    expect listed() == List.filled_by(50, index => "1 0 / job {index + 3}")
+    expect run_command("list --limit 0") == CommandResult {}
+    expect run_command("list --session 2") == CommandResult {}
+  })
+}
+
 test "a blank command isn't recorded, and a listed one can't control the terminal" {
   with_daemon(() => {
     enter(7, 1, "/", " \n")
@@ -176,6 +185,21 @@ test "each terminal is a session" {
     enter_a_day()
     rows = output_of("sessions").map(line => line.split('\t').map(cell => copy cell))
     expect rows.map(row => "{row[0]} {row[1]} {row[4]}") == ["7 3 /app", "8 3 /app"]
+  })
+}
+
+test "sessions are in the order that they began, and leave out forgotten commands" {
+  with_daemon(() => {
+    enter(9, 1, "/a", "ls")
+    enter(4, 1, "/b", "login hunter2")
+    enter(9, 2, "/c", "pwd")
+    enter(9, 3, "/d", "echo hunter2")
+    times = output_of("list").map(line => copy line.cut('\t').0)
+    [ls, login, pwd, echo] = times else panic("there aren't four commands")
+    expect output_of("sessions") == ["9\t3\t{ls}\t{echo}\t/d", "4\t1\t{login}\t{login}\t/b"]
+
+    _ = output_of("forget hunter2")
+    expect output_of("sessions") == ["9\t2\t{ls}\t{pwd}\t/c"]
   })
 }
 

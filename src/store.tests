@@ -75,6 +75,22 @@ test "removing the journal clears the history" {
   })
 }
 
+test "removing the journal leaves what's in the spool, and what's forgotten" {
+  with_daemon(() => {
+    enter(7, 1, "/", "one")
+    _ = output_of("forget hunter2")
+    kill()
+    enter(7, 2, "/", "two")
+    remove_file("keep/journal")
+    is_spool_removed = each(false, true)
+    if is_spool_removed { remove_file("keep/spool") }
+
+    start_daemon()
+    enter(7, 3, "/", "login hunter2")
+    if is_spool_removed { expect listed() == [] } else { expect listed() == ["7 0 / two"] }
+  })
+}
+
 // Nothing else is written before the power fails, since its sync would hide a missing one.
 test "what a killed daemon left is made durable before a repeat of it is confirmed" {
   with_daemon(() => {
