@@ -1,8 +1,5 @@
 #!/usr/bin/env python3
-"""Types random sessions into a real bash, with saves, new prompt commands, forgets and typos along the way.
-
-SESSIONS sets how many it tries of each kind but the forgets.
-"""
+"""Types random sessions into a real bash, with saves, new prompt commands, forgets and typos along the way."""
 import itertools
 import os
 import random
@@ -10,7 +7,9 @@ import re
 import subprocess
 import unittest.mock
 
-from shells import ALT_S, ALT_W, BYSTANDERS, HOOKS, SHARING, TOP, forget, fresh_shell, running_daemon, same, saved_after
+from shells import (
+    ALT_S, ALT_W, BYSTANDERS, HOOKS, SEEDS, SHARING, for_each, forget, fresh_shell, home, run_checks, same, saved_after,
+)
 
 SAVERS = [
     "history -a", "builtin history -a", "history -a; history -n", "history -a; history -c; history -r",
@@ -18,6 +17,7 @@ SAVERS = [
 ]
 
 
+@for_each(SEEDS)
 def check_any_saving(seed):
     """Wherever and whenever bash saves its history, the file differs only by repeats that stay."""
     draw = random.Random(seed)
@@ -50,6 +50,7 @@ PROMPT_CHANGES = [
 ]
 
 
+@for_each(SEEDS)
 def check_any_prompt_command(seed):
     """The user's prompt commands run when they would with no hooks, and see what they would."""
     draw = random.Random(seed)
@@ -80,23 +81,24 @@ def check_any_prompt_command(seed):
     same(recorded, [("4" if "exit" in line else "0", "", line) for line in lines], context)
 
 
+@for_each(range(12))
 def check_any_presses(seed):
     """Whatever happens between presses, they go in order through what's left of the first answer."""
     draw = random.Random(seed)
     key, action = draw.choice([(ALT_W, "search"), (ALT_S, "suggest")])
-    home, numbers = f"presses {seed}", itertools.count(1)
+    numbers = itertools.count(1)
 
     def hand_over(text, folder):
         command = ["histkeep", "start", "--session", "1", "--number", str(next(numbers)), "--folder", folder]
         subprocess.run(command, input=os.fsencode(text), check=True)
 
-    with running_daemon(home), fresh_shell(f"HISTCONTROL=ignorespace; {draw.choice(BYSTANDERS)}") as shell:
+    with fresh_shell(f"HISTCONTROL=ignorespace; {draw.choice(BYSTANDERS)}") as shell:
         # Some texts begin with others, and some were run in two folders.
         texts = [f"job {draw.choice('abcd')}{draw.choice(['', ' x', ' y', ' z'])}" for _ in range(14)]
         runs = [(text, draw.choice(["/one", "/two"])) for text in texts]
         for run in runs:
             hand_over(*run)
-        command = ["histkeep", action, "job", "--folder", TOP, "--session", shell.session]
+        command = ["histkeep", action, "job", "--folder", home(), "--session", shell.session]
         answer = subprocess.check_output([*command, "--null"], text=True).split("\0")[:-1]
 
         steps, expected, waiting = ["job" + key], [answer[0]], answer[1:]
@@ -107,13 +109,13 @@ def check_any_presses(seed):
                 steps.append(lambda secret=secret: forget(secret))
                 runs = [(text, folder) for text, folder in runs if secret not in text and secret != folder + "/"]
             elif event == "crowd":
-                steps.append(lambda: [hand_over(f"job new {number}", TOP) for number in range(10)])
+                steps.append(lambda: [hand_over(f"job new {number}", home()) for number in range(10)])
 
             waiting = [text for text in waiting if text in dict(runs) and event != "outage"]
             expected.append(waiting[0] if waiting else "job")
             waiting = waiting[1:] if waiting else answer
             if event == "outage":
-                steps += [lambda: os.rename(f"{home}/socket", "hidden"), key, lambda: os.rename("hidden", f"{home}/socket")]
+                steps += [lambda: os.rename("keep/socket", "hidden"), key, lambda: os.rename("hidden", "keep/socket")]
             else:
                 steps.append(key)
 
@@ -127,6 +129,7 @@ SURROUNDINGS = [
 ]
 
 
+@for_each(SEEDS)
 def check_any_typo(seed):
     """Wherever a mistake is, typed or pasted, bash reports it, and every other command is recorded."""
     draw = random.Random(seed)
@@ -155,11 +158,4 @@ def check_any_typo(seed):
             same(shell.recorded(), expected, f"session {seed} has {settings} and {lines}: ")
 
 
-with running_daemon("keep"):
-    for seed in range(int(os.environ.get("SESSIONS", 40))):
-        check_any_saving(seed)
-        check_any_prompt_command(seed)
-        check_any_typo(seed)
-
-for seed in range(12):
-    check_any_presses(seed)
+run_checks()

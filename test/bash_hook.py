@@ -7,38 +7,39 @@ import random
 import re
 import signal
 import subprocess
-import time
 
 from shells import (
-    ALT_S, ALT_W, CLEAR, HOOKS, SHARING, Shell, TOP, forget, fresh_shell, listed, pasted, running_daemon, same,
-    saved_after, wrap_program,
+    ALT_S, ALT_W, CLEAR, HOOKS, SHARING, for_each, forget, fresh_shell, home, listed, pasted, run_checks, same,
+    saved_after, wait_until, wrap_program,
 )
 
 
-def check_recording(shell):
+def check_recording():
     os.mkdir("app")
-    for line in ["cd app", "false", "", "false", " echo private", "# a comment", "(exit 3)"]:
-        shell.enter(line)
-    assert b"was 3" in shell.enter("echo was $? é")
-    shell.paste(["(exit 4)", " echo private", "(exit 5)"])
-    same(shell.recorded(), [
-        ("0", "", "cd app"), ("1", "/app", "false"), ("1", "/app", "false"), ("3", "/app", "(exit 3)"),
-        ("0", "/app", "echo was $? é"), ("4", "/app", "(exit 4)"), ("5", "/app", "(exit 5)"),
-    ])
-    same(shell.enter(" history").count(b"false"), 1)
+    with fresh_shell("HISTCONTROL=ignoreboth") as shell:
+        for line in ["cd app", "false", "", "false", " echo private", "# a comment", "(exit 3)"]:
+            shell.enter(line)
+        assert b"was 3" in shell.enter("echo was $? é")
+        shell.paste(["(exit 4)", " echo private", "(exit 5)"])
+        same(shell.recorded(), [
+            ("0", "", "cd app"), ("1", "/app", "false"), ("1", "/app", "false"), ("3", "/app", "(exit 3)"),
+            ("0", "/app", "echo was $? é"), ("4", "/app", "(exit 4)"), ("5", "/app", "(exit 5)"),
+        ])
+        same(shell.enter(" history").count(b"false"), 1)
 
 
-def check_suggestions(shell):
-    for line in ["echo one", "echo two", "echo three", "echo one"]:
-        shell.enter(line)
-    shell.enter("echo t\x1bs")
-    shell.enter("echo t\x1bs\x1bs")
-    shell.enter("echo t\x1bs\x1bs\x1bs")
-    same([text for _, _, text in shell.recorded()[-3:]], ["echo two", "echo two", "echo t"])
+def check_suggestions():
+    with fresh_shell("HISTCONTROL=ignoreboth") as shell:
+        for line in ["echo one", "echo two", "echo three", "echo one"]:
+            shell.enter(line)
+        shell.enter("echo t" + ALT_S)
+        shell.enter("echo t" + ALT_S * 2)
+        shell.enter("echo t" + ALT_S * 3)
+        same([text for _, _, text in shell.recorded()[-3:]], ["echo two", "echo two", "echo t"])
 
 
 def check_searches():
-    with running_daemon("foxes"), fresh_shell("HISTCONTROL=ignorespace") as shell:
+    with fresh_shell("HISTCONTROL=ignorespace") as shell:
         for line in ["echo red fox", "echo red hen", "echo blue fox"]:
             shell.enter(line)
         same(shell.lines_after("fox" + ALT_W, ALT_W, ALT_W, ALT_W), [
@@ -56,7 +57,7 @@ def check_searches():
         same(shell.lines_after("fox" + ALT_S, ALT_W, ALT_S, ALT_W, ALT_W), ["fox|"] + ["echo blue fox|"] * 4)
         same(shell.lines_after("echo r" + ALT_S, ALT_W, ALT_S), ["echo red hen|"] * 3)
         same(len(listed()), 3)
-        same(subprocess.run(["grep", "-rq", "wolf", "foxes"]).returncode, 1)
+        same(subprocess.run(["grep", "-rq", "wolf", "keep"]).returncode, 1)
         assert not any("wolf" in line for line in shell.own_history())
 
         for number in range(12):
@@ -67,7 +68,7 @@ def check_searches():
 def check_search_order():
     """Alt-W searches from this folder and this terminal."""
     os.mkdir("den")
-    with running_daemon("dens"), fresh_shell("HISTCONTROL=ignorespace") as shell:
+    with fresh_shell("HISTCONTROL=ignorespace") as shell:
         for line in [" cd den", ": fox here", " cd", ": first", ": fox next", ": fox last", ": other", " cd den"]:
             shell.enter(line)
         same(shell.lines_after("fox" + ALT_W), [": fox here|"])
@@ -79,26 +80,27 @@ def check_failed_search():
     """The line stays as it is, and the next press tries again."""
     failing = wrap_program("flaky", '[ "$1" = search ] && rm ~/fail 2> /dev/null && exit 1; exec "$PROGRAM" "$@"')
     for settings in [":", "set -e -o pipefail; shopt -s inherit_errexit"]:
-        with running_daemon("failures"), fresh_shell(f"{failing}; HISTCONTROL=ignorespace; {settings}") as shell:
+        with fresh_shell(f"{failing}; HISTCONTROL=ignorespace; {settings}") as shell:
             shell.enter("echo red fox")
             open("fail", "w").close()
             same(shell.lines_after("fox\x02" + ALT_W, ALT_W), ["fo|x", "echo red fox|"])
 
 
-def check_forgotten_offer():
+@for_each([("login", ALT_W), ("echo login", ALT_S)])
+def check_forgotten_offer(press):
     """A further press passes over a command that's been forgotten since the first."""
-    for typed, key in [("login", ALT_W), ("echo login", ALT_S)]:
-        with running_daemon(f"offers {typed}"), fresh_shell("HISTCONTROL=ignorespace") as shell:
-            for name in ["bob", "hunter2", "ann"]:
-                shell.enter(f"echo login {name}")
-            same(shell.lines_after(typed + key, lambda: forget("hunter2"), key, key), [
-                "echo login ann|", "echo login bob|", f"{typed}|",
-            ])
+    typed, key = press
+    with fresh_shell("HISTCONTROL=ignorespace") as shell:
+        for name in ["bob", "hunter2", "ann"]:
+            shell.enter(f"echo login {name}")
+        same(shell.lines_after(typed + key, lambda: forget("hunter2"), key, key), [
+            "echo login ann|", "echo login bob|", f"{typed}|",
+        ])
 
 
 def check_allowing():
     """The text isn't shown as it's typed, and a shell that's already open records it at once."""
-    with running_daemon("allowed"), fresh_shell(":") as first, fresh_shell(":") as second:
+    with fresh_shell(":") as first, fresh_shell(":") as second:
         forget("fox")
         second.enter("echo blue fox")
         os.write(first.terminal, b"histkeep allow\r")
@@ -109,15 +111,17 @@ def check_allowing():
         same(second.lines_after("fox" + ALT_W, ALT_W), ["echo red fox|", "fox|"])
 
 
-def check_shared_history(first, second):
+def check_shared_history():
     """Each shell reads the other's lines at every prompt, and mustn't report them as its own."""
-    first.enter("echo first")
-    second.enter("")
-    second.enter(" echo private")
-    second.enter("echo second")
-    second.enter("source bashrc")
-    second.enter("false")
-    same(second.recorded(), [("0", "", "echo second"), ("0", "", "source bashrc"), ("1", "", "false")])
+    sharing = f"HISTCONTROL=ignoreboth; {SHARING}"
+    with fresh_shell(sharing) as first, fresh_shell(sharing) as second:
+        first.enter("echo first")
+        second.enter("")
+        second.enter(" echo private")
+        second.enter("echo second")
+        second.enter("source bashrc")
+        second.enter("false")
+        same(second.recorded(), [("0", "", "echo second"), ("0", "", "source bashrc"), ("1", "", "false")])
 
 
 def check_erasedups():
@@ -185,7 +189,7 @@ def check_arguments():
     with fresh_shell(f"{spying}; cd secret*; export -n PWD") as shell:
         for line in ["echo secret here", "cd ..", "echo secret above", "cd secret*"]:
             shell.enter(line)
-        shell.enter("echo secret\x1bs")
+        shell.enter("echo secret" + ALT_S)
         same(shell.recorded()[-1], ("0", "/secret \ufffd", "echo secret here"))
         shell.enter("above secret" + ALT_W)
         same(shell.recorded()[-1], ("0", "/secret \ufffd", "echo secret above"))
@@ -206,10 +210,7 @@ def interrupt(shell, keys, moment, key_signal):
     """Enters the keys, and sends what Ctrl-C or its like would while a hook stalls, as "after start"."""
     open(moment, "w").close()
     os.write(shell.terminal, os.fsencode(keys) + b"\r")
-    deadline = time.monotonic() + 60
-    while not os.path.exists("stalled"):
-        assert time.monotonic() < deadline, f"no hook got to {moment}"
-        time.sleep(0.01)
+    wait_until(lambda: os.path.exists("stalled"))
     os.killpg(os.tcgetpgrp(shell.terminal), key_signal)
     os.remove("stalled")
     shell.read_to_prompt()
@@ -250,7 +251,7 @@ def check_every_interruption():
     for key_signal in [signal.SIGTSTP, signal.SIGQUIT]:
         with fresh_shell(wrap_program("slow", STALLING)) as shell:
             shell.enter("echo stalled offer")
-            interrupt(shell, "echo stalled\x1bs", "before suggest", key_signal)
+            interrupt(shell, "echo stalled" + ALT_S, "before suggest", key_signal)
             same(shell.recorded(), [("0", "", "echo stalled offer")] * 2)
             interrupt(shell, "offer stalled" + ALT_W, "before search", key_signal)
             same(shell.recorded(), [("0", "", "echo stalled offer")] * 3)
@@ -277,7 +278,7 @@ def check_read_only_variables():
             for keys in typed + ["echo a", "(exit 3)", "(exit 3)", " echo private"]:
                 shell.enter(keys)
             same(shell.recorded(), [("0", "", text) for text in typed + ["echo a"]] + [("3", "", "(exit 3)")] * 2)
-            shell.enter("echo\x1bs")
+            shell.enter("echo" + ALT_S)
             same(shell.own_history(), typed + ["echo a", "(exit 3)", "echo a"])
 
 
@@ -304,7 +305,7 @@ def check_any_variable():
                 shell.enter(declaring)
             shell.enter(f" {HOOKS}")
             shell.paste(["(exit 3) # any variable", " (exit 7)", "if true\nthen false\nfi", "(exit 4)"])
-            for keys in ["(exit 4)", "(exit 3) # any v\x1bs", "variable any" + ALT_W, f"{look} after"]:
+            for keys in ["(exit 4)", "(exit 3) # any v" + ALT_S, "variable any" + ALT_W, f"{look} after"]:
                 shell.enter(keys)
 
             first, long = ("3", "", "(exit 3) # any variable"), ("1", "", "if true; then false; fi")
@@ -332,7 +333,7 @@ def check_last_job_and_word():
         shell.enter("(exit 3) & job=$!; : word")
         shell.enter('[[ $! == "$job" && $_ == word ]]')
         shell.enter(": word")
-        shell.enter("[[ $! \x1bs")
+        shell.enter("[[ $! " + ALT_S)
         same(shell.recorded()[-1], ("0", "", '[[ $! == "$job" && $_ == word ]]'))
 
 
@@ -358,7 +359,7 @@ def check_shell_state():
             return state.read().splitlines()
 
     plain = state_after(probe, hooks="")
-    suggesting = ["state \x1bs", f"state \x1bs\x1bs\x15{probe}", f"no such command\x1bs\x15{probe}"]
+    suggesting = ["state " + ALT_S, f"state {ALT_S * 2}{CLEAR}{probe}", f"no such command{ALT_S}{CLEAR}{probe}"]
     for keys in [probe, *suggesting, *(keys.replace(ALT_S, ALT_W) for keys in suggesting)]:
         same(list(difflib.unified_diff(plain, state_after(keys, HOOKS), n=0)), [], f"after {keys!r}: ")
 
@@ -370,7 +371,7 @@ def check_awkward_suggestions():
     ]):
         with fresh_shell("HISTCONTROL=ignorespace") as shell:
             shell.paste([f": awkward {index} {text}"])
-            shell.enter(f": awkward {index}\x1bs")
+            shell.enter(f": awkward {index}" + ALT_S)
             same(shell.lines_after(f"awkward {index}" + ALT_W), [f": awkward {index} {text}|"])
         command = ["histkeep", "suggest", "--null", f": awkward {index}"]
         same(subprocess.check_output(command), os.fsencode(f": awkward {index} {text}\0"))
@@ -393,15 +394,15 @@ def check_any_environment():
         (":", HOOKS),
         ("unset HISTKEEP_DIR; XDG_STATE_HOME=~/unused", HOOKS),
         # A ~/.profile may go on after it has read ~/.bashrc.
-        ("unset HISTKEEP_DIR; HOME=~/unused", f"{HOOKS}; export XDG_STATE_HOME={TOP}/.local/state"),
+        ("unset HISTKEEP_DIR; HOME=~/unused", f"{HOOKS}; export XDG_STATE_HOME={home()}/.local/state"),
     ]
     changes = [
         "readonly $names", "unset $names", "export -n $names", "export $(printf '%s= ' $names)",
-        f"export $(printf '%s={TOP}/elsewhere ' $names)", f"readonly $(printf '%s={TOP}/elsewhere ' $names)",
+        f"export $(printf '%s={home()}/elsewhere ' $names)", f"readonly $(printf '%s={home()}/elsewhere ' $names)",
     ]
     for (settings, hooks), change in itertools.product(beginnings, changes):
         with fresh_shell(f"names='HOME PATH XDG_STATE_HOME TMPDIR'; {settings}", hooks=hooks) as shell:
-            for line in [change, "(exit 3) # in any environment", "(exit 3) # in any\x1bs"]:
+            for line in [change, "(exit 3) # in any environment", "(exit 3) # in any" + ALT_S]:
                 shell.enter(line)
             same(shell.recorded()[1:], [("3", "", "(exit 3) # in any environment")] * 2, f"{settings}; {change}: ")
     assert not os.path.exists("elsewhere") and not os.path.exists("unused")
@@ -419,7 +420,7 @@ def check_relative_folder():
     for settings in [":", "set -e -o pipefail; shopt -s inherit_errexit"]:
         with fresh_shell(f"HISTKEEP_DIR='~/keep'; {settings}") as shell:
             shell.complaint = b"histkeep: HISTKEEP_DIR has to be an absolute path"
-            for keys in ["cd proj", "echo hunter$((1 + 1))", "echo hunter$((1 + 1))\x1bs", "echo hunter$((1 + 1))" + ALT_W]:
+            for keys in ["cd proj", "echo hunter$((1 + 1))", "echo hunter$((1 + 1))" + ALT_S, "echo hunter$((1 + 1))" + ALT_W]:
                 shown = shell.enter(keys)
                 assert shell.complaint in shown and (b"hunter2" in shown) == ("echo" in keys), shown
             assert b"was 3" in shell.paste(["(exit 3) && :", "echo was $?"])
@@ -496,6 +497,7 @@ def check_relative_path():
 
 def check_any_path():
     """However the program was found, every hook and key runs that one, from any folder."""
+    os.mkdir("app")
     for folder in ["maze", "maze/bin", "maze/a", "maze/a/bin"]:
         wrap_program(folder, "touch ~/impostor")
     wrap_program("odd $(name)'\udcff", 'exec "$PROGRAM" "$@"')
@@ -559,6 +561,7 @@ def check_removed_prompt_command():
 
 def check_changed_pwd():
     """PWD is only a variable, and a command's folder is where bash is."""
+    os.mkdir("app")
     lines = ["cd app", "unset PWD", "echo a", "echo was ${PWD-none}", "PWD=hunter2", "echo b"]
     with fresh_shell(":") as shell:
         assert b"was none" in b"".join(shell.enter(line) for line in lines)
@@ -589,49 +592,4 @@ def check_any_pwd():
             same(shell.recorded()[-1], ("1", "/gone", "false"), f"{settings}: ")
 
 
-check_searches()
-check_search_order()
-check_failed_search()
-check_forgotten_offer()
-check_allowing()
-
-with running_daemon("keep"):
-    check_read_only_variables()  # This comes first, since Alt-S draws on all that's been recorded.
-
-    shell = Shell("HISTCONTROL=ignoreboth")
-    check_recording(shell)
-    check_suggestions(shell)
-    shell.close()
-
-    sharing = "HISTCONTROL=ignoreboth; PROMPT_COMMAND='history -a; history -c; history -r'"
-    pair = Shell(sharing), Shell(sharing)
-    check_shared_history(*pair)
-    for shell in pair:
-        shell.close()
-
-    check_private_lines()
-    check_erasedups()
-    check_unusual_shells()
-    check_dropping_repeats()
-    check_arguments()
-    check_interrupted_start()
-    check_every_interruption()
-    check_users_settings()
-    check_any_variable()
-    check_any_bytes()
-    check_last_job_and_word()
-    check_shell_state()
-    check_awkward_suggestions()
-    check_changed_places()
-    check_any_environment()
-    check_relative_folder()
-    check_loading_again()
-    check_every_reload()
-    check_typos()
-    check_relative_path()
-    check_any_path()
-    check_saving_repeats()
-    check_history_function()
-    check_removed_prompt_command()
-    check_changed_pwd()
-    check_any_pwd()
+run_checks()

@@ -1,12 +1,9 @@
 #!/usr/bin/env python3
-"""Types random sessions into a real bash, and checks what $PROGRAM and bash record.
-
-SESSIONS sets how many it tries.
-"""
+"""Types random sessions into a real bash, and checks what $PROGRAM and bash record."""
 import os
 import random
 
-from shells import BYSTANDERS, HOOKS, SHARING, fresh_shell, running_daemon, same
+from shells import BYSTANDERS, HOOKS, SEEDS, SHARING, for_each, fresh_shell, run_checks, same
 
 # Each is what's typed, what's listed if that differs, and the exit status.
 COMMON = [("echo a", None, 0), ("false", None, 1), ("(exit 3)", None, 3)]
@@ -49,8 +46,10 @@ def draw_session(draw):
     return settings, prompts, expected
 
 
+@for_each(SEEDS)
 def check_random_session(seed):
     """Every command that isn't private is recorded once, in order, with its own folder and status."""
+    os.mkdir("app")
     settings, prompts, expected = draw_session(random.Random(seed))
     with fresh_shell(settings, earlier=["echo old", "echo other"]) as shell:
         for lines in prompts:
@@ -58,8 +57,10 @@ def check_random_session(seed):
         same(shell.recorded(), expected, f"session {seed} has {settings} and {prompts}: ")
 
 
+@for_each(SEEDS)
 def check_own_history(seed):
     """Bash's history ends up as it does with no hooks, apart from what README.md says of ignoredups."""
+    os.mkdir("app")
     settings, prompts, _ = draw_session(random.Random(seed))
     plain = settings
     if "ignoredups" in settings or "ignoreboth" in settings:
@@ -77,8 +78,4 @@ def check_own_history(seed):
     same(history_after(settings, HOOKS), history_after(plain, ""), f"session {seed} has {settings} and {prompts}: ")
 
 
-os.mkdir("app")
-with running_daemon("keep"):
-    for seed in range(int(os.environ.get("SESSIONS", 40))):
-        check_random_session(seed)
-        check_own_history(seed)
+run_checks()

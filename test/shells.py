@@ -1,13 +1,26 @@
-"""Helpers for typing into a real bash. Importing them makes the working folder a home with $PROGRAM in bin/."""
+"""Helpers for the bash_*.py scripts, which type into a real bash that has the prompt hooks.
+
+A check is a function whose name begins with check_. Each gets a new home folder and a new daemon, so any one
+can be run alone. After `stet build`:
+
+    PROGRAM=tmp/main test/bash_hook.py                    # every check in that script
+    PROGRAM=tmp/main test/bash_hook.py check_erasedups    # just the ones that are named
+
+SESSIONS sets how many random sessions are tried by each check that takes SEEDS.
+"""
 import contextlib
 import os
 import pty
 import re
 import select
+import shutil
 import subprocess
+import sys
+import tempfile
 import time
+import unittest.mock
 
-TOP = os.getcwd()
+SEEDS = range(int(os.environ.get("SESSIONS", 40)))
 PROMPT = b"ready> "
 HOOKS = 'eval "$(histkeep bash-hook)"'
 SHARING = "shopt -s histappend; PROMPT_COMMAND='history -a; history -c; history -r'"
@@ -22,15 +35,63 @@ BYSTANDERS = [
     "shopt -s localvar_inherit", "LC_ALL=C", "readonly LC_ALL", "readonly HISTFILE HISTSIZE",
 ]
 
-os.mkdir("bin")
-os.symlink(os.environ["PROGRAM"], "bin/histkeep")
-os.makedirs(".local/state")
-os.symlink(f"{TOP}/keep", ".local/state/histkeep")
-os.environ.pop("XDG_STATE_HOME", None)
-os.environ.update(
-    HISTKEEP_DIR=f"{TOP}/keep", HOME=TOP, PATH=f"{TOP}/bin:{os.environ['PATH']}", LC_ALL="C.UTF-8",
-    TERM="xterm",
-)
+
+def for_each(values):
+    """Has a check run once for each value, which it's passed."""
+    def decorate(check):
+        check.cases = [(value,) for value in values]
+        return check
+    return decorate
+
+
+def run_checks():
+    """Runs the script's checks, or those that its arguments name."""
+    script = vars(sys.modules["__main__"])
+    for name in sys.argv[1:] or [name for name in script if name.startswith("check_")]:
+        for arguments in getattr(script[name], "cases", [()]):
+            with fresh_home(), running_daemon():
+                try:
+                    script[name](*arguments)
+                except Exception:
+                    print(f"{name}({', '.join(map(repr, arguments))}) failed", file=sys.stderr)
+                    raise
+
+
+@contextlib.contextmanager
+def fresh_home():
+    """Meanwhile, the working folder and HOME are a new folder, with $PROGRAM in bin/ and the history in keep/."""
+    earlier, program = os.getcwd(), os.path.abspath(os.environ["PROGRAM"])
+    top = tempfile.mkdtemp(dir=earlier)
+    os.chdir(top)
+    os.mkdir("bin")
+    os.symlink(program, "bin/histkeep")
+    os.makedirs(".local/state")
+    os.symlink(f"{top}/keep", ".local/state/histkeep")
+    try:
+        with unittest.mock.patch.dict(
+            os.environ, PROGRAM=program, HISTKEEP_DIR=f"{top}/keep", HOME=top, PATH=f"{top}/bin:{os.environ['PATH']}",
+            LC_ALL="C.UTF-8", TERM="xterm",
+        ):
+            os.environ.pop("XDG_STATE_HOME", None)
+            yield
+    finally:
+        os.chdir(earlier)
+        shutil.rmtree(top, ignore_errors=True)  # A shell's child may still be saving its history there.
+
+
+@contextlib.contextmanager
+def running_daemon():
+    daemon = subprocess.Popen(["histkeep", "serve"])
+    try:
+        wait_until(lambda: subprocess.run(["histkeep", "list"], capture_output=True).returncode == 0)
+        yield
+    finally:
+        daemon.terminate()
+    same(daemon.wait(), 0)
+
+
+def home():
+    return os.environ["HOME"]
 
 
 def pasted(lines):
@@ -40,7 +101,7 @@ def pasted(lines):
 def listed(*options):
     listing = subprocess.check_output(["histkeep", "list", *options], text=True)
     rows = [line.split("\t") for line in listing.splitlines()]
-    return [(status, folder.removeprefix(TOP), text) for _, _, status, folder, text in rows]
+    return [(status, folder.removeprefix(home()), text) for _, _, status, folder, text in rows]
 
 
 def wait_until(is_done):
@@ -151,23 +212,6 @@ def wrap_program(folder, script):
         wrapper.write(f"#!/bin/sh\n{script}\n")
     os.chmod(f"{folder}/histkeep", 0o700)
     return f"PATH=~/{folder}:$PATH"
-
-
-@contextlib.contextmanager
-def running_daemon(folder):
-    """Meanwhile, new shells and commands use the history in that folder."""
-    earlier, os.environ["HISTKEEP_DIR"] = os.environ["HISTKEEP_DIR"], f"{TOP}/{folder}"
-    daemon = subprocess.Popen(["histkeep", "serve"])
-    try:
-        deadline = time.monotonic() + 60
-        while subprocess.run(["histkeep", "list"], capture_output=True).returncode != 0:
-            assert time.monotonic() < deadline, "the daemon didn't start"
-            time.sleep(0.05)
-        yield
-    finally:
-        daemon.terminate()
-        os.environ["HISTKEEP_DIR"] = earlier
-    same(daemon.wait(), 0)
 
 
 def same(actual, expected, context=""):
