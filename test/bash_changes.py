@@ -3,13 +3,9 @@
 import itertools
 import os
 import random
-import re
-import subprocess
 import unittest.mock
 
-from shells import (
-    ALT_S, ALT_W, BYSTANDERS, HOOKS, SEEDS, SHARING, for_each, forget, fresh_shell, home, run_checks, same, saved_after,
-)
+from shells import BYSTANDERS, HOOKS, SEEDS, SHARING, for_each, fresh_shell, run_checks, same, saved_after
 
 SAVERS = [
     "history -a", "builtin history -a", "history -a; history -n", "history -a; history -c; history -r",
@@ -39,88 +35,6 @@ def check_any_saving(seed):
         return [line for line, _ in itertools.groupby(saved_after(settings, prompts, f"{hooks}; {after}"))]
 
     same(saved_with(HOOKS), saved_with(":"), f"session {seed} has {settings}, {after} and {prompts}: ")
-
-
-# Each @ becomes a new prompt command. The hooks survive these changes.
-PROMPT_CHANGES = [
-    "PROMPT_COMMAND='@'", "PROMPT_COMMAND=", "PROMPT_COMMAND+=('@')", "PROMPT_COMMAND[0]='@'",
-    'PROMPT_COMMAND="@${PROMPT_COMMAND:+; $PROMPT_COMMAND}"', 'PROMPT_COMMAND="${PROMPT_COMMAND:+$PROMPT_COMMAND; }@"',
-    "[[ ${PROMPT_COMMAND-} == ran* ]] || PROMPT_COMMAND='@'",
-    'PROMPT_COMMAND=${PROMPT_COMMAND-}; PROMPT_COMMAND=${PROMPT_COMMAND#*; }',
-]
-
-
-@for_each(SEEDS)
-def check_any_prompt_command(seed):
-    """The user's prompt commands run when they would with no hooks, and see what they would."""
-    draw = random.Random(seed)
-    names = itertools.count()
-
-    def change(choices):
-        return draw.choice(choices).replace("@", f"ran {next(names)}")
-
-    # These remove the hooks too, so they're loaded again.
-    replacements = ["unset PROMPT_COMMAND", "PROMPT_COMMAND=('@' true)", "PROMPT_COMMAND=()"]
-    settings = "; ".join([
-        "set +u", """ran() { echo "<$1 $? ${PIPESTATUS[*]} $_>"; }""", f"HISTCONTROL={draw.choice(['', 'ignoreboth'])}",
-        change([":", *PROMPT_CHANGES]), change([":", *PROMPT_CHANGES]),
-    ])
-    lines = [": first"]
-    for _ in range(8):
-        lines += [change(draw.choice([PROMPT_CHANGES] * 4 + [[f"{line}; load" for line in replacements], ["load"]]))]
-        lines += ['echo "<${PROMPT_COMMAND-}>"; : word; (exit 3) | (exit 4)'] * draw.choice([1, 2])
-
-    def shown_with(hooks):
-        with fresh_shell(f"load() {{ {hooks}; }}; {settings}", hooks="load") as shell:
-            shown = [re.findall(rb"<[^$<]*>\r", shell.enter(line)) for line in lines]
-            return shown, shell.recorded() if hooks == HOOKS else None
-
-    context = f"session {seed} has {settings} and {lines}: "
-    shown, recorded = shown_with(HOOKS)
-    same(shown, shown_with(":")[0], context)
-    same(recorded, [("4" if "exit" in line else "0", "", line) for line in lines], context)
-
-
-@for_each(range(12))
-def check_any_presses(seed):
-    """Whatever happens between presses, they go in order through what's left of the first answer."""
-    draw = random.Random(seed)
-    key, action = draw.choice([(ALT_W, "search"), (ALT_S, "suggest")])
-    numbers = itertools.count(1)
-
-    def hand_over(text, folder):
-        command = ["histkeep", "start", "--session", "1", "--number", str(next(numbers)), "--folder", folder]
-        subprocess.run(command, input=os.fsencode(text), check=True)
-
-    with fresh_shell(f"HISTCONTROL=ignorespace; {draw.choice(BYSTANDERS)}") as shell:
-        # Some texts begin with others, and some were run in two folders.
-        texts = [f"job {draw.choice('abcd')}{draw.choice(['', ' x', ' y', ' z'])}" for _ in range(14)]
-        runs = [(text, draw.choice(["/one", "/two"])) for text in texts]
-        for run in runs:
-            hand_over(*run)
-        command = ["histkeep", action, "job", "--folder", home(), "--session", shell.session]
-        answer = subprocess.check_output([*command, "--null"], text=True).split("\0")[:-1]
-
-        steps, expected, waiting = ["job" + key], [answer[0]], answer[1:]
-        for _ in range(14):
-            event = draw.choice(["nothing"] * 5 + ["forget"] * 2 + ["crowd", "outage"])
-            if event == "forget":
-                secret = draw.choice(["job a", "job b", " x", " y", "/one/"])
-                steps.append(lambda secret=secret: forget(secret))
-                runs = [(text, folder) for text, folder in runs if secret not in text and secret != folder + "/"]
-            elif event == "crowd":
-                steps.append(lambda: [hand_over(f"job new {number}", home()) for number in range(10)])
-
-            waiting = [text for text in waiting if text in dict(runs) and event != "outage"]
-            expected.append(waiting[0] if waiting else "job")
-            waiting = waiting[1:] if waiting else answer
-            if event == "outage":
-                steps += [lambda: os.rename("keep/socket", "hidden"), key, lambda: os.rename("hidden", "keep/socket")]
-            else:
-                steps.append(key)
-
-        shell.complaint = b"histkeep: can't reach the daemon"
-        same(shell.lines_after(*steps), [f"{line}|" for line in expected], f"session {seed}: ")
 
 
 MISTAKES = ["ls |", "fi", "; ls", "ls &&", "do", "ls >", "ls ;;", "if true; then", "| ls"]

@@ -1,16 +1,14 @@
 #!/usr/bin/env python3
 """Types into a real bash that has the prompt hooks, and checks what $PROGRAM records."""
-import difflib
 import itertools
 import os
 import random
-import re
 import signal
 import subprocess
 
 from shells import (
-    ALT_S, ALT_W, CLEAR, HOOKS, SHARING, for_each, forget, fresh_shell, home, listed, pasted, run_checks, same,
-    saved_after, wait_until, wrap_program,
+    ALT_S, ALT_W, CLEAR, HOOKS, SHARING, forget, fresh_shell, home, listed, pasted, run_checks, same, saved_after,
+    wait_until, wrap_program,
 )
 
 
@@ -26,76 +24,6 @@ def check_recording():
             ("0", "/app", "echo was $? é"), ("4", "/app", "(exit 4)"), ("5", "/app", "(exit 5)"),
         ])
         same(shell.enter(" history").count(b"false"), 1)
-
-
-def check_suggestions():
-    with fresh_shell("HISTCONTROL=ignoreboth") as shell:
-        for line in ["echo one", "echo two", "echo three", "echo one"]:
-            shell.enter(line)
-        shell.enter("echo t" + ALT_S)
-        shell.enter("echo t" + ALT_S * 2)
-        shell.enter("echo t" + ALT_S * 3)
-        same([text for _, _, text in shell.recorded()[-3:]], ["echo two", "echo two", "echo t"])
-
-
-def check_searches():
-    with fresh_shell("HISTCONTROL=ignorespace") as shell:
-        for line in ["echo red fox", "echo red hen", "echo blue fox"]:
-            shell.enter(line)
-        same(shell.lines_after("fox" + ALT_W, ALT_W, ALT_W, ALT_W), [
-            "echo blue fox|", "echo red fox|", "fox|", "echo blue fox|",
-        ])
-        same(shell.lines_after("fox red" + ALT_W, CLEAR + "wolf" + ALT_W, CLEAR + "fox" + ALT_S), [
-            "echo red fox|", "wolf|", "fox|",
-        ])
-        same(shell.lines_after(ALT_W, CLEAR + "wolf\x02" + ALT_W), ["echo blue fox|", "wol|f"])
-
-        # An edit, or the other key, starts afresh.
-        same(shell.lines_after("fox" + ALT_W, "\x17\x17red" + ALT_W, ALT_W, ALT_W), [
-            "echo blue fox|", "echo red hen|", "echo red fox|", "echo red|",
-        ])
-        same(shell.lines_after("fox" + ALT_S, ALT_W, ALT_S, ALT_W, ALT_W), ["fox|"] + ["echo blue fox|"] * 4)
-        same(shell.lines_after("echo r" + ALT_S, ALT_W, ALT_S), ["echo red hen|"] * 3)
-        same(len(listed()), 3)
-        same(subprocess.run(["grep", "-rq", "wolf", "keep"]).returncode, 1)
-        assert not any("wolf" in line for line in shell.own_history())
-
-        for number in range(12):
-            shell.enter(f": job {number}")
-        same(shell.lines_after("job" + ALT_W, *[ALT_W] * 10), [f": job {11 - n}|" for n in range(10)] + ["job|"])
-
-
-def check_search_order():
-    """Alt-W searches from this folder and this terminal."""
-    os.mkdir("den")
-    with fresh_shell("HISTCONTROL=ignorespace") as shell:
-        for line in [" cd den", ": fox here", " cd", ": first", ": fox next", ": fox last", ": other", " cd den"]:
-            shell.enter(line)
-        same(shell.lines_after("fox" + ALT_W), [": fox here|"])
-        shell.enter(": first")
-        same(shell.lines_after("fox" + ALT_W), [": fox next|"])
-
-
-def check_failed_search():
-    """The line stays as it is, and the next press tries again."""
-    failing = wrap_program("flaky", '[ "$1" = search ] && rm ~/fail 2> /dev/null && exit 1; exec "$PROGRAM" "$@"')
-    for settings in [":", "set -e -o pipefail; shopt -s inherit_errexit"]:
-        with fresh_shell(f"{failing}; HISTCONTROL=ignorespace; {settings}") as shell:
-            shell.enter("echo red fox")
-            open("fail", "w").close()
-            same(shell.lines_after("fox\x02" + ALT_W, ALT_W), ["fo|x", "echo red fox|"])
-
-
-@for_each([("login", ALT_W), ("echo login", ALT_S)])
-def check_forgotten_offer(press):
-    """A further press passes over a command that's been forgotten since the first."""
-    typed, key = press
-    with fresh_shell("HISTCONTROL=ignorespace") as shell:
-        for name in ["bob", "hunter2", "ann"]:
-            shell.enter(f"echo login {name}")
-        same(shell.lines_after(typed + key, lambda: forget("hunter2"), key, key), [
-            "echo login ann|", "echo login bob|", f"{typed}|",
-        ])
 
 
 def check_allowing():
@@ -270,51 +198,6 @@ def check_users_settings():
         same(shell.recorded(), [("1", "", "false")])
 
 
-def check_read_only_variables():
-    """A script that the user sources may make these read-only, before the hooks are loaded or after."""
-    line = "readonly text=a status=b entry=c number=d mark=e pattern=f later=g LC_ALL=C.UTF-8"
-    for settings, typed in [(":", [line]), (line, [])]:
-        with fresh_shell(f"HISTCONTROL=ignoreboth; {settings}") as shell:
-            for keys in typed + ["echo a", "(exit 3)", "(exit 3)", " echo private"]:
-                shell.enter(keys)
-            same(shell.recorded(), [("0", "", text) for text in typed + ["echo a"]] + [("3", "", "(exit 3)")] * 2)
-            shell.enter("echo" + ALT_S)
-            same(shell.own_history(), typed + ["echo a", "(exit 3)", "echo a"])
-
-
-# README.md lists these as having to stay writable.
-WRITABLE = {"PS0", "PROMPT_COMMAND", "READLINE_LINE", "READLINE_POINT", "HISTCONTROL", "HISTIGNORE"}
-
-
-def check_any_variable():
-    """No variable of the user's matters or is changed, even one named for any word in the hooks."""
-    words = set(re.findall(r"\b[A-Za-z]\w*", subprocess.check_output(["histkeep", "bash-hook"], text=True)))
-    mine = sorted(word for word in words if not word.isupper())
-    special = sorted(words - set(mine) - WRITABLE | {"BASH_REMATCH", "IFS", "LANG", "LC_ALL", "MAPFILE", "REPLY"})
-    look = f" declare -p {' '.join(mine)} >"
-
-    # The trap shows up an assignment that fails with its message hidden.
-    settings = "HISTCONTROL=ignoreboth; shopt -s localvar_inherit; set -E; trap 'echo failed' ERR"
-
-    for attributes, is_early in itertools.product(["-r", "-ri", "-x", "-i", "-u", "-a", "-A", "-n"], [False, True]):
-        value = "target" if attributes == "-n" else "7"
-        assignments = " ".join(f"{name}={value}" for name in mine)
-        declaring = f" readonly target=7 {' '.join(special)}; declare {attributes} {assignments}; {look} before"
-        with fresh_shell(f"{settings}; {declaring if is_early else ':'}") as shell:
-            if not is_early:
-                shell.enter(declaring)
-            shell.enter(f" {HOOKS}")
-            shell.paste(["(exit 3) # any variable", " (exit 7)", "if true\nthen false\nfi", "(exit 4)"])
-            for keys in ["(exit 4)", "(exit 3) # any v" + ALT_S, "variable any" + ALT_W, f"{look} after"]:
-                shell.enter(keys)
-
-            first, long = ("3", "", "(exit 3) # any variable"), ("1", "", "if true; then false; fi")
-            same(shell.recorded(), [first, long, ("4", "", "(exit 4)"), ("4", "", "(exit 4)"), first, first], f"{attributes}: ")
-            same(shell.own_history(), [first[2], long[2], "(exit 4)", first[2]], f"{attributes}: ")
-        with open("before") as before, open("after") as after:
-            same(after.read(), before.read(), f"{attributes}: ")
-
-
 def check_any_bytes():
     """A command is recorded byte for byte, whatever locale the user has fixed."""
     pieces = [b"a", b" ", b"\t", b"\n", b"\\", b"*", b"1", "é".encode(), b"\xc3", b"\xe2\x82", b"\xf0", b"\xff"]
@@ -325,57 +208,6 @@ def check_any_bytes():
             shell.paste([os.fsdecode(text) for text in texts])
         offers = subprocess.check_output(["histkeep", "suggest", "--null", "--limit", "99", f": {locale} bytes"])
         same(set(offers.split(b"\0")[:-1]), set(texts), f"{locale}: ")
-
-
-def check_last_job_and_word():
-    """`kill $!` and `rm $_` have to mean the same after Alt-S as when they're typed out."""
-    with fresh_shell(":") as shell:
-        shell.enter("(exit 3) & job=$!; : word")
-        shell.enter('[[ $! == "$job" && $_ == word ]]')
-        shell.enter(": word")
-        shell.enter("[[ $! " + ALT_S)
-        same(shell.recorded()[-1], ("0", "", '[[ $! == "$job" && $_ == word ]]'))
-
-
-# This prints all that a command can see of its shell, apart from the hooks' own variables.
-STATE = """
-state() {
-  printf '%s\\n' "$@" "${BASH_REMATCH[*]}" "$(($! == job))"
-  declare -p | grep -Ev '^declare -[-a-zA-Z]+ (__histkeep_|BASH|EPOCH|S?RANDOM|SECONDS|LINENO|job=|PPID|PS0|PROMPT_COMMAND)'
-  set +o; shopt; trap; umask; jobs
-} > ~/state
-"""
-
-
-def check_shell_state():
-    """The hooks, Alt-S and Alt-W leave the shell just as it would be without them."""
-    probe = 'state "$?" "${PIPESTATUS[*]}" "$_"'
-
-    def state_after(keys, hooks):
-        with fresh_shell(f"{STATE}:", hooks=hooks) as shell:
-            for line in [": & job=$!; wait; [[ ab =~ a(b) ]]", probe, ": word; (exit 3) | (exit 4)", keys]:
-                shell.enter(line)
-        with open("state") as state:
-            return state.read().splitlines()
-
-    plain = state_after(probe, hooks="")
-    suggesting = ["state " + ALT_S, f"state {ALT_S * 2}{CLEAR}{probe}", f"no such command{ALT_S}{CLEAR}{probe}"]
-    for keys in [probe, *suggesting, *(keys.replace(ALT_S, ALT_W) for keys in suggesting)]:
-        same(list(difflib.unified_diff(plain, state_after(keys, HOOKS), n=0)), [], f"after {keys!r}: ")
-
-
-def check_awkward_suggestions():
-    """A suggestion or a match comes back byte for byte, and none of it is run before Enter."""
-    for index, text in enumerate([
-        """'$(touch ran)' "'`:`" \\) * {a,b} ~""", "'a\nb' 'é\udcff' '!x'", "'); touch ran; ('", "[0]=x $'\\''",
-    ]):
-        with fresh_shell("HISTCONTROL=ignorespace") as shell:
-            shell.paste([f": awkward {index} {text}"])
-            shell.enter(f": awkward {index}" + ALT_S)
-            same(shell.lines_after(f"awkward {index}" + ALT_W), [f": awkward {index} {text}|"])
-        command = ["histkeep", "suggest", "--null", f": awkward {index}"]
-        same(subprocess.check_output(command), os.fsencode(f": awkward {index} {text}\0"))
-    assert not os.path.exists("ran")
 
 
 def check_changed_places():
@@ -542,21 +374,6 @@ def check_history_function():
 
     with fresh_shell("HISTCONTROL=ignoreboth; history() { echo mine; }") as shell:
         assert b"mine" in shell.enter("history")
-
-
-def check_removed_prompt_command():
-    """A prompt command from before the hooks can still be cleared, replaced and looked for."""
-    for loading in [[], [HOOKS]]:
-        lines = ["PROMPT_COMMAND=", *loading, ": hunter2", "history -c"]
-        same(saved_after("PROMPT_COMMAND='history -a'", lines), ["exit"])
-
-    with fresh_shell("""PROMPT_COMMAND='PS1="ready> "; echo was old'""") as shell:
-        shell.enter("sed -i s/old/new/ bashrc; source bashrc")
-        same(re.findall(rb"was \w+", shell.enter("")), [b"was new"])
-
-    adding = '[[ ${PROMPT_COMMAND-} == *tick* ]] || PROMPT_COMMAND="echo tick; ${PROMPT_COMMAND-}"'
-    with fresh_shell(adding) as shell:
-        same([shell.enter(line).count(b"tick") for line in ["", "source bashrc", ""]], [1, 1, 1])
 
 
 def check_changed_pwd():

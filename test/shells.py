@@ -3,8 +3,8 @@
 A check is a function whose name begins with check_. Each gets a new home folder and a new daemon, so any one
 can be run alone. After `stet build`:
 
-    PROGRAM=tmp/main test/bash_hook.py                    # every check in that script
-    PROGRAM=tmp/main test/bash_hook.py check_erasedups    # just the ones that are named
+    PROGRAM=tmp/main test/bash_keys.py                        # every check in that script
+    PROGRAM=tmp/main test/bash_keys.py check_failed_search    # just the ones that are named
 
 SESSIONS sets how many random sessions are tried by each check that takes SEEDS.
 """
