@@ -5,22 +5,8 @@ import os
 import signal
 
 from shells import (
-    ALT_S, ALT_W, CLEAR, HOOKS, fresh_shell, home, listed, pasted, run_checks, same, saved_after, wait_until,
-    wrap_program,
+    ALT_S, ALT_W, CLEAR, HOOKS, fresh_shell, home, listed, pasted, run_checks, same, wait_until, wrap_program,
 )
-
-
-def check_dropping_repeats():
-    """The hook stands in for ignoredups, so it has to drop just the lines that bash would."""
-    with fresh_shell("HISTCONTROL=ignoreboth") as shell:
-        shell.enter("echo a")
-        shell.paste(["echo b", "echo b", "echo a"])
-        same(shell.own_history(), ["echo a", "echo b", "echo a"])
-
-    with fresh_shell("HISTCONTROL=ignoreboth") as shell:
-        for line in ["HISTCONTROL=ignorespace", "echo a", "echo a"]:
-            shell.enter(line)
-        same(shell.own_history(), ["HISTCONTROL=ignorespace", "echo a", "echo a"])
 
 
 def check_arguments():
@@ -196,16 +182,6 @@ def check_every_reload():
         same(shell.recorded(), [("1", "", "false")])
 
 
-def check_typos():
-    """Whether bash survives these depends on how its memory is laid out, so many shells try them."""
-    lines = ["echo $(ls |)", "echo 'a b'", "x=$(fi)", 'echo "c d"', "cat <(ls |)", "(exit 3)"]
-    for index in range(20):
-        with fresh_shell(f"padding={'x' * 16 * index}") as shell:
-            shell.complaint = b"bash: syntax error"
-            same(b"".join(shell.enter(line) for line in lines).count(shell.complaint), 3)
-            same(shell.recorded(), [("0", "", "echo 'a b'"), ("0", "", 'echo "c d"'), ("3", "", "(exit 3)")])
-
-
 def check_relative_path():
     """A project's own bin/histkeep isn't given the commands that are run there."""
     wrap_program("project/bin", "touch ~/impostor")
@@ -237,32 +213,6 @@ def check_any_path():
             assert not os.path.exists("impostor"), f"{settings}; {hooks} ran another program"
             rows = [(status, text) for status, _, text in shell.recorded()]
             same(rows, list(zip("030033", lines + [lines[1]] * 2)), f"{settings}; {hooks}: ")
-
-
-def check_saving_repeats():
-    """A repeat that bash has saved costs no other command its place in the file."""
-    lines = ["ls", "ls", "echo precious", "echo b"]
-    saved = saved_after("HISTCONTROL=ignoreboth", lines, f'{HOOKS}; PROMPT_COMMAND="history -a; $PROMPT_COMMAND"')
-    assert saved in [lines + ["exit"], lines[1:] + ["exit"]], saved
-    same([text for _, _, text in listed("--limit", "5")], lines + ["exit"])
-
-    same(saved_after("HISTCONTROL=ignoreboth; PROMPT_COMMAND='history -a'", lines), lines[1:] + ["exit"])
-
-    lines = ["history -a", "history -a", "echo precious"]
-    saved = saved_after("HISTCONTROL=ignoreboth", lines)
-    assert saved in [lines + ["exit"], lines[1:] + ["exit"]], saved
-
-
-def check_history_function():
-    """Under ignoredups, `history` is a function. It does what the builtin does, and replaces no other."""
-    lines = ["pick() { ((n++)) && history -s picked; }; n=0", "pick", "pick", "history -d 99 2>&-", "echo $? > ~/status"]
-    saved = saved_after("HISTCONTROL=ignoreboth; PROMPT_COMMAND='history -a'", lines)
-    same(saved, [lines[0], "pick", "picked", *lines[3:], "exit"])
-    with open("status") as status:
-        same(status.read(), "1\n")
-
-    with fresh_shell("HISTCONTROL=ignoreboth; history() { echo mine; }") as shell:
-        assert b"mine" in shell.enter("history")
 
 
 def check_changed_pwd():

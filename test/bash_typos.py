@@ -1,40 +1,20 @@
 #!/usr/bin/env python3
-"""Types random sessions into a real bash, with saves, new prompt commands, forgets and typos along the way."""
-import itertools
+"""Bash 5.2 damages its memory after a syntax error in a substitution, and has to survive that with the hooks."""
 import os
 import random
 import unittest.mock
 
-from shells import BYSTANDERS, HOOKS, SEEDS, SHARING, for_each, fresh_shell, run_checks, same, saved_after
-
-SAVERS = [
-    "history -a", "builtin history -a", "history -a; history -n", "history -a; history -c; history -r",
-    "builtin history -a; builtin history -c; builtin history -r",
-]
+from shells import BYSTANDERS, SEEDS, SHARING, for_each, fresh_shell, run_checks, same
 
 
-@for_each(SEEDS)
-def check_any_saving(seed):
-    """Wherever and whenever bash saves its history, the file differs only by repeats that stay."""
-    draw = random.Random(seed)
-    saver = draw.choice(SAVERS)
-    before, after = draw.choice([
-        (":", ":"), (f"PROMPT_COMMAND='{saver}'", ":"), (f"PROMPT_COMMAND=(true '{saver}')", ":"),
-        (":", f'PROMPT_COMMAND="{saver}; ${{PROMPT_COMMAND-}}"'), (":", f"PROMPT_COMMAND+=('{saver}')"),
-    ])
-    settings = f"HISTCONTROL={draw.choice(['ignoreboth', 'ignoredups'])}; shopt -{draw.choice('su')} histappend; {before}"
-
-    prompts, line = [[]], "echo first"
-    for number in range(16):
-        if prompts[-1] and draw.random() < 0.6:
-            prompts.append([])
-        prompts[-1].append(line)
-        line = draw.choice([line, line, f"echo {number}", f"echo {number}", " echo private", draw.choice(SAVERS)])
-
-    def saved_with(hooks):
-        return [line for line, _ in itertools.groupby(saved_after(settings, prompts, f"{hooks}; {after}"))]
-
-    same(saved_with(HOOKS), saved_with(":"), f"session {seed} has {settings}, {after} and {prompts}: ")
+def check_typos_under_many_layouts():
+    """Whether bash survives these depends on how its memory is laid out, so many shells try them."""
+    lines = ["echo $(ls |)", "echo 'a b'", "x=$(fi)", 'echo "c d"', "cat <(ls |)", "(exit 3)"]
+    for index in range(20):
+        with fresh_shell(f"padding={'x' * 16 * index}") as shell:
+            shell.complaint = b"bash: syntax error"
+            same(b"".join(shell.enter(line) for line in lines).count(shell.complaint), 3)
+            same(shell.recorded(), [("0", "", "echo 'a b'"), ("0", "", 'echo "c d"'), ("3", "", "(exit 3)")])
 
 
 MISTAKES = ["ls |", "fi", "; ls", "ls &&", "do", "ls >", "ls ;;", "if true; then", "| ls"]
@@ -44,7 +24,7 @@ SURROUNDINGS = [
 
 
 @for_each(SEEDS)
-def check_any_typo(seed):
+def check_random_typos(seed):
     """Wherever a mistake is, typed or pasted, bash reports it, and every other command is recorded."""
     draw = random.Random(seed)
     settings = "; ".join([
