@@ -96,6 +96,16 @@ def check_next_offer_forgotten(press):
         ])
 
 
+def check_every_offer_forgotten():
+    """Each further press then gives back what was typed."""
+    with fresh_shell("HISTCONTROL=ignorespace") as shell:
+        for name in ["bob", "ann"]:
+            shell.enter(f"echo login {name}")
+        same(shell.lines_after("login" + ALT_W, lambda: forget("login"), ALT_W, ALT_W), [
+            "echo login ann|", "login|", "login|",
+        ])
+
+
 @for_each(range(12))
 def check_random_presses(seed):
     """Whatever happens between presses, they go in order through what's left of the first answer."""

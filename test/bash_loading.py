@@ -1,8 +1,13 @@
 #!/usr/bin/env python3
 """Loading the hooks: a second time, and in other shells."""
 import itertools
+import os
+import shutil
+import subprocess
 
-from shells import HOOKS, fresh_shell, listed, run_checks, same
+from shells import ALT_S, ALT_W, HOOKS, for_each, fresh_shell, home, listed, run_checks, same
+
+EARLIER_HOOKS = os.path.abspath(f"{os.path.dirname(__file__)}/earlier_hooks.bash")
 
 
 def check_repeats_after_reload():
@@ -41,6 +46,32 @@ def check_reload_under_every_prompt_setting():
         same(rows[1:], [("3", "(exit 3)"), ("1", "false"), ("1", "false"), ("4", "(exit 4)")], context)
 
 
+@for_each([["load"], ["load", "(exit 5)"], ["load_and_fail"]])
+def check_reload_over_earlier_hooks(paste):
+    """An earlier build's hooks work with this program, and these take over from them, even in mid-command."""
+    statuses = {"load": "0", "(exit 5)": "5", "load_and_fail": "5"}
+    settings = "; ".join([
+        "HISTCONTROL=ignoreboth", "PROMPT_COMMAND='history -a'", f"load() {{ {HOOKS}; }}",
+        "alias load_and_fail=$'load\\n(exit 5)'",
+    ])
+    shutil.copy(EARLIER_HOOKS, "earlier")
+
+    def use(shell):
+        shell.paste(["(exit 3)", " (exit 7)", "echo red fox", "echo red fox"])
+        for keys in ["(exit 3" + ALT_S, "fox" + ALT_W]:
+            shell.enter(keys)
+
+    with fresh_shell(settings, hooks="source ./earlier") as shell:
+        use(shell)
+        shell.paste(paste)
+        use(shell)
+        first, fox = ("3", "", "(exit 3)"), ("0", "", "echo red fox")
+        used, loaded = [first, fox, fox, first, fox], [(statuses[line], "", line) for line in paste]
+        same(shell.recorded(), used + loaded + used)
+        kept = ["(exit 3)", "echo red fox"] * 2
+        same(shell.own_history(), kept + paste + kept)
+
+
 def check_child_with_hooks():
     """A child's commands don't clash with its parent's, even if `set -a` exports the hooks' variables."""
     with fresh_shell("HISTCONTROL=ignorespace; set -a") as shell:
@@ -56,6 +87,15 @@ def check_child_without_hooks():
             shell.enter(line)
         same(shell.enter("false").count(b"hook ran"), 1)
         same(shell.recorded(), [("1", "", "false")])
+
+
+def check_shell_that_isnt_interactive():
+    """The hooks do nothing there. They need no daemon, and don't make histkeep's folder."""
+    script = f'{HOOKS}; false; echo "[${{PS0-}}${{PROMPT_COMMAND[*]-}}]"'
+    environment = {**os.environ, "HISTKEEP_DIR": f"{home()}/unmade"}
+    ran = subprocess.run(["bash", "-c", script], env=environment, capture_output=True, text=True)
+    same((ran.returncode, ran.stdout, ran.stderr), (0, "[]\n", ""))
+    assert not os.path.exists("unmade")
 
 
 run_checks()

@@ -1,11 +1,12 @@
 #!/usr/bin/env python3
 """Which lines are recorded, and with what text and status."""
+import contextlib
 import os
 import random
 import subprocess
 
 from random_sessions import draw_session
-from shells import ALT_W, SEEDS, SHARING, for_each, forget, fresh_shell, run_checks, same
+from shells import ALT_W, SEEDS, SHARING, Shell, for_each, forget, fresh_shell, listed, run_checks, same
 
 
 def check_ordinary_session():
@@ -28,6 +29,16 @@ def check_private_lines():
     with fresh_shell("HISTCONTROL=ignorespace", earlier=["echo old"]) as shell:
         shell.paste(["echo a", " history -d 1", " (exit 7)", "# a comment", " (exit 8)"])
         same(shell.recorded(), [("0", "", "echo a")])
+
+
+def check_no_history_file():
+    """`unset HISTFILE` doesn't make a session private, and a command that ends the shell gets no status."""
+    with contextlib.closing(Shell(":")) as shell:
+        for line in ["unset HISTFILE", "echo a"]:
+            shell.enter(line)
+        shell.end_with("exit 3")
+    same(listed(), [("0", "", "unset HISTFILE"), ("0", "", "echo a"), ("-", "", "exit 3")])
+    assert not os.path.exists(".bash_history")
 
 
 def check_shared_history():

@@ -1,5 +1,4 @@
 """Draws the sessions for bash_recording.py and bash_own_history.py."""
-
 from shells import BYSTANDERS, SHARING
 
 # Each is what's typed, what's listed if that differs, and the exit status.

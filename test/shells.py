@@ -182,6 +182,11 @@ class Shell:
     def recorded(self):
         return listed("--session", self.session)
 
+    def end_with(self, line):
+        """Enters a line that ends the shell, and waits for that."""
+        os.write(self.terminal, os.fsencode(line) + b"\r")
+        os.waitid(os.P_PID, self.pid, os.WEXITED | os.WNOWAIT)
+
     def close(self):
         os.close(self.terminal)
         os.waitpid(self.pid, 0)
@@ -199,8 +204,7 @@ def saved_after(settings, prompts, hooks=HOOKS):
     with fresh_shell(settings, hooks=hooks) as shell:
         for lines in prompts:
             shell.paste([lines] if isinstance(lines, str) else lines)
-        os.write(shell.terminal, b"exit\r")
-        os.waitid(os.P_PID, shell.pid, os.WEXITED | os.WNOWAIT)
+        shell.end_with("exit")
     with open(".bash_history") as history:
         return history.read().splitlines()
 
