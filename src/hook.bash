@@ -4,75 +4,7 @@
 #
 # Even a local's name begins with __histkeep, since a local can't hide a user's read-only variable.
 
-# Reads bash's newest history entry into __histkeep_text, and its number, or 0, into __histkeep_entry.
-# Unlike `history`, `fc` prints no time. It puts a tab and a mark after the number, except in POSIX
-# mode. A regular expression would need LC_ALL=C to match any bytes, and that may be read-only.
-__histkeep_read_entry() {
-  __histkeep_text=$(builtin set +o posix; builtin fc -l -0 -0 2> /dev/null || :)
-  __histkeep_entry=${__histkeep_text%%[!0-9]*}
-  __histkeep_text=${__histkeep_text:${#__histkeep_entry} + 2}
-  __histkeep_entry=${__histkeep_entry:-0}
-}
-
-# Unlike [[ ]], this heeds case under nocasematch.
-__histkeep_is_same() { builtin test "$1" = "$2"; }
-
-# Sets __histkeep_is_kept if the newest entry, with number $1 and text $2, is the command that's about
-# to run. Then it sets __histkeep_is_long if that took several lines, or else __histkeep_is_repeat if
-# it follows a copy of itself.
-#
-# Comparing entries can't tell what was kept, since erasedups reuses numbers and commands can edit
-# the history. But `history -p` and `history -s` each begin by removing the current command's entry,
-# if it has one. So this must only run in a subshell.
-__histkeep_ask_bash() {
-  local __histkeep_entry __histkeep_text
-  [[ -o history ]] && (($1)) || return 0
-
-  builtin history -p '' > /dev/null
-  __histkeep_read_entry
-  if ((__histkeep_entry != $1)); then
-    __histkeep_is_kept=1
-    if __histkeep_is_same "$__histkeep_text" "$2"; then __histkeep_is_repeat=1; fi
-    return
-  fi
-
-  # Only -s removes a command of several lines, and only once history is on again and a whole line
-  # has been read. The entry that it adds then gets the same number, if no setting interferes.
-  local HISTFILE= HISTSIZE= HISTCONTROL= HISTIGNORE= 2> /dev/null || :
-  builtin eval $'builtin set -o history; builtin history -s __histkeep_probe; builtin set +o history\n'
-  __histkeep_read_entry
-  if ((__histkeep_entry == $1)); then __histkeep_is_kept=1 __histkeep_is_long=1; fi
-}
-
-# Replaces this subshell with histkeep. Nothing would wake that after a Ctrl-Z, and it might have the
-# spool's lock. Ctrl-C still ends it, as the way out of a long wait.
-__histkeep_exec() {
-  builtin trap '' TSTP QUIT
-  builtin export -n HOME XDG_STATE_HOME
-  builtin set -- "$__histkeep_program" "$@"
-
-  # Only another program can give a read-only variable its earlier value.
-  builtin export __histkeep_folder "${__histkeep_places[@]}" 2> /dev/null ||
-    builtin set -- /usr/bin/env "${__histkeep_places[@]}" "$@"
-  builtin exec "$@"
-}
-
-# Runs command $1 of histkeep, as above, from this terminal and the folder that bash is in. The user may
-# have changed $PWD. The dot keeps a newline at the end of the folder's name.
-__histkeep_exec_here() {
-  __histkeep_folder=$(
-    builtin set +o posix
-    builtin pwd -L 2> /dev/null || builtin printf '%s\n' "${PWD-}"  # Bash began in a deleted folder.
-    builtin echo .
-  )
-  __histkeep_folder=${__histkeep_folder%?.}
-  __histkeep_exec "$@" --session "$__histkeep_session"
-}
-
-# Reports status $2 for command number $1. The substitution keeps it from being one of the user's jobs.
-__histkeep_report_status() {
-  : "$(__histkeep_exec finish --session "$__histkeep_session" --number "$1" --status "$2")"
-}
+# ---- Recording a command ----
 
 # Runs just before each command. That's in a subshell, so it prints assignments for PS0 to make.
 # PS0 has counted the command already, so that a Ctrl-C here can't leave its number to the next one.
@@ -107,40 +39,6 @@ __histkeep_start() {
   echo "__histkeep_mark = $__histkeep_new_mark, __histkeep_is_running = $__histkeep_is_kept"
 }
 
-# Succeeds if bash's history has an entry number $1 that's the same as the one before, and hasn't been
-# saved. Bash only counts its unsaved entries, so dropping any other would leave one of them out.
-__histkeep_is_unsaved_repeat() (
-  local __histkeep_entry __histkeep_text __histkeep_later
-  while builtin history -d "$(($1 + 1))" 2> /dev/null; do :; done
-  [[ $(builtin history -a /dev/stdout) ]] || return
-  __histkeep_read_entry
-  __histkeep_later=$__histkeep_text
-  builtin history -d "$1" 2> /dev/null && __histkeep_read_entry &&
-    __histkeep_is_same "$__histkeep_text" "$__histkeep_later"
-)
-
-# Stands in for ignoredups. It looks again, in case a command has edited the history.
-__histkeep_drop_repeats() {
-  local __histkeep_entry
-  while [[ ${__histkeep_repeats[*]-} ]]; do
-    __histkeep_entry=${__histkeep_repeats[-1]}
-    unset '__histkeep_repeats[-1]'
-    if __histkeep_is_unsaved_repeat "$__histkeep_entry"; then builtin history -d "$__histkeep_entry"; fi
-  done
-}
-
-# The user's prompt commands come before the hooks, so their `history -a` has to drop the repeats that
-# it would save. A repeat that's still running is number HISTCMD, and stays for `history -s` to replace.
-__histkeep_wrap_history() {
-  if builtin declare -F history > /dev/null; then return; fi
-  function history {
-    if [[ ${__histkeep_repeats[*]-} ]] && ((${HISTCMD-0} > __histkeep_repeats[-1])); then
-      __histkeep_drop_repeats
-    fi
-    builtin history "$@"
-  }
-}
-
 # Runs at each prompt, after the user's prompt commands. Bash gives each of them the same $?.
 __histkeep_finish() {
   local __histkeep_status=$?
@@ -153,18 +51,6 @@ __histkeep_finish() {
     __histkeep_report_status "$__histkeep_number" "$__histkeep_status"
   fi
   __histkeep_drop_repeats
-}
-
-# Keeps these as the startup files exported them, so that changing one for the sake of another
-# program doesn't send the history to a folder that no daemon reads.
-__histkeep_remember_places() {
-  local __histkeep_name
-  __histkeep_places=()
-  for __histkeep_name in HOME XDG_STATE_HOME; do
-    if [[ -v $__histkeep_name && ${!__histkeep_name@a} == *x* ]]; then
-      __histkeep_places+=("$__histkeep_name=${!__histkeep_name}")
-    fi
-  done
 }
 
 # Runs last at each prompt, after any hook that sets HISTCONTROL.
@@ -189,27 +75,136 @@ __histkeep_prepare() {
   fi
 }
 
-# Prints what command $1, suggest or search, offers for the line, as quoted words.
-__histkeep_quote_offers() {
+# Reports status $2 for command number $1. The substitution keeps it from being one of the user's jobs.
+__histkeep_report_status() {
+  : "$(__histkeep_exec finish --session "$__histkeep_session" --number "$1" --status "$2")"
+}
+
+# ---- Reading bash's history ----
+
+# Reads bash's newest history entry into __histkeep_text, and its number, or 0, into __histkeep_entry.
+# Unlike `history`, `fc` prints no time. It puts a tab and a mark after the number, except in POSIX
+# mode. A regular expression would need LC_ALL=C to match any bytes, and that may be read-only.
+__histkeep_read_entry() {
+  __histkeep_text=$(builtin set +o posix; builtin fc -l -0 -0 2> /dev/null || :)
+  __histkeep_entry=${__histkeep_text%%[!0-9]*}
+  __histkeep_text=${__histkeep_text:${#__histkeep_entry} + 2}
+  __histkeep_entry=${__histkeep_entry:-0}
+}
+
+# Sets __histkeep_is_kept if the newest entry, with number $1 and text $2, is the command that's about
+# to run. Then it sets __histkeep_is_long if that took several lines, or else __histkeep_is_repeat if
+# it follows a copy of itself.
+#
+# Comparing entries can't tell what was kept, since erasedups reuses numbers and commands can edit
+# the history. But `history -p` and `history -s` each begin by removing the current command's entry,
+# if it has one. So this must only run in a subshell.
+__histkeep_ask_bash() {
+  local __histkeep_entry __histkeep_text
+  [[ -o history ]] && (($1)) || return 0
+
+  builtin history -p '' > /dev/null
+  __histkeep_read_entry
+  if ((__histkeep_entry != $1)); then
+    __histkeep_is_kept=1
+    if __histkeep_is_same "$__histkeep_text" "$2"; then __histkeep_is_repeat=1; fi
+    return
+  fi
+
+  # Only -s removes a command of several lines, and only once history is on again and a whole line
+  # has been read. The entry that it adds then gets the same number, if no setting interferes.
+  local HISTFILE= HISTSIZE= HISTCONTROL= HISTIGNORE= 2> /dev/null || :
+  builtin eval $'builtin set -o history; builtin history -s __histkeep_probe; builtin set +o history\n'
+  __histkeep_read_entry
+  if ((__histkeep_entry == $1)); then __histkeep_is_kept=1 __histkeep_is_long=1; fi
+}
+
+# Unlike [[ ]], this heeds case under nocasematch.
+__histkeep_is_same() { builtin test "$1" = "$2"; }
+
+# ---- Running histkeep ----
+
+# Replaces this subshell with histkeep. Nothing would wake that after a Ctrl-Z, and it might have the
+# spool's lock. Ctrl-C still ends it, as the way out of a long wait.
+__histkeep_exec() {
   builtin trap '' TSTP QUIT
-  printf '%s\n' "$READLINE_LINE" | __histkeep_exec_here "$1" --stdin --null | {
-    mapfile -d '' __histkeep_offers
-    printf '%s ' "${__histkeep_offers[@]@Q}"
+  builtin export -n HOME XDG_STATE_HOME
+  builtin set -- "$__histkeep_program" "$@"
+
+  # Only another program can give a read-only variable its earlier value.
+  builtin export __histkeep_folder "${__histkeep_places[@]}" 2> /dev/null ||
+    builtin set -- /usr/bin/env "${__histkeep_places[@]}" "$@"
+  builtin exec "$@"
+}
+
+# Runs command $1 of histkeep, as above, from this terminal and the folder that bash is in. The user may
+# have changed $PWD. The dot keeps a newline at the end of the folder's name.
+__histkeep_exec_here() {
+  __histkeep_folder=$(
+    builtin set +o posix
+    builtin pwd -L 2> /dev/null || builtin printf '%s\n' "${PWD-}"  # Bash began in a deleted folder.
+    builtin echo .
+  )
+  __histkeep_folder=${__histkeep_folder%?.}
+  __histkeep_exec "$@" --session "$__histkeep_session"
+}
+
+# Settles on the program that printed these hooks, which a line above them names, or else on the one
+# that PATH gives. Its path has to be absolute, or a `cd` would change what it means.
+__histkeep_find_program() {
+  __histkeep_program=$(builtin type -P -- "${__histkeep_program-}" || builtin type -P histkeep)
+  if [[ $__histkeep_program == [!/]* ]]; then __histkeep_program=$(builtin pwd -P)/$__histkeep_program; fi
+}
+
+# Keeps these as the startup files exported them, so that changing one for the sake of another
+# program doesn't send the history to a folder that no daemon reads.
+__histkeep_remember_places() {
+  local __histkeep_name
+  __histkeep_places=()
+  for __histkeep_name in HOME XDG_STATE_HOME; do
+    if [[ -v $__histkeep_name && ${!__histkeep_name@a} == *x* ]]; then
+      __histkeep_places+=("$__histkeep_name=${!__histkeep_name}")
+    fi
+  done
+}
+
+# ---- Standing in for ignoredups ----
+
+# Stands in for ignoredups. It looks again, in case a command has edited the history.
+__histkeep_drop_repeats() {
+  local __histkeep_entry
+  while [[ ${__histkeep_repeats[*]-} ]]; do
+    __histkeep_entry=${__histkeep_repeats[-1]}
+    unset '__histkeep_repeats[-1]'
+    if __histkeep_is_unsaved_repeat "$__histkeep_entry"; then builtin history -d "$__histkeep_entry"; fi
+  done
+}
+
+# Succeeds if bash's history has an entry number $1 that's the same as the one before, and hasn't been
+# saved. Bash only counts its unsaved entries, so dropping any other would leave one of them out.
+__histkeep_is_unsaved_repeat() (
+  local __histkeep_entry __histkeep_text __histkeep_later
+  while builtin history -d "$(($1 + 1))" 2> /dev/null; do :; done
+  [[ $(builtin history -a /dev/stdout) ]] || return
+  __histkeep_read_entry
+  __histkeep_later=$__histkeep_text
+  builtin history -d "$1" 2> /dev/null && __histkeep_read_entry &&
+    __histkeep_is_same "$__histkeep_text" "$__histkeep_later"
+)
+
+# The user's prompt commands come before the hooks, so their `history -a` has to drop the repeats that
+# it would save. A repeat that's still running is number HISTCMD, and stays for `history -s` to replace.
+__histkeep_wrap_history() {
+  if builtin declare -F history > /dev/null; then return; fi
+  function history {
+    if [[ ${__histkeep_repeats[*]-} ]] && ((${HISTCMD-0} > __histkeep_repeats[-1])); then
+      __histkeep_drop_repeats
+    fi
+    builtin history "$@"
   }
 }
 
-# Moves on from an offer that's been forgotten since the first press. If the daemon doesn't say, that
-# leaves only the last, which is what was typed.
-__histkeep_pass_forgotten() {
-  local __histkeep_last=$((${#__histkeep_offers[@]} - 1))
-  while ((__histkeep_offer < __histkeep_last)); do
-    case $(builtin trap '' TSTP QUIT; printf '%s\n' "${__histkeep_offers[__histkeep_offer]}" | __histkeep_exec has) in
-      yes) break ;;
-      no) __histkeep_offer=$((__histkeep_offer + 1)) ;;
-      *) __histkeep_offer=$__histkeep_last ;;
-    esac
-  done
-}
+# ---- Alt-S and Alt-W ----
 
 # Replaces the line with the best offer of command $1. Each further press of the same key gives the
 # next one, and then what was typed. It's passed $_ last, which keeps that as it was.
@@ -233,6 +228,30 @@ __histkeep_next_offer() {
   READLINE_POINT=${#READLINE_LINE}
 }
 
+# Prints what command $1, suggest or search, offers for the line, as quoted words.
+__histkeep_quote_offers() {
+  builtin trap '' TSTP QUIT
+  printf '%s\n' "$READLINE_LINE" | __histkeep_exec_here "$1" --stdin --null | {
+    mapfile -d '' __histkeep_offers
+    printf '%s ' "${__histkeep_offers[@]@Q}"
+  }
+}
+
+# Moves on from an offer that's been forgotten since the first press. If the daemon doesn't say, that
+# leaves only the last, which is what was typed.
+__histkeep_pass_forgotten() {
+  local __histkeep_last=$((${#__histkeep_offers[@]} - 1))
+  while ((__histkeep_offer < __histkeep_last)); do
+    case $(builtin trap '' TSTP QUIT; printf '%s\n' "${__histkeep_offers[__histkeep_offer]}" | __histkeep_exec has) in
+      yes) break ;;
+      no) __histkeep_offer=$((__histkeep_offer + 1)) ;;
+      *) __histkeep_offer=$__histkeep_last ;;
+    esac
+  done
+}
+
+# ---- Working around a fault in bash 5.2 ----
+
 # After a syntax error in a substitution, such as `echo $(ls |)`, bash 5.2 has one too few on its stack
 # of open quotes. Until its parser is reset, each quote then damages the header of that stack's memory,
 # and bash aborts if it ever frees the block just before. No hook runs between the lines of a paste.
@@ -247,12 +266,7 @@ __histkeep_guard_parser() {
   builtin eval "$__histkeep_quotes\$($__histkeep_words '' |)"
 } 2> /dev/null
 
-# Settles on the program that printed these hooks, which a line above them names, or else on the one
-# that PATH gives. Its path has to be absolute, or a `cd` would change what it means.
-__histkeep_find_program() {
-  __histkeep_program=$(builtin type -P -- "${__histkeep_program-}" || builtin type -P histkeep)
-  if [[ $__histkeep_program == [!/]* ]]; then __histkeep_program=$(builtin pwd -P)/$__histkeep_program; fi
-}
+# ---- Loading ----
 
 # Puts the hooks far along PROMPT_COMMAND, and each of the user's items where it would be without them.
 # So the user can read, change and remove those as usual.
