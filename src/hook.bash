@@ -1,24 +1,59 @@
 # Prompt hooks for bash 5.1 or later. End ~/.bashrc with: eval "$(histkeep bash-hook)"
 #
-# Any user can read a process's arguments, so texts go by standard input, and the folder in a variable.
+# From Enter to the next prompt, things happen in this order:
+# 1. The start of PS0 gives the command its number, and notes $? and the line that bash is on.
+# 2. The end of PS0 runs __histkeep_start, which reports the command unless it's private.
+# 3. Bash runs the command. If more were pasted, it goes back to step 1, and step 2 reports the status.
+# 4. The user's own prompt commands run.
+# 5. __histkeep_finish reports the status.
+# 6. __histkeep_prepare gets ready for the next line.
 #
-# Even a local's name begins with __histkeep, since a local can't hide a user's read-only variable.
+# These variables last between prompts:
+#   __histkeep_session      this terminal's number
+#   __histkeep_number       the latest command's number
+#   __histkeep_is_running   1 if that command's status has yet to be reported
+#   __histkeep_origin       where in bash's input that command came from
+#   __histkeep_program      the histkeep to run
+#   __histkeep_places       the HOME and XDG_STATE_HOME to run it with
+#   __histkeep_is_new       1 from loading until the next prompt
+#   __histkeep_repeats      the history entries that are waiting to be dropped
+#   __histkeep_offers       what a key's first press found, and then what was typed
+#   __histkeep_offer        the index of the one that's on the line
+#   __histkeep_offered_by   which command found them, suggest or search
+# Step 1 also sets __histkeep_status, __histkeep_line and __histkeep_was_running, just for step 2.
+#
+# Rules for changing this file:
+# - Any user can read a process's arguments, so texts go by standard input, and the folder in a variable.
+# - Even a local's name begins with __histkeep, since a local can't hide a user's read-only variable.
+# - This may be loaded over an earlier build's hooks. Their variables, their text in PS0 and
+#   PROMPT_COMMAND, and their `history` function all stay, and have to go on working.
 
 # ---- Recording a command ----
 
-# Runs just before each command. That's in a subshell, so it prints assignments for PS0 to make.
-# PS0 has counted the command already, so that a Ctrl-C here can't leave its number to the next one.
+# Puts steps 1 and 2 around the user's own PS0, since a command in that would change $?. They expand to
+# nothing, but their offsets are arithmetic, which makes the assignments.
+__histkeep_place_in_ps0() {
+  local __histkeep_count='${__histkeep_session:(__histkeep_status = $?, __histkeep_line = LINENO, '
+  __histkeep_count+='__histkeep_was_running = __histkeep_is_running, '
+  __histkeep_count+='__histkeep_is_running = 1, ++__histkeep_number):0}'
+  PS0=$__histkeep_count${PS0+${PS0//"$__histkeep_count"}}
+  if [[ $PS0 != *__histkeep_start* ]]; then PS0+='${__histkeep_session:($(__histkeep_start) + 0):0}'; fi
+}
+
+# Step 2 runs in a subshell, so it prints assignments for PS0 to make. Step 1 has counted the command
+# already, so that a Ctrl-C here can't leave its number to the next one.
 __histkeep_start() {
-  local __histkeep_entry __histkeep_text __histkeep_new_mark
+  local __histkeep_entry __histkeep_text __histkeep_new_origin
   local __histkeep_is_kept=0 __histkeep_is_long=0 __histkeep_is_repeat=0
   builtin trap '' TSTP QUIT
   __histkeep_read_entry
   __histkeep_ask_bash "$__histkeep_entry" "$__histkeep_text"
 
-  # An alias of several lines gets here once for each, and is still one command. Its line number
-  # alone won't show that, since an error in a long command winds LINENO back.
-  __histkeep_new_mark=$((__histkeep_line << 32 | (__histkeep_is_long ? __histkeep_entry : 0)))
-  if ((__histkeep_was_running && __histkeep_new_mark == __histkeep_mark)); then
+  # An alias of several lines gets here once for each, with the same origin, and is still one command.
+  # The line number alone won't show that, since an error in a long command winds LINENO back. So a long
+  # command's history entry counts too. Each is under 2^32, so the shift packs both into one number.
+  __histkeep_new_origin=$((__histkeep_line << 32 | (__histkeep_is_long ? __histkeep_entry : 0)))
+  if ((__histkeep_was_running && __histkeep_new_origin == __histkeep_origin)); then
     echo --__histkeep_number
     return
   fi
@@ -28,24 +63,19 @@ __histkeep_start() {
     __histkeep_report_status "$((__histkeep_number - 1))" "$__histkeep_status"
   fi
 
+  # A line that bash kept out of its own history is private.
   if ((__histkeep_is_kept)); then
     printf '%s\n' "$__histkeep_text" | __histkeep_exec_here start --number "$__histkeep_number"
   fi
 
-  # With erasedups, bash has dropped the earlier line itself.
-  if ((__histkeep_is_repeat)) && [[ ${HISTCONTROL-} == *histkeepdups* && $HISTCONTROL != *erasedups* ]]; then
-    echo "__histkeep_repeats[$__histkeep_number] = $__histkeep_entry,"
-  fi
-  echo "__histkeep_mark = $__histkeep_new_mark, __histkeep_is_running = $__histkeep_is_kept"
+  if ((__histkeep_is_repeat)); then __histkeep_note_repeat "$__histkeep_entry"; fi
+  echo "__histkeep_origin = $__histkeep_new_origin, __histkeep_is_running = $__histkeep_is_kept"
 }
 
-# Runs at each prompt, after the user's prompt commands. Bash gives each of them the same $?.
+# Step 5 still sees the command's $?, since bash gives the same one to each prompt command.
 __histkeep_finish() {
   local __histkeep_status=$?
-
-  # Expanding a substitution, even an empty one, resets the parser. __histkeep_guard_parser says why.
-  : $()
-
+  __histkeep_reset_parser
   if ((__histkeep_is_running)); then
     __histkeep_is_running=0
     __histkeep_report_status "$__histkeep_number" "$__histkeep_status"
@@ -53,38 +83,24 @@ __histkeep_finish() {
   __histkeep_drop_repeats
 }
 
-# Runs last at each prompt, after any hook that sets HISTCONTROL.
-__histkeep_prepare() {
-  __histkeep_offers=()
-
-  # A startup file may have gone on after it loaded the hooks.
-  if ((__histkeep_is_new)); then __histkeep_remember_places; fi
-  __histkeep_is_new=0
-
-  # Under ignoredups, a command that's run again would look like a line to keep private. Bash skips
-  # the word that takes its place, which lasts until the user sets HISTCONTROL anew.
-  if [[ (${HISTCONTROL-} == *ignoredups* || ${HISTCONTROL-} == *ignoreboth*) && ${HISTCONTROL@a} != *r* ]]; then
-    HISTCONTROL=${HISTCONTROL//ignoredups/histkeepdups}
-    HISTCONTROL=${HISTCONTROL//ignoreboth/ignorespace:histkeepdups}
-  fi
-  if [[ ${HISTCONTROL-} == *histkeepdups* ]]; then __histkeep_wrap_history; fi
-
-  # With no hooks, the first command that's added by += would be the one in $PROMPT_COMMAND.
-  if [[ ${PROMPT_COMMAND-__histkeep_finish} == __histkeep_finish ]] && ((${#PROMPT_COMMAND[@]} > 2)); then
-    __histkeep_place_hooks
-  fi
-}
-
 # Reports status $2 for command number $1. The substitution keeps it from being one of the user's jobs.
 __histkeep_report_status() {
   : "$(__histkeep_exec finish --session "$__histkeep_session" --number "$1" --status "$2")"
 }
 
+# Step 6 comes last, after any hook that sets HISTCONTROL. Each of these jobs is in its own section below.
+__histkeep_prepare() {
+  __histkeep_settle_places
+  __histkeep_take_over_ignoredups
+  __histkeep_clear_offers
+  __histkeep_move_added_prompt_commands
+}
+
 # ---- Reading bash's history ----
 
 # Reads bash's newest history entry into __histkeep_text, and its number, or 0, into __histkeep_entry.
-# Unlike `history`, `fc` prints no time. It puts a tab and a mark after the number, except in POSIX
-# mode. A regular expression would need LC_ALL=C to match any bytes, and that may be read-only.
+# Unlike `history`, `fc` prints no time. It puts a tab and a space or a * after the number, except in
+# POSIX mode. A regular expression would need LC_ALL=C to match any bytes, and that may be read-only.
 __histkeep_read_entry() {
   __histkeep_text=$(builtin set +o posix; builtin fc -l -0 -0 2> /dev/null || :)
   __histkeep_entry=${__histkeep_text%%[!0-9]*}
@@ -168,9 +184,34 @@ __histkeep_remember_places() {
   done
 }
 
+# Looks at them once more at the first prompt, since a startup file may go on after it loads the hooks.
+__histkeep_settle_places() {
+  if ((__histkeep_is_new)); then __histkeep_remember_places; fi
+  __histkeep_is_new=0
+}
+
 # ---- Standing in for ignoredups ----
 
-# Stands in for ignoredups. It looks again, in case a command has edited the history.
+# Under ignoredups, a command that's run again would look like a line to keep private. So the hooks have
+# bash let it in, and drop it themselves once it's recorded. Bash skips the word that takes the place of
+# ignoredups, which lasts until the user sets HISTCONTROL anew.
+__histkeep_take_over_ignoredups() {
+  if [[ (${HISTCONTROL-} == *ignoredups* || ${HISTCONTROL-} == *ignoreboth*) && ${HISTCONTROL@a} != *r* ]]; then
+    HISTCONTROL=${HISTCONTROL//ignoredups/histkeepdups}
+    HISTCONTROL=${HISTCONTROL//ignoreboth/ignorespace:histkeepdups}
+  fi
+  if [[ ${HISTCONTROL-} == *histkeepdups* ]]; then __histkeep_wrap_history; fi
+}
+
+# Prints the assignment by which step 2 has entry number $1 dropped later. With erasedups, bash has
+# dropped the earlier line itself.
+__histkeep_note_repeat() {
+  if [[ ${HISTCONTROL-} == *histkeepdups* && $HISTCONTROL != *erasedups* ]]; then
+    echo "__histkeep_repeats[$__histkeep_number] = $1,"
+  fi
+}
+
+# Drops the repeats that were noted. It looks again, in case a command has edited the history.
 __histkeep_drop_repeats() {
   local __histkeep_entry
   while [[ ${__histkeep_repeats[*]-} ]]; do
@@ -205,6 +246,14 @@ __histkeep_wrap_history() {
 }
 
 # ---- Alt-S and Alt-W ----
+
+__histkeep_bind_keys() {
+  bind -x '"\es": __histkeep_next_offer suggest "$_"'
+  bind -x '"\ew": __histkeep_next_offer search "$_"'
+}
+
+# Makes the next press a first one.
+__histkeep_clear_offers() { __histkeep_offers=(); }
 
 # Replaces the line with the best offer of command $1. Each further press of the same key gives the
 # next one, and then what was typed. It's passed $_ last, which keeps that as it was.
@@ -254,10 +303,14 @@ __histkeep_pass_forgotten() {
 
 # After a syntax error in a substitution, such as `echo $(ls |)`, bash 5.2 has one too few on its stack
 # of open quotes. Until its parser is reset, each quote then damages the header of that stack's memory,
-# and bash aborts if it ever frees the block just before. No hook runs between the lines of a paste.
-#
-# So this moves the stack behind a block that's never freed. Bash leaks the words of a command that it
-# can't parse. A thousand of them fill the heap's gaps, and then a 20th open quote outgrows the stack.
+# and bash aborts if it ever frees the block just before.
+
+# Expanding a substitution, even an empty one, resets the parser. Step 5 does that at each prompt.
+__histkeep_reset_parser() { : $(); }
+
+# No prompt comes between the lines of a paste, so this moves the stack behind a block that's never
+# freed. Bash leaks the words of a command that it can't parse. A thousand of them fill the heap's gaps,
+# and then a 20th open quote outgrows the stack.
 __histkeep_guard_parser() {
   local - __histkeep_quotes __histkeep_words
   builtin set +e -B
@@ -268,9 +321,9 @@ __histkeep_guard_parser() {
 
 # ---- Loading ----
 
-# Puts the hooks far along PROMPT_COMMAND, and each of the user's items where it would be without them.
-# So the user can read, change and remove those as usual.
-__histkeep_place_hooks() {
+# Puts steps 5 and 6 far along PROMPT_COMMAND, and each of the user's items where it would be without
+# them. So the user can read, change and remove those as usual.
+__histkeep_place_in_prompt_command() {
   local __histkeep_index __histkeep_is_past=0 __histkeep_added=()
   for __histkeep_index in "${!PROMPT_COMMAND[@]}"; do
     case ${PROMPT_COMMAND[__histkeep_index]} in
@@ -282,23 +335,23 @@ __histkeep_place_hooks() {
   PROMPT_COMMAND+=("${__histkeep_added[@]}" [1000000]=__histkeep_finish __histkeep_prepare)
 }
 
+# An item that's added by += lands after the hooks. With no hooks, the first such would be the one in
+# $PROMPT_COMMAND, so it's moved there.
+__histkeep_move_added_prompt_commands() {
+  if [[ ${PROMPT_COMMAND-__histkeep_finish} == __histkeep_finish ]] && ((${#PROMPT_COMMAND[@]} > 2)); then
+    __histkeep_place_in_prompt_command
+  fi
+}
+
 # Adds the hooks to the user's own. On a second load, those may have removed or passed them.
 __histkeep_install() {
-  __histkeep_place_hooks
+  __histkeep_place_in_prompt_command
 
   # A later line of ~/.bashrc may add to "$PROMPT_COMMAND", which `set -u` refuses if it's unset.
   if [[ -o nounset ]]; then PROMPT_COMMAND=${PROMPT_COMMAND-}; fi
 
-  # These expand to nothing, but their offsets are arithmetic, which makes the assignments. The first
-  # comes before the user's own PS0, since a command in that would change $?.
-  local __histkeep_count='${__histkeep_session:(__histkeep_status = $?, __histkeep_line = LINENO, '
-  __histkeep_count+='__histkeep_was_running = __histkeep_is_running, '
-  __histkeep_count+='__histkeep_is_running = 1, ++__histkeep_number):0}'
-  PS0=$__histkeep_count${PS0+${PS0//"$__histkeep_count"}}
-  if [[ $PS0 != *__histkeep_start* ]]; then PS0+='${__histkeep_session:($(__histkeep_start) + 0):0}'; fi
-
-  bind -x '"\es": __histkeep_next_offer suggest "$_"'
-  bind -x '"\ew": __histkeep_next_offer search "$_"'
+  __histkeep_place_in_ps0
+  __histkeep_bind_keys
 }
 
 if [[ $- == *i* ]]; then
@@ -309,9 +362,12 @@ if [[ $- == *i* ]]; then
   # The session is an array, since a child shell can't inherit one, even under `set -a`.
   if [[ ! -v __histkeep_session || ${__histkeep_session@a} != *a* ]]; then
     __histkeep_session=("$("$__histkeep_program" new-session)")
-    __histkeep_number=0 __histkeep_is_running=0 __histkeep_mark=0
+    __histkeep_number=0 __histkeep_is_running=0 __histkeep_origin=0
     __histkeep_repeats=() __histkeep_offers=()
     if [[ ${BASH_VERSION-} == 5.2.* ]]; then __histkeep_guard_parser || :; fi
   fi
+
+  # An earlier build's hooks had another name for this.
+  __histkeep_origin=${__histkeep_origin-$__histkeep_mark}
   __histkeep_install
 fi
