@@ -2,7 +2,6 @@
 import cli
 import error
 import io
-import printf
 import shlex
 import system
 import terminal
@@ -12,11 +11,11 @@ import ./daemon
 import ./events { Command, Exit, Id, Number, Session }
 import ./folders
 import ./forgotten { Secret }
-import ./history { Run, SessionSummary }
 import ./home { Home }
+import ./output
 import ./protocol { Listing, Reply, Request }
 import ./ranking { Query }
-import ./search { Filters, Hit, Search }
+import ./search { Filters, Search }
 import ./times
 
 // These two check who is at the other end, and nothing else talks to anyone.
@@ -152,15 +151,11 @@ fn print_bash_hook() {
 
 fn suggest(given_prefix: Str?, options: SuggestOptions) {
   prefix: Text = given_prefix else if options.stdin { read_text_input() } else { "" }
-  folder = current_folder(options.folder)
+  folder = folders.current(options.folder?.text())
   query = Query { prefix, folder, session: options.session, limit: options.limit }
   reply = ask(:suggest(query), key_patience)
   :suggestions(texts) = reply else fail refusal(reply)
-  io.with_stdout(
-    add => for text in texts {
-      if options.null { add(with_null(text)) } else { add("{printable(text)}\n") }
-    }
-  )
+  output.print_suggestions(texts, options.null)
 }
 
 fn search_for(given_words: [Text], options: SearchOptions) {
@@ -173,29 +168,22 @@ fn search_for(given_words: [Text], options: SearchOptions) {
   wanted = Search {
     words: words.keys(),
     filters,
-    folder: current_folder(options.folder),
+    folder: folders.current(options.folder?.text()),
     session: options.session,
     limit: options.limit,
   }
 
   reply = ask(:search(wanted), key_patience)
   :hits(hits) = reply else fail refusal(reply)
-  io.with_stdout(
-    add => for hit in hits {
-      if options.null {
-        add(with_null(hit.latest.command.text))
-      } else {
-        add("{describe_hit(hit)}\n")
-      }
-    }
-  )
+  output.print_hits(hits, options.null)
 }
 
 fn filters_of(options: SearchOptions) -> Filters {
   now = Clock.now()
   Filters {
     within: if options.within is some(path) {
-      full_folder(path.text(), options.folder)
+      folders.absolute(path.text(), options.folder?.text())
+        else fail error.other("a relative --in needs an absolute --folder or $PWD")
     } else {
       none
     },
@@ -212,15 +200,13 @@ fn moment_of(text: Time, now: Moment) -> Moment {
 fn list(options: ListOptions) {
   reply = ask(:list(Listing { session: options.session, limit: options.limit }))
   :runs(runs) = reply else fail refusal(reply)
-  for run in runs { Console.print(describe_run(run)) }
+  output.print_runs(runs)
 }
 
 fn sessions() {
   reply = ask(:sessions)
   :sessions(summaries) = reply else fail refusal(reply)
-  for SessionSummary { session, commands, first, last, folder } in summaries {
-    Console.print("{session}\t{commands}\t{first}\t{last}\t{printable(folder)}")
-  }
+  output.print_sessions(summaries)
 }
 
 fn forget(text: Str) {
@@ -262,7 +248,8 @@ fn start(options: StartOptions) {
   if text.is_blank() { return }
 
   id = Id { session: options.session, number: options.number }
-  folder = current_folder(options.folder) else fail error.other("it needs --folder or $PWD")
+  folder =
+    folders.current(options.folder?.text()) else fail error.other("it needs --folder or $PWD")
   client.report(place, :started(Command { id, at, folder, text, last_allow }))
 }
 
@@ -286,44 +273,8 @@ fn refusal(reply: Reply) -> error.Error {
   error.other(system.unquoted_line(reason))
 }
 
-// The bash hooks have a variable of their own, since they can't put a read-only $PWD right.
-fn current_folder(given: cli.AnyText?) -> Text? {
-  if given is some(path) { return folder_name(path.text()) }
-  (Env.get("__histkeep_folder") else Env.get("PWD")).map(path => folder_name(path))
-}
-
-// A relative path starts from --folder, and that in turn from $PWD.
-fn full_folder(path: Str, given: cli.AnyText?) -> Text {
-  here = folders.join(current_folder(none), given?.text() else ".")
-  folders.resolve(folders.join(here, path))
-    else fail error.other("a relative --in needs an absolute --folder or $PWD")
-}
-
-// Folders are compared as text, and tab completion adds a slash that $PWD doesn't have.
-fn folder_name(path: Str) -> Text {
-  if path == "/" { path } else { path.trim_suffix("/") }
-}
-
 // Reads all of standard input, apart from one final newline.
 fn read_text_input() -> Text {
   input = io.read_stdin()
   system.decode_file_name(input.strip_suffix("\n") else input)
 }
-
-fn describe_run(run: Run) -> Text { "{run_details(run)}\t{printable(run.command.text)}" }
-
-fn describe_hit(hit: Hit) -> Text {
-  "{run_details(hit.latest)}\t{hit.runs}\t{printable(hit.latest.command.text)}"
-}
-
-fn run_details(run: Run) -> Text {
-  Command { id, at, folder, .. } = run.command
-  status = if run.status is some(code) { "{code}" } else { "-" }
-  "{at}\t{id.session}\t{status}\t{printable(folder)}"
-}
-
-// Returns a command's exact bytes, and a NUL.
-fn with_null(text: Str) -> List<u8> { system.raw_name_bytes("{text}\0") }
-
-// Keeps a text to one line, and stops it from controlling the terminal.
-fn printable(text: Str) -> Text { printf.replace_control_chars(text) }
