@@ -4,14 +4,12 @@ import error
 import io
 import shlex
 import system
-import terminal
-import unix { Terminal }
 import ./client
 import ./daemon
 import ./events { Command, Exit, Id, Number, Session }
 import ./folders
-import ./forgotten { Secret }
 import ./home { Home }
+import ./input
 import ./output
 import ./protocol { Listing, Reply, Request }
 import ./ranking { Query }
@@ -129,10 +127,8 @@ fn perform(action: Action) {
     :search(words, options) => search_for(words, options)
     :list(options) => list(options)
     :sessions => sessions()
-    :forget(options) =>
-      forget(options.text else ask_for_secret("Text to forget: ", "nothing was forgotten"))
-    :allow(options) =>
-      allow(options.text else ask_for_secret("Text to allow: ", "nothing was allowed"))
+    :forget(options) => forget(options)
+    :allow(options) => allow(options)
     :bash_hook => print_bash_hook()
     :new_session => Console.print("{Random.below(events.id_limit)}")
     :start(options) => start(options)
@@ -150,7 +146,7 @@ fn print_bash_hook() {
 }
 
 fn suggest(given_prefix: Str?, options: SuggestOptions) {
-  prefix: Text = given_prefix else if options.stdin { read_text_input() } else { "" }
+  prefix: Text = given_prefix else if options.stdin { input.read_text() } else { "" }
   folder = folders.current(options.folder?.text())
   query = Query { prefix, folder, session: options.session, limit: options.limit }
   reply = ask(:suggest(query), key_patience)
@@ -162,7 +158,7 @@ fn search_for(given_words: [Text], options: SearchOptions) {
   filters = filters_of(options)
   var words = Set.of(given_words)
   if options.stdin {
-    for word in read_text_input().split_in(word_separators) { words.add(word) }
+    for word in input.read_text().split_in(word_separators) { words.add(word) }
   }
 
   wanted = Search {
@@ -209,27 +205,18 @@ fn sessions() {
   output.print_sessions(summaries)
 }
 
-fn forget(text: Str) {
-  secret = Secret.of(text) else fail error.other("the text to forget can't be blank")
-  reply = ask(:forget(secret))
+fn forget(options: TextOptions) {
+  reply = ask(:forget(input.secret(options.text, "forget", "nothing was forgotten")))
   :forgot(count) = reply else fail refusal(reply)
   Console.print(
     "Forgot {count.with_noun("command", "commands")}. That text won't be recorded again."
   )
 }
 
-fn allow(text: Str) {
-  secret = Secret.of(text) else fail error.other("the text to allow can't be blank")
-  reply = ask(:allow(secret))
+fn allow(options: TextOptions) {
+  reply = ask(:allow(input.secret(options.text, "allow", "nothing was allowed")))
   if reply is not :allowed { fail refusal(reply) }
   Console.print("That text will be recorded from now on.")
-}
-
-// This keeps the text off the command line, and so out of the shell's own history.
-fn ask_for_secret(prompt: LogLine, if_canceled: LogLine) -> Text {
-  if not Terminal.is_terminal(:input) { return read_text_input() }
-  typed = terminal.read_secret(prompt) else fail error.other(if_canceled)
-  system.decode_file_name(typed)
 }
 
 // The text comes on standard input, since any user can see a process's arguments.
@@ -244,7 +231,7 @@ fn start(options: StartOptions) {
   at = Clock.now()
   place = Home.open()
   last_allow = client.last_allow(place)
-  text = read_text_input()
+  text = input.read_text()
   if text.is_blank() { return }
 
   id = Id { session: options.session, number: options.number }
@@ -259,7 +246,7 @@ fn finish(options: FinishOptions) {
 }
 
 fn has() {
-  reply = ask(:has(read_text_input()), key_patience)
+  reply = ask(:has(input.read_text()), key_patience)
   :has(is_recorded) = reply else fail refusal(reply)
   Console.print(if is_recorded { "yes" } else { "no" })
 }
@@ -271,10 +258,4 @@ fn ask(request: Request, patience: Duration = forever) -> Reply {
 fn refusal(reply: Reply) -> error.Error {
   :failed(reason) = reply else return error.other("the daemon answered another question")
   error.other(system.unquoted_line(reason))
-}
-
-// Reads all of standard input, apart from one final newline.
-fn read_text_input() -> Text {
-  input = io.read_stdin()
-  system.decode_file_name(input.strip_suffix("\n") else input)
 }
