@@ -128,7 +128,7 @@ fn Daemon.answer(edit self, request: Request) -> Reply {
     }
     :suggest(query) => :suggestions(ranking.suggest(@store.history, query))
     :search(wanted) => :hits(search.find(@store.history, wanted))
-    :has(text) => :has(@store.history.has_text(text))
+    :has(text) => :has(@store.history.is_recorded(text))
     :list(listing) => :runs(@store.history.latest_runs(listing.session, listing.limit))
     :sessions => :sessions(@store.history.sessions())
     :forget(secret) => :forgot(@store.forget(secret))
