@@ -7,7 +7,7 @@ import system
 import tasks
 import ./events { AllowNumber, Event }
 import ./fingerprints
-import ./forgotten
+import ./fingerprint_file
 import ./home { Home }
 import ./protocol { Reply, Request }
 import ./spool
@@ -17,7 +17,7 @@ const hook_patience = 250ms
 
 // Returns the number to mark a command with as it begins.
 pub fn last_allow(place: Home) -> AllowNumber? {
-  prints = forgotten.read(place) catch unreadable {
+  prints = fingerprint_file.read(place) catch unreadable {
     // A daemon that has the fingerprints in memory can go on recording without their file.
     reply = ask(place, :last_allow, hook_patience) catch _ { fail unreadable }
     :last_allow(number) = reply else fail unreadable

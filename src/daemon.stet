@@ -137,6 +137,6 @@ fn Daemon.answer(edit self, request: Request) -> Reply {
     } else {
       :failed("that text isn't forgotten")
     }
-    :last_allow => :last_allow(fingerprints.last_allow(@store.history.forgotten))
+    :last_allow => :last_allow(fingerprints.last_allow(@store.history.fingerprints))
   }
 }

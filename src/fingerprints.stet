@@ -3,6 +3,9 @@ import json { Json }
 import sha256 { Sha256 }
 import ./events { AllowNumber, Command }
 
+// A blank text would match nearly every command.
+pub type Secret = Text where not it.is_blank(), "can't be blank"
+
 pub type Salt = [u8; 16]
 type TextSize = Int where 1 <= it <= 1 << 48
 
@@ -73,12 +76,12 @@ fn Fingerprint.applies_to(self, command: Command) -> Bool {
 
 // A text may have been quoted for the shell. A folder's name is saved with the command, so it has
 // to be free of the text too, even as tab completion spells it.
-pub fn is_forgotten(command: Command, forgotten: [Fingerprint]) -> Bool {
-  if forgotten.is_empty() { return false }
+pub fn is_kept_out(command: Command, fingerprints: [Fingerprint]) -> Bool {
+  if fingerprints.is_empty() { return false }
 
   unquoted = command.text.bytes.filter(byte => byte is not '\\' | '\'' | '"')
   folder = if command.folder.ends_with("/") { command.folder } else { command.folder + "/" }
-  forgotten.any(print => {
+  fingerprints.any(print => {
     print.applies_to(command)
       and (print.is_in(command.text)
         or (unquoted.size < command.text.size and print.is_in(unquoted))
@@ -160,17 +163,17 @@ pub proof fn lifts_no_other(prints: [Fingerprint], secret: [u8], other: [u8], sa
 pub proof fn new_command_gets_in(prints: [Fingerprint], command: Command) {
   require command.last_allow == last_allow(prints)
   require every print in prints {
-    if print.lifted_by is none { not is_forgotten(command, [print]) }
+    if print.lifted_by is none { not is_kept_out(command, [print]) }
   }
 
-  claim not is_forgotten(command, prints)
+  claim not is_kept_out(command, prints)
 }
 
 // Allowing a text removes no command, and brings back none that began earlier.
 pub proof fn lifting_spares_the_past(prints: [Fingerprint], secret: [u8], command: Command) {
   claim if lift(prints, secret) returns lifted
-      and is_forgotten(command, prints) returns was_out
-      and is_forgotten(command, lifted) returns is_out {
+      and is_kept_out(command, prints) returns was_out
+      and is_kept_out(command, lifted) returns is_out {
     if (command.last_allow else 0) <= (last_allow(prints) else 0) {
       is_out == was_out
     } else {

@@ -43,14 +43,14 @@ fn begun_under(prints: [Fingerprint], text: Str) -> Command {
 test "lifting a text lets in the commands that begin later, and no others" {
   both = [Fingerprint.of("make", salt), Fingerprint.of("make deploy", salt)]
   one = lift(both, "make")
-  expect not is_forgotten(begun_under(one, "make test"), one)
-  expect is_forgotten(begun_under(both, "make test"), one)
-  expect is_forgotten(begun_under(one, "make deploy"), one)
+  expect not is_kept_out(begun_under(one, "make test"), one)
+  expect is_kept_out(begun_under(both, "make test"), one)
+  expect is_kept_out(begun_under(one, "make deploy"), one)
 
   neither = lift(one, "make deploy")
-  expect not is_forgotten(begun_under(neither, "make deploy"), neither)
-  expect not is_forgotten(begun_under(one, "make test"), neither)
-  expect is_forgotten(begun_under(one, "make deploy"), neither)
+  expect not is_kept_out(begun_under(neither, "make deploy"), neither)
+  expect not is_kept_out(begun_under(one, "make test"), neither)
+  expect is_kept_out(begun_under(one, "make deploy"), neither)
 }
 
 test "only the exact text lifts a fingerprint, and it lifts every copy" {

@@ -19,7 +19,7 @@ spec fn has_text(command: Command, secret: Str) -> Bool {
 
 // No history has a text once it has that text's fingerprint, whatever is added to it.
 pub proof fn stays_forgotten(history: History, secret: Text, salt: Salt) {
-  require secret.size > 0, history.forgotten.has(Fingerprint.of(secret, salt))
+  require secret.size > 0, history.fingerprints.has(Fingerprint.of(secret, salt))
 
   claim every command in history.commands { not has_text(command, secret) } by {
     // A command that had the text, in any of the three places, would match its fingerprint.
@@ -32,7 +32,7 @@ pub proof fn stays_forgotten(history: History, secret: Text, salt: Salt) {
 // Once a text is allowed, only the commands that began after that can have it.
 pub proof fn past_stays_forgotten(history: History, secret: Text, salt: Salt, allow: AllowNumber) {
   require secret.size > 0
-  require history.forgotten.has(Fingerprint { ..Fingerprint.of(secret, salt), lifted_by: allow })
+  require history.fingerprints.has(Fingerprint { ..Fingerprint.of(secret, salt), lifted_by: allow })
 
   claim every command in history.commands {
     if has_text(command, secret) { command.last_allow is some(seen) and seen >= allow }
@@ -86,11 +86,11 @@ pub fn forgetting_spares_others(
     if event is :started(command) {
       // Adding the command has just built this text, so it fits in a list.
       prove folder_with_slash(command).size <= Size.max_items() by {
-        prove after.forgotten.size > 0
+        prove after.fingerprints.size > 0
         cases command.folder.ends_with("/")
       }
 
-      prove if is_free_of(command, secret, salt) { not is_forgotten(command, [print]) } by {
+      prove if is_free_of(command, secret, salt) { not is_kept_out(command, [print]) } by {
         // The fingerprint matches none of the three places.
         fingerprints.is_never_mistaken(secret, salt, command.text)
         fingerprints.is_never_mistaken(secret, salt, unquoted_text(command))

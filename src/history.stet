@@ -2,7 +2,7 @@
 part forgetting_rules
 
 import ./events { AllowNumber, Command, Event, Exit, Id, Session }
-import ./fingerprints { Fingerprint, Salt, is_forgotten }
+import ./fingerprints { Fingerprint, Salt, is_kept_out }
 
 pub type History {
   pub readonly commands: List<Command> = [],
@@ -12,7 +12,7 @@ pub type History {
   // A status is kept apart from its command, since it may arrive first.
   pub readonly statuses: Map<Id, u8> = Map(),
   // No command that matches one of these is let in, unless it began after that one was lifted.
-  pub readonly forgotten: List<Fingerprint>,
+  pub readonly fingerprints: List<Fingerprint>,
   ids: Set<Id> = Set(),
 }
   // Each command is recorded once.
@@ -23,16 +23,16 @@ pub type History {
   claim every i in 0..@commands.size {
     every j in 0..min(i, @settled) { is_earlier(@commands[j], @commands[i]) }
   }
-  // `is_forgotten` builds lists, so a proof has to be told that it returns.
+  // `is_kept_out` builds lists, so a proof has to be told that it returns.
   claim every command in @commands {
-    is_forgotten(command, @forgotten) returns _ and not is_forgotten(command, @forgotten)
+    is_kept_out(command, @fingerprints) returns _ and not is_kept_out(command, @fingerprints)
   }
   claim every command in @commands { @ids.has(command.id) }
   claim every id in @ids {
     any command in @commands { command.id == id }
   }
 
-pub type Verdict = added | repeated | forgotten
+pub type Verdict = added | repeated | kept_out
 
 // A command, with its exit status if that's known.
 pub data Run { command: Command, status: u8? }
@@ -52,13 +52,15 @@ fn time_order(command: Command) -> (Moment, Int, Int) {
 
 fn is_earlier(a: Command, b: Command) -> Bool { time_order(a) < time_order(b) }
 
-pub fn History.new(take forgotten: List<Fingerprint> = []) -> History { History { forgotten } }
+pub fn History.new(take fingerprints: List<Fingerprint> = []) -> History {
+  History { fingerprints }
+}
 
 // Says whether this has the event, or an earlier report of it, or has to keep it out.
 pub spec fn History.covers(self, event: Event) -> Bool {
   match event {
     :started(command) =>
-      is_forgotten(command, @forgotten) or @commands.any(other => other.id == command.id)
+      is_kept_out(command, @fingerprints) or @commands.any(other => other.id == command.id)
     :finished(exit) => @statuses.has(exit.id)
   }
 }
@@ -69,7 +71,7 @@ pub fn History.add(edit self, event: Event) -> Verdict {
   // nothing is lost.
   claim if event is :started(command) {
     (result is :added)
-      == (not is_forgotten(command, @forgotten)
+      == (not is_kept_out(command, @fingerprints)
         and not (old @commands).any(other => other.id == command.id))
   }
 
@@ -89,9 +91,10 @@ pub fn History.add(edit self, event: Event) -> Verdict {
 
   // The verdict decides what's written to the journal, and whether that's cleared of a text.
   claim if event is :finished(exit) { (result is :added) == not (old @statuses).has(exit.id) }
-  claim (result is :forgotten) == (event is :started(command) and is_forgotten(command, @forgotten))
+  claim (result is :kept_out)
+    == (event is :started(command) and is_kept_out(command, @fingerprints))
 
-  claim @forgotten == old @forgotten
+  claim @fingerprints == old @fingerprints
 
   match event {
     :started(command) => @add_command(command)
@@ -100,7 +103,7 @@ pub fn History.add(edit self, event: Event) -> Verdict {
 }
 
 fn History.add_command(edit self, command: Command) -> Verdict {
-  if is_forgotten(command, @forgotten) { return :forgotten }
+  if is_kept_out(command, @fingerprints) { return :kept_out }
   if not @ids.add(command.id) { return :repeated }
   place = @commands[..@settled].partition_point(other => is_earlier(other, command))
   @settled = if place == @commands.size { place + 1 } else { place }
@@ -121,7 +124,7 @@ pub fn History.sort(edit self) {
   claim @is_sorted()
   claim every command: Command { @commands.has(command) == (old @commands).has(command) }
   claim every event: Event { @covers(event) == (old self).covers(event) }
-  claim identical(@statuses, old @statuses) and @forgotten == old @forgotten
+  claim identical(@statuses, old @statuses) and @fingerprints == old @fingerprints
 
   @commands[@settled..].sort_by(command => time_order(command))
   @settled = @commands.size
@@ -131,7 +134,7 @@ pub fn History.sort(edit self) {
 pub fn History.is_recorded(self, text: Str) -> Bool {
   // It never vouches for one that's been forgotten.
   claim result == any command in @commands {
-    command.text == text and not is_forgotten(command, @forgotten)
+    command.text == text and not is_kept_out(command, @fingerprints)
   }
 
   @commands.any(command => command.text == text)

@@ -65,8 +65,8 @@ test "a session is summed up from its commands" {
 
 test "a command is kept out if its text or its folder has a forgotten text" {
   var merged = History.new([Fingerprint.of("hunter2", [0; 16]), Fingerprint.of("acme", [1; 16])])
-  expect merged.add(started(7, 1, 10, "/", "login hunter2")) is :forgotten
-  expect merged.add(started(7, 2, 11, "/clients/acme", "ls")) is :forgotten
+  expect merged.add(started(7, 1, 10, "/", "login hunter2")) is :kept_out
+  expect merged.add(started(7, 2, 11, "/clients/acme", "ls")) is :kept_out
   expect merged.add(started(7, 3, 12, "/", "login hunter")) is :added
   expect summary(merged.latest_runs(none, 9)) == [("login hunter", none)]
 }

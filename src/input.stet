@@ -4,7 +4,7 @@ import io
 import system
 import terminal
 import unix { Terminal }
-import ./forgotten { Secret }
+import ./fingerprints { Secret }
 
 // Reads all of standard input, apart from one final newline.
 pub fn read_text() -> Text {

@@ -1,7 +1,7 @@
 // A connection carries one request and its reply, each as a line of JSON.
 import json { Json }
 import ./events { AllowNumber, Event, Session }
-import ./forgotten { Secret }
+import ./fingerprints { Secret }
 import ./history { Run, SessionSummary }
 import ./ranking { Query }
 import ./search { Hit, Search }

@@ -39,7 +39,7 @@ pub fn find(history: History, search: Search) -> List<Hit> uses nothing {
 
   // None has been forgotten.
   claim every hit in result {
-    not fingerprints.is_forgotten(hit.latest.command, history.forgotten)
+    not fingerprints.is_kept_out(hit.latest.command, history.fingerprints)
   }
 
   // None is shown twice.

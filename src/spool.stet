@@ -2,8 +2,8 @@
 // take turns at it, under a lock.
 import io
 import ./events { Event }
-import ./fingerprints { is_forgotten }
-import ./forgotten
+import ./fingerprints { is_kept_out }
+import ./fingerprint_file
 import ./home { Home }
 import ./records
 
@@ -16,14 +16,14 @@ pub fn leave(place: Home, event: Event) {
   claim if succeeds {
     (any records.append(_, lines) returned _ { lines == records.encode(event) })
       or (event is :started(command)
-        and last forgotten.read returned prints
-        and is_forgotten(command, prints))
+        and last fingerprint_file.read returned prints
+        and is_kept_out(command, prints))
   }
 
-  claim before forgotten.read(_) { io.open_appender returned _ }
+  claim before fingerprint_file.read(_) { io.open_appender returned _ }
   claim before records.append(_, _) {
     if event is :started(command) {
-      last forgotten.read returned prints and not is_forgotten(command, prints)
+      last fingerprint_file.read returned prints and not is_kept_out(command, prints)
     }
   }
 
@@ -32,7 +32,7 @@ pub fn leave(place: Home, event: Event) {
 
   // This has to be inside the turn. The daemon drains the spool after it saves a fingerprint, so
   // either that fingerprint is read here or this line is drained.
-  if event is :started(command) and is_forgotten(command, forgotten.read(place)) { return }
+  if event is :started(command) and is_kept_out(command, fingerprint_file.read(place)) { return }
   records.append(edit spool, records.encode(event))
 }
 

@@ -2,8 +2,8 @@
 import file_changes
 import io
 import ./events { Event, Exit }
-import ./fingerprints { is_forgotten }
-import ./forgotten { Secret }
+import ./fingerprint_file
+import ./fingerprints { Secret, is_kept_out }
 import ./history { History }
 import ./home { Home }
 import ./records
@@ -82,7 +82,7 @@ fn add_events(edit merged: History, arrived: [Event]) -> Text {
 
   // A forgotten command gets no line.
   claim before records.encode<Event>(event) {
-    if event is :started(command) { not is_forgotten(command, (old merged).forgotten) }
+    if event is :started(command) { not is_kept_out(command, (old merged).fingerprints) }
   }
 
   var lines = ""
@@ -104,12 +104,12 @@ pub fn Store.forget(edit self, secret: Secret) -> Int {
     Store.rewrite_journal returned _ and Store.drain_spool returned _
   }
 
-  claim before Store.rewrite_journal(_) { forgotten.add(_, secret) returned _ }
-  claim before Store.drain_spool(_) { forgotten.add(_, secret) returned _ }
+  claim before Store.rewrite_journal(_) { fingerprint_file.forget(_, secret) returned _ }
+  claim before Store.drain_spool(_) { fingerprint_file.forget(_, secret) returned _ }
 
   commands_before = @history.commands.size
   @bookmark = none
-  forgotten.add(@place, secret)
+  fingerprint_file.forget(@place, secret)
 
   // The text may also be in a damaged line, so the journal is rewritten even if no command has it.
   @bookmark = @open_journal(always_rewrite: true).into_bookmark()
@@ -120,13 +120,13 @@ pub fn Store.forget(edit self, secret: Secret) -> Int {
 
 // Returns false if the text isn't forgotten.
 pub fn Store.allow(edit self, secret: Secret) -> Bool {
-  claim if succeeds and result { forgotten.lift(_, secret) returned true }
+  claim if succeeds and result { fingerprint_file.lift(_, secret) returned true }
 
   // The file may have changed, so the next request loads the history again.
   claim if fails { @bookmark is none }
 
   bookmark = @bookmark.take()
-  is_lifted = forgotten.lift(@place, secret)
+  is_lifted = fingerprint_file.lift(@place, secret)
 
   // The history only takes on other fingerprints by being loaded again.
   @bookmark = if is_lifted { @open_journal().into_bookmark() } else { bookmark }
@@ -155,7 +155,7 @@ fn Store.open_journal(edit self, always_rewrite: Bool = false) -> io.Appender {
 // Returns whether the journal has any command that's been forgotten.
 fn Store.load(edit self, journal: io.File) -> Bool {
   claim if succeeds {
-    last forgotten.read returned prints and @history.forgotten == prints
+    last fingerprint_file.read returned prints and @history.fingerprints == prints
   }
 
   // Nothing that was read is left out, unless it's forgotten.
@@ -165,10 +165,10 @@ fn Store.load(edit self, journal: io.File) -> Bool {
     }
   }
 
-  var loaded = History.new(forgotten.read(@place)), has_forgotten_text = false
+  var loaded = History.new(fingerprint_file.read(@place)), has_forgotten_text = false
   @history = History.new()  // So that two aren't in memory at once.
   damaged = records.read_each<Event>(journal, event => {
-    if loaded.add(event) is :forgotten { has_forgotten_text = true }
+    if loaded.add(event) is :kept_out { has_forgotten_text = true }
   })
 
   // A search finds the proof only if this is stated before the sort.

@@ -1,13 +1,10 @@
-// The file that has a fingerprint of each text that's ever been forgotten. Only the daemon writes
-// it, and always as a whole.
+// The file `forgotten`, which has a fingerprint of each text that's ever been forgotten. Only the
+// daemon writes it, and always as a whole.
 import error
 import io
-import ./fingerprints { Fingerprint, Salt }
+import ./fingerprints { Fingerprint, Salt, Secret }
 import ./home { Home }
 import ./records
-
-// A blank text would match nearly every command.
-pub type Secret = Text where not it.is_blank(), "can't be blank"
 
 pub fn read(place: Home) -> List<Fingerprint> {
   file = io.open(place.forgotten()) catch io.Error { reason: :missing, .. } { return [] }
@@ -19,7 +16,7 @@ pub fn read(place: Home) -> List<Fingerprint> {
   prints
 }
 
-pub fn add(place: Home, secret: Secret) {
+pub fn forget(place: Home, secret: Secret) {
   claim if succeeds { io.save returned _ }
 
   // Forgetting one text never lifts another.

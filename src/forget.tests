@@ -1,9 +1,12 @@
+// Forgetting a text.
 import sim
 import tasks
 import server/scenarios {
   CommandResult, checkpoint, count_files_containing, count_writes_containing, kill, power_loss,
   read_file, run_command, set_disk_fault, start_command, wait, write_file,
 }
+import ./fingerprints { Fingerprint }
+import ./records
 import ./machine {
   enter, is_accepted, kill_during, start_daemon_beside_hooks, listed, output_of, report_start,
   start_daemon, with_daemon, with_machine,
