@@ -122,11 +122,11 @@ test "at a terminal, the text to allow is asked for, and isn't shown, logged or 
 }
 
 test "a text that an earlier build forgot can be allowed" {
-  print = `60ed1f98 {"size":7,"byte_sum":200,"salt":"Yn8nHHXu08PS/H+hLGH1dw==","digest":"YYtZM6oVgyjWZrHrg9gO3eUzeVaMJgEEx2zZCMEhfpA="}`
+  fingerprint = `60ed1f98 {"size":7,"byte_sum":200,"salt":"Yn8nHHXu08PS/H+hLGH1dw==","digest":"YYtZM6oVgyjWZrHrg9gO3eUzeVaMJgEEx2zZCMEhfpA="}`
 
   with_daemon(() => {
     kill()
-    write_file("keep/forgotten", "{print}\n")
+    write_file("keep/forgotten", "{fingerprint}\n")
     start_daemon()
     allow("hunter2")
     enter(1, 1, "/work", "login hunter2")
@@ -190,12 +190,12 @@ test "files that were written after an allow are read" {
     `af81f351 {"started":{"id":{"session":1,"number":1},"at":"2027-01-07T08:13:17.835850Z","folder":"/work","text":"make old"}}`,
     `6da88745 {"started":{"id":{"session":1,"number":2},"at":"2027-01-07T08:13:18.848090Z","folder":"/work","text":"make new","last_allow":1}}`,
   ]
-  print = `f6fd18c2 {"size":4,"byte_sum":158,"salt":"pDUIYUzjIFj7HsU9CXUMKw==","digest":"Pym03PecVsJlrotgJTthw6hAjrFejFhsl681JtG+G/g=","lifted_by":1}`
+  fingerprint = `f6fd18c2 {"size":4,"byte_sum":158,"salt":"pDUIYUzjIFj7HsU9CXUMKw==","digest":"Pym03PecVsJlrotgJTthw6hAjrFejFhsl681JtG+G/g=","lifted_by":1}`
 
   with_daemon(() => {
     kill()
     write_file("keep/spool", lines.join("\n") + "\n")
-    write_file("keep/forgotten", "{print}\n")
+    write_file("keep/forgotten", "{fingerprint}\n")
     start_daemon()
     expect listed() == ["1 - /work make new"]
   })

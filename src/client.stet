@@ -6,8 +6,8 @@ import streams
 import system
 import tasks
 import ./events { AllowNumber, Event }
-import ./fingerprints
 import ./fingerprint_file
+import ./fingerprints
 import ./home { Home }
 import ./protocol { Reply, Request }
 import ./spool
@@ -17,14 +17,14 @@ const hook_patience = 250ms
 
 // Returns the number to mark a command with as it begins.
 pub fn last_allow(place: Home) -> AllowNumber? {
-  prints = fingerprint_file.read(place) catch unreadable {
+  saved = fingerprint_file.read(place) catch unreadable {
     // A daemon that has the fingerprints in memory can go on recording without their file.
     reply = ask(place, :last_allow, hook_patience) catch _ { fail unreadable }
     :last_allow(number) = reply else fail unreadable
     return number
   }
 
-  fingerprints.last_allow(prints)
+  fingerprints.last_allow(saved)
 }
 
 // Hands an event to the daemon, or else leaves it in the spool. A daemon that was only slow gets it

@@ -2,42 +2,44 @@
 // daemon writes it, and always as a whole.
 import error
 import io
-import ./fingerprints { Fingerprint, Salt, Secret }
+import ./fingerprints { Fingerprint, Salt, Secret, after_allowing }
 import ./home { Home }
 import ./records
 
 pub fn read(place: Home) -> List<Fingerprint> {
   file = io.open(place.forgotten()) catch io.Error { reason: :missing, .. } { return [] }
-  var prints = List<Fingerprint>()
-  damaged = records.read_each<Fingerprint>(file, print => prints.push(print))
+  var fingerprints = List<Fingerprint>()
+  damaged = records.read_each<Fingerprint>(file, fingerprint => fingerprints.push(fingerprint))
 
   // To carry on without a line would let its text back in.
   if damaged > 0 { fail error.other("{place.forgotten().display()} is damaged") }
-  prints
+  fingerprints
 }
 
 pub fn forget(place: Home, secret: Secret) {
   claim if succeeds { io.save returned _ }
 
-  // Forgetting one text never lifts another.
+  // Forgetting one text never loses another's fingerprint.
   claim before io.save(_, saved, _) {
-    last read returned earlier and every print in earlier { saved.contains(records.encode(print)) }
+    last read returned earlier
+      and every fingerprint in earlier { saved.contains(records.encode(fingerprint)) }
   }
 
-  var prints = read(place)
-  if not prints.any(print => print.forgets(secret)) {
+  var fingerprints = read(place)
+  if not fingerprints.any(fingerprint => fingerprint.forgets(secret)) {
     var salt: Salt = [0; 16]
     for edit byte in salt { byte = u8(Random.below(256)) }
-    prints.push(Fingerprint.of(secret, salt))
+    fingerprints.push(Fingerprint.of(secret, salt))
   }
 
-  save(place, prints)
+  save(place, fingerprints)
 }
 
 // Returns false, and changes nothing, if the text isn't forgotten.
-pub fn lift(place: Home, secret: Secret) -> Bool {
+pub fn allow(place: Home, secret: Secret) -> Bool {
   claim if succeeds {
-    last read returned prints and result == prints.any(print => print.forgets(secret))
+    last read returned fingerprints
+      and result == fingerprints.any(fingerprint => fingerprint.forgets(secret))
   }
 
   claim if succeeds {
@@ -45,17 +47,17 @@ pub fn lift(place: Home, secret: Secret) -> Bool {
   }
 
   claim before io.save(_, saved, _) {
-    last read returned earlier and every print in fingerprints.lift(earlier, secret) {
-      saved.contains(records.encode(print))
+    last read returned earlier and every fingerprint in after_allowing(earlier, secret) {
+      saved.contains(records.encode(fingerprint))
     }
   }
 
-  prints = read(place)
-  if not prints.any(print => print.forgets(secret)) { return false }
-  save(place, fingerprints.lift(prints, secret))
+  fingerprints = read(place)
+  if not fingerprints.any(fingerprint => fingerprint.forgets(secret)) { return false }
+  save(place, after_allowing(fingerprints, secret))
   true
 }
 
-fn save(place: Home, prints: [Fingerprint]) {
-  io.save(place.forgotten(), prints.map(print => records.encode(print)).join(""))
+fn save(place: Home, fingerprints: [Fingerprint]) {
+  io.save(place.forgotten(), fingerprints.map(fingerprint => records.encode(fingerprint)).join(""))
 }

@@ -15,8 +15,8 @@ pub data Fingerprint {
   byte_sum: u8,
   salt: Salt,
   digest: [u8; 32],
-  // The `allow` that lifted it. It's kept after that, so that a late spool can't bring back an
-  // earlier command.
+  // The number of the `allow` that allowed its text, under the name that saved files have for it.
+  // The fingerprint is kept after that, so that a late spool can't bring back an earlier command.
   lifted_by: AllowNumber? = none,
 }
 
@@ -69,9 +69,9 @@ pub fn Fingerprint.is_in(self, text: [u8]) -> Bool {
 }
 
 fn Fingerprint.applies_to(self, command: Command) -> Bool {
-  lifted_by = @lifted_by else return true
+  allow = @lifted_by else return true
   last_allow = command.last_allow else return true
-  last_allow < lifted_by
+  last_allow < allow
 }
 
 // A text may have been quoted for the shell. A folder's name is saved with the command, so it has
@@ -81,42 +81,46 @@ pub fn is_kept_out(command: Command, fingerprints: [Fingerprint]) -> Bool {
 
   unquoted = command.text.bytes.filter(byte => byte is not '\\' | '\'' | '"')
   folder = if command.folder.ends_with("/") { command.folder } else { command.folder + "/" }
-  fingerprints.any(print => {
-    print.applies_to(command)
-      and (print.is_in(command.text)
-        or (unquoted.size < command.text.size and print.is_in(unquoted))
-        or print.is_in(folder))
+  fingerprints.any(fingerprint => {
+    fingerprint.applies_to(command)
+      and (fingerprint.is_in(command.text)
+        or (unquoted.size < command.text.size and fingerprint.is_in(unquoted))
+        or fingerprint.is_in(folder))
   })
 }
 
-// Says whether this is of just that text, and hasn't been lifted.
+// Says whether this is of just that text, and the text hasn't been allowed since.
 pub fn Fingerprint.forgets(self, secret: [u8]) -> Bool {
   @lifted_by is none and @size == secret.size and @is_in(secret)
 }
 
-pub fn last_allow(prints: [Fingerprint]) -> AllowNumber? {
-  claim every print in prints { (print.lifted_by else 0) <= (result else 0) }
-  claim result is none or any print in prints { print.lifted_by == result }
+pub fn last_allow(fingerprints: [Fingerprint]) -> AllowNumber? {
+  claim every fingerprint in fingerprints { (fingerprint.lifted_by else 0) <= (result else 0) }
+  claim result is none or any fingerprint in fingerprints { fingerprint.lifted_by == result }
 
-  prints.filter_map(print => print.lifted_by).max()
+  fingerprints.filter_map(fingerprint => fingerprint.lifted_by).max()
 }
 
 // Returns the fingerprints as they are once the text is allowed.
-pub fn lift(prints: [Fingerprint], secret: [u8]) -> List<Fingerprint> {
+pub fn after_allowing(fingerprints: [Fingerprint], secret: [u8]) -> List<Fingerprint> {
   // The text's own fingerprints get the next number, and nothing else changes.
-  claim result.size == prints.size
-  claim every i in 0..prints.size {
-    if prints[i].forgets(secret) {
-      result[i].lifted_by == (last_allow(prints) else 0) + 1
-        and Fingerprint { ..result[i], lifted_by: none } == prints[i]
+  claim result.size == fingerprints.size
+  claim every i in 0..fingerprints.size {
+    if fingerprints[i].forgets(secret) {
+      result[i].lifted_by == (last_allow(fingerprints) else 0) + 1
+        and Fingerprint { ..result[i], lifted_by: none } == fingerprints[i]
     } else {
-      result[i] == prints[i]
+      result[i] == fingerprints[i]
     }
   }
 
-  number = (last_allow(prints) else 0) + 1
-  prints.map(print => {
-    if print.forgets(secret) { Fingerprint { ..print, lifted_by: number } } else { print }
+  number = (last_allow(fingerprints) else 0) + 1
+  fingerprints.map(fingerprint => {
+    if fingerprint.forgets(secret) {
+      Fingerprint { ..fingerprint, lifted_by: number }
+    } else {
+      fingerprint
+    }
   })
 }
 
@@ -144,37 +148,41 @@ pub proof fn is_never_mistaken(secret: [u8], salt: Salt, text: [u8]) {
 }
 
 // A text that's been forgotten can be allowed, and then it's no longer forgotten.
-pub proof fn can_be_lifted(prints: [Fingerprint], secret: [u8], salt: Salt) {
+pub proof fn can_be_allowed(fingerprints: [Fingerprint], secret: [u8], salt: Salt) {
   require secret.size > 0
 
   claim Fingerprint.of(secret, salt).forgets(secret)
-  claim every print in lift(prints, secret) { not print.forgets(secret) }
+  claim every fingerprint in after_allowing(fingerprints, secret) {
+    not fingerprint.forgets(secret)
+  }
 }
 
-// Allowing one text lifts no other, short of a collision.
-pub proof fn lifts_no_other(prints: [Fingerprint], secret: [u8], other: [u8], salt: Salt) {
-  require other.size > 0, prints.has(Fingerprint.of(other, salt))
+// Allowing one text leaves every other forgotten, short of a collision.
+pub proof fn allows_no_other(fingerprints: [Fingerprint], secret: [u8], other: [u8], salt: Salt) {
+  require other.size > 0, fingerprints.has(Fingerprint.of(other, salt))
   require secret != other, not has_collision(secret, other, salt)
 
-  claim if lift(prints, secret) returns lifted { lifted.has(Fingerprint.of(other, salt)) }
+  claim if after_allowing(fingerprints, secret) returns after {
+    after.has(Fingerprint.of(other, salt))
+  }
 }
 
-// Only a fingerprint that hasn't been lifted keeps a new command out.
-pub proof fn new_command_gets_in(prints: [Fingerprint], command: Command) {
-  require command.last_allow == last_allow(prints)
-  require every print in prints {
-    if print.lifted_by is none { not is_kept_out(command, [print]) }
+// Only a text that hasn't been allowed keeps a new command out.
+pub proof fn new_command_gets_in(fingerprints: [Fingerprint], command: Command) {
+  require command.last_allow == last_allow(fingerprints)
+  require every fingerprint in fingerprints {
+    if fingerprint.lifted_by is none { not is_kept_out(command, [fingerprint]) }
   }
 
-  claim not is_kept_out(command, prints)
+  claim not is_kept_out(command, fingerprints)
 }
 
 // Allowing a text removes no command, and brings back none that began earlier.
-pub proof fn lifting_spares_the_past(prints: [Fingerprint], secret: [u8], command: Command) {
-  claim if lift(prints, secret) returns lifted
-      and is_kept_out(command, prints) returns was_out
-      and is_kept_out(command, lifted) returns is_out {
-    if (command.last_allow else 0) <= (last_allow(prints) else 0) {
+pub proof fn allowing_spares_the_past(fingerprints: [Fingerprint], secret: [u8], command: Command) {
+  claim if after_allowing(fingerprints, secret) returns after
+      and is_kept_out(command, fingerprints) returns was_out
+      and is_kept_out(command, after) returns is_out {
+    if (command.last_allow else 0) <= (last_allow(fingerprints) else 0) {
       is_out == was_out
     } else {
       was_out or not is_out

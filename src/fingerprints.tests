@@ -4,9 +4,9 @@ import ./events { Id }
 const salt: Salt = [7; 16]
 
 test "a text is found at the start, in the middle and at the end" {
-  print = Fingerprint.of("hünter2", salt)
-  expect print.is_in(each("hünter2", "hünter2 x", "mysql -phünter2 db", "x hünter2"))
-  expect not print.is_in(each("", "hünter", "Hünter2", "2hünter"))
+  fingerprint = Fingerprint.of("hünter2", salt)
+  expect fingerprint.is_in(each("hünter2", "hünter2 x", "mysql -phünter2 db", "x hünter2"))
+  expect not fingerprint.is_in(each("", "hünter", "Hünter2", "2hünter"))
 }
 
 test "the same text has another digest under another salt" {
@@ -35,26 +35,26 @@ test "a search by fingerprint agrees with a search by text" (
 }
 
 // Returns a command that begins while these are the fingerprints.
-fn begun_under(prints: [Fingerprint], text: Str) -> Command {
+fn begun_under(fingerprints: [Fingerprint], text: Str) -> Command {
   id = Id { session: 7, number: 1 }
-  Command { id, at: Moment.epoch(), folder: "/", text, last_allow: last_allow(prints) }
+  Command { id, at: Moment.epoch(), folder: "/", text, last_allow: last_allow(fingerprints) }
 }
 
-test "lifting a text lets in the commands that begin later, and no others" {
+test "allowing a text lets in the commands that begin later, and no others" {
   both = [Fingerprint.of("make", salt), Fingerprint.of("make deploy", salt)]
-  one = lift(both, "make")
+  one = after_allowing(both, "make")
   expect not is_kept_out(begun_under(one, "make test"), one)
   expect is_kept_out(begun_under(both, "make test"), one)
   expect is_kept_out(begun_under(one, "make deploy"), one)
 
-  neither = lift(one, "make deploy")
+  neither = after_allowing(one, "make deploy")
   expect not is_kept_out(begun_under(neither, "make deploy"), neither)
   expect not is_kept_out(begun_under(one, "make test"), neither)
   expect is_kept_out(begun_under(one, "make deploy"), neither)
 }
 
-test "only the exact text lifts a fingerprint, and it lifts every copy" {
-  prints = [Fingerprint.of("make", salt), Fingerprint.of("make", [8; 16])]
-  expect lift(prints, each("Make", "mak", "make test", "ekam")) == prints
-  expect not lift(prints, "make").any(print => print.forgets("make"))
+test "only the exact text can be allowed, and that covers each of its fingerprints" {
+  fingerprints = [Fingerprint.of("make", salt), Fingerprint.of("make", [8; 16])]
+  expect after_allowing(fingerprints, each("Make", "mak", "make test", "ekam")) == fingerprints
+  expect not after_allowing(fingerprints, "make").any(fingerprint => fingerprint.forgets("make"))
 }

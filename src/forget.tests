@@ -345,12 +345,12 @@ test "a command that an earlier build's forget missed is erased at the next star
     `c87a87e8 {"finished":{"id":{"session":7,"number":1},"status":0}}`,
     `d907ed91 {"finished":{"id":{"session":7,"number":2},"status":0}}`,
   ]
-  print = `c9c41eca {"size":9,"byte_sum":140,"salt":"yyDDw9HCaF7Y8TqqAjYoiw==","digest":"C86boouTJo7tcK6zPBxcWt/+iv0i38WUJDsDtFpWggE="}`
+  fingerprint = `c9c41eca {"size":9,"byte_sum":140,"salt":"yyDDw9HCaF7Y8TqqAjYoiw==","digest":"C86boouTJo7tcK6zPBxcWt/+iv0i38WUJDsDtFpWggE="}`
 
   with_daemon(() => {
     kill()
     write_file("keep/journal", journal.join("\n") + "\n")
-    write_file("keep/forgotten", "{print}\n")
+    write_file("keep/forgotten", "{fingerprint}\n")
     start_daemon()
     expect count_files_containing("secret") == 0
     expect listed() == ["7 0 /app ls"]

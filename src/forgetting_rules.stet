@@ -64,8 +64,8 @@ pub fn forgetting_spares_others(
 
   claim result
 
-  print = Fingerprint.of(secret, salt)
-  var before = History.new(earlier), after = History.new(earlier + [print])
+  fingerprint = Fingerprint.of(secret, salt)
+  var before = History.new(earlier), after = History.new(earlier + [fingerprint])
   for event in journal {
     // The second history has kept each command so far that doesn't have the text.
     invariant every command in before.commands {
@@ -90,7 +90,7 @@ pub fn forgetting_spares_others(
         cases command.folder.ends_with("/")
       }
 
-      prove if is_free_of(command, secret, salt) { not is_kept_out(command, [print]) } by {
+      prove if is_free_of(command, secret, salt) { not is_kept_out(command, [fingerprint]) } by {
         // The fingerprint matches none of the three places.
         fingerprints.is_never_mistaken(secret, salt, command.text)
         fingerprints.is_never_mistaken(secret, salt, unquoted_text(command))

@@ -11,7 +11,7 @@ pub type History {
   settled: Size = 0,
   // A status is kept apart from its command, since it may arrive first.
   pub readonly statuses: Map<Id, u8> = Map(),
-  // No command that matches one of these is let in, unless it began after that one was lifted.
+  // No command that matches one of these is let in, unless it began after that text was allowed.
   pub readonly fingerprints: List<Fingerprint>,
   ids: Set<Id> = Set(),
 }

@@ -47,8 +47,8 @@ pub proof fn event_reads_back(event: Event) {
     and decode<Event>(line) == event
 }
 
-pub proof fn fingerprint_reads_back(print: Fingerprint) {
-  claim encode(print).bytes.strip_suffix("\n") is some(line)
+pub proof fn fingerprint_reads_back(fingerprint: Fingerprint) {
+  claim encode(fingerprint).bytes.strip_suffix("\n") is some(line)
     and not line.has('\n')
-    and decode<Fingerprint>(line) == print
+    and decode<Fingerprint>(line) == fingerprint
 }

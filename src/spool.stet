@@ -2,8 +2,8 @@
 // take turns at it, under a lock.
 import io
 import ./events { Event }
-import ./fingerprints { is_kept_out }
 import ./fingerprint_file
+import ./fingerprints { is_kept_out }
 import ./home { Home }
 import ./records
 
@@ -16,14 +16,14 @@ pub fn leave(place: Home, event: Event) {
   claim if succeeds {
     (any records.append(_, lines) returned _ { lines == records.encode(event) })
       or (event is :started(command)
-        and last fingerprint_file.read returned prints
-        and is_kept_out(command, prints))
+        and last fingerprint_file.read returned fingerprints
+        and is_kept_out(command, fingerprints))
   }
 
   claim before fingerprint_file.read(_) { io.open_appender returned _ }
   claim before records.append(_, _) {
     if event is :started(command) {
-      last fingerprint_file.read returned prints and not is_kept_out(command, prints)
+      last fingerprint_file.read returned fingerprints and not is_kept_out(command, fingerprints)
     }
   }
 

@@ -120,17 +120,17 @@ pub fn Store.forget(edit self, secret: Secret) -> Int {
 
 // Returns false if the text isn't forgotten.
 pub fn Store.allow(edit self, secret: Secret) -> Bool {
-  claim if succeeds and result { fingerprint_file.lift(_, secret) returned true }
+  claim if succeeds and result { fingerprint_file.allow(_, secret) returned true }
 
   // The file may have changed, so the next request loads the history again.
   claim if fails { @bookmark is none }
 
   bookmark = @bookmark.take()
-  is_lifted = fingerprint_file.lift(@place, secret)
+  is_allowed = fingerprint_file.allow(@place, secret)
 
   // The history only takes on other fingerprints by being loaded again.
-  @bookmark = if is_lifted { @open_journal().into_bookmark() } else { bookmark }
-  is_lifted
+  @bookmark = if is_allowed { @open_journal().into_bookmark() } else { bookmark }
+  is_allowed
 }
 
 fn Store.open_journal(edit self, always_rewrite: Bool = false) -> io.Appender {
@@ -155,7 +155,7 @@ fn Store.open_journal(edit self, always_rewrite: Bool = false) -> io.Appender {
 // Returns whether the journal has any command that's been forgotten.
 fn Store.load(edit self, journal: io.File) -> Bool {
   claim if succeeds {
-    last fingerprint_file.read returned prints and @history.fingerprints == prints
+    last fingerprint_file.read returned fingerprints and @history.fingerprints == fingerprints
   }
 
   // Nothing that was read is left out, unless it's forgotten.

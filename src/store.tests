@@ -120,12 +120,12 @@ test "files from an earlier build are read, and their forgotten text stays out" 
     `2b3c8961 {"started":{"id":{"session":7,"number":1},"at":"2027-01-06T16:20:09.475402Z","folder":"/app","text":"make \"é\""}}`,
     `cbfe5386 {"finished":{"id":{"session":7,"number":1},"status":2}}`,
   ]
-  print = `60ed1f98 {"size":7,"byte_sum":200,"salt":"Yn8nHHXu08PS/H+hLGH1dw==","digest":"YYtZM6oVgyjWZrHrg9gO3eUzeVaMJgEEx2zZCMEhfpA="}`
+  fingerprint = `60ed1f98 {"size":7,"byte_sum":200,"salt":"Yn8nHHXu08PS/H+hLGH1dw==","digest":"YYtZM6oVgyjWZrHrg9gO3eUzeVaMJgEEx2zZCMEhfpA="}`
 
   with_daemon(() => {
     kill()
     write_file("keep/journal", journal.join("\n") + "\n")
-    write_file("keep/forgotten", "{print}\n")
+    write_file("keep/forgotten", "{fingerprint}\n")
     start_daemon()
     enter(7, 2, "/", "login hunter2")
     expect output_of("list") == ["2027-01-06T16:20:09.475402Z\t7\t2\t/app\tmake \"é\""]
