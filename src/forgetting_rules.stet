@@ -1,5 +1,5 @@
 // Forgetting as README.md words it, and the proofs that a history keeps to it. None of this is ever
-// run. The spec functions mustn't share code with fingerprints.stet, or one slip would change both.
+// run. `has_text` mustn't call the code that it judges, or one slip would change both.
 part of history
 
 spec fn unquoted_text(command: Command) -> [u8] {
