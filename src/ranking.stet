@@ -7,7 +7,8 @@ import ./history { History }
 
 pub data Query { prefix: Text, folder: Text?, session: Session?, limit: Size }
 
-// A text's runs that passed a filter: how many did, and the latest one's position in the history.
+// A text's runs that passed a search's filters: how many did, and the latest one's position in the
+// history. Only a search needs this, but it's counted here so that the history is read just once.
 pub data Passed { runs: Size = 0, latest: Size = 0 }
 
 pub type Outcome = worked | failed | unknown
@@ -22,7 +23,7 @@ type Tally {
   runs_in_sequence: Size = 0,  // how often it came straight after the terminal's last command
   successes: Size = 0,
   failures: Size = 0,
-  passed: Passed = Passed {},  // This earns no points.
+  passed: Passed = Passed {},  // This is for a search, and earns no points.
 }
 
 spec fn Tally.counts(self) -> Counts {
@@ -76,7 +77,8 @@ pub fn suggest(history: History, query: Query) -> List<Text> uses nothing {
     }
   }
 
-  tallies = rank(history.commands, outcomes_in(history), query, (_, _) => false)
+  // Only a search counts the runs that pass a filter, so this filter passes none.
+  tallies = rank(history.commands, outcomes_in(history), query, passes: (_, _) => false)
   texts = tallies.first_items(query.limit).map(tally => copy tally.text)
 
   // Each tally is shown, or else comes after all that are.
@@ -137,16 +139,13 @@ pub fn rank_passed(
   }
 
   var tallies = rank(history.commands, outcomes_in(history), query, passes)
-  prove every i in 0..tallies.size {
-    every j in 0..i {
-      comes_before(history, query, tallies[j].text, tallies[i].text)
-    }
-  }
 
+  // The result has no texts, so the claims find each one by its latest run.
   prove every tally in tallies {
     if tally.passed.runs > 0 { history.commands[tally.passed.latest].text == tally.text }
   }
 
+  // A run that passes has a tally that's about to be kept, so its text isn't left out.
   prove every position, command in history.commands {
     if command.text.starts_with(query.prefix) and passes(command, outcomes_of(history)[position]) {
       any tally in tallies { tally.text == command.text and tally.passed.runs > 0 }
@@ -154,13 +153,8 @@ pub fn rank_passed(
   }
 
   tallies.retain(tally => tally.passed.runs > 0)
-  prove every position, command in history.commands {
-    if command.text.starts_with(query.prefix) and passes(command, outcomes_of(history)[position]) {
-      any tally in tallies { tally.text == command.text and tally.passed.runs > 0 }
-    }
-  }
 
-  prove every tally in tallies { history.commands[tally.passed.latest].text == tally.text }
+  // Dropping some tallies leaves the rest in order.
   prove every i in 0..tallies.size {
     every j in 0..i {
       comes_before(history, query, tallies[j].text, tallies[i].text)
