@@ -170,6 +170,7 @@ fn outcomes_in(history: History) -> List<Outcome> {
   history.commands.map(command => outcome(history.statuses.get(command.id)))
 }
 
+// Returns a tally of each text that begins with the prefix, best first.
 fn rank(
   commands: [Command],
   outcomes: [Outcome],
@@ -187,6 +188,8 @@ fn rank(
 
   var tallies = tally_matches(commands, outcomes, query, passes)
   all_in_sequence = tallies.sum(tally => tally.runs_in_sequence)
+
+  // The sort goes by the tallies, and the claim by the rules, so the two have to agree.
   prove every tally in tallies {
     tally.standing(all_in_sequence) == standing_of(commands, outcomes, query, tally.text)
   }
@@ -209,15 +212,19 @@ fn sort_best_first(edit tallies: List<Tally>, all_in_sequence: Size) {
   }
 
   tallies.sort_by(tally => (tally.has_only_failed(), -tally.points(all_in_sequence), tally.age))
+
+  // There are still no ties, so each tally beats the next, and doesn't only equal it.
   prove every i in 0..tallies.size {
     every j in 0..i { tallies[j].age != tallies[i].age }
   }
 
+  // The sort's key begins with a Bool, whose order has to be spelled out to match `beats`.
   prove every i in 0..tallies.size {
     every j in 0..i { tallies[j].has_only_failed() <= tallies[i].has_only_failed() }
   }
 }
 
+// Goes through the history once, and adds each run that begins with the prefix to its text's tally.
 fn tally_matches(
   commands: [Command],
   outcomes: [Outcome],
@@ -226,6 +233,7 @@ fn tally_matches(
 ) -> List<Tally> {
   proved require outcomes.size == commands.size
 
+  // There's one tally for each text that matches, and no other.
   claim every tally in result {
     tally.text.starts_with(query.prefix) and commands.any(command => command.text == tally.text)
   }
@@ -238,6 +246,7 @@ fn tally_matches(
     every j in 0..i { result[j].text != result[i].text }
   }
 
+  // Each has the age and the counts that the rules give.
   claim every tally in result { tally.age == age_of(commands, tally.text) }
   claim every tally in result {
     tally.counts() == counts_of(commands, outcomes, query, tally.text, commands.size)
@@ -246,6 +255,7 @@ fn tally_matches(
   claim result.sum(tally => tally.runs_in_sequence)
     == matches_in_sequence(commands, query, commands.size)
 
+  // Each has the runs that a search asked for.
   claim every tally in result {
     tally.passed.is_of(commands, outcomes, passes, tally.text, commands.size)
   }
@@ -253,37 +263,53 @@ fn tally_matches(
   precedents = runs_of_last_command(commands, query.session)
   var tallies = Map<Str, Tally>()
   for position, command in commands {
+    // Each invariant is one of the claims, for the commands before `position`.
+    // Only matching texts have tallies, and each is under its own text, so none comes twice.
     invariant every text, tally in tallies {
       tally.text == text
         and text.starts_with(query.prefix)
         and commands.any(other => other.text == text)
     }
 
+    // No matching text has been missed.
     invariant every other in commands[..position] {
       if other.text.starts_with(query.prefix) { tallies.has(other.text) }
     }
 
+    // An age already counts the commands that are still to come.
     invariant every text, tally in tallies {
       tally.age == age_of(commands[..position], text) + commands.size - position
     }
 
+    // The counts are right so far.
     invariant every text, tally in tallies {
       tally.counts() == counts_of(commands, outcomes, query, text, position)
     }
 
+    // So is their total in sequence, which the points are divided by.
     invariant tallies.values().sum(tally => tally.runs_in_sequence)
       == matches_in_sequence(commands, query, position)
 
+    // So are the runs that passed the filter.
     invariant every text, tally in tallies {
       tally.passed.is_of(commands, outcomes, passes, text, position)
     }
 
+    // The rules count afresh for each position, so these three steps say what one more command
+    // changes. It changes nothing for any other text, either in what passed or in its counts.
     prove every text, tally in tallies {
       if text != command.text {
         tally.passed.is_of(commands, outcomes, passes, text, position + 1)
       }
     }
 
+    prove every text, tally in tallies {
+      if text != command.text {
+        tally.counts() == counts_of(commands, outcomes, query, text, position + 1)
+      }
+    }
+
+    // It adds one to the total just if it matches and is in sequence.
     prove matches_in_sequence(commands, query, position + 1)
       == matches_in_sequence(commands, query, position)
         + if command.text.starts_with(query.prefix)
@@ -293,17 +319,15 @@ fn tally_matches(
               0
             }
 
-    prove every text, tally in tallies {
-      if text != command.text {
-        tally.counts() == counts_of(commands, outcomes, query, text, position + 1)
-      }
-    }
-
+    // The loop's work begins here, by finding the command's tally.
     if not command.text.starts_with(query.prefix) { continue }
-
     edit tally = tallies.get_or_insert(command.text, Tally { text: command.text })
+
+    // The invariants don't cover a new tally, which is right because its text has had no run.
     prove tally.counts() == counts_of(commands, outcomes, query, command.text, position)
     prove tally.passed.is_of(commands, outcomes, passes, command.text, position)
+
+    // The rest of the work adds this run to it.
     tally.age = commands.size - 1 - position
     is_next = precedents.has((command.id.session, command.id.number - 1))
     tally.count_run(is_next, closeness(command.folder, query.folder), outcomes[position])
@@ -311,6 +335,7 @@ fn tally_matches(
       tally.passed = Passed { runs: tally.passed.runs + 1, latest: position }
     }
 
+    // This tally has caught up with the others, which restores the invariants.
     prove tally.counts() == counts_of(commands, outcomes, query, command.text, position + 1)
     prove tally.passed.is_of(commands, outcomes, passes, command.text, position + 1)
   }
@@ -349,6 +374,7 @@ fn runs_of_last_command(commands: [Command], session: Session?) -> Set<(Int, Int
 
   var last: read Command? = none
   for position, command in commands {
+    // No command of this terminal's so far has a higher number than `last`.
     invariant every other in commands[..position] {
       if session == other.id.session { other.id.number <= (last?.id.number else 0) }
     }
@@ -358,17 +384,20 @@ fn runs_of_last_command(commands: [Command], session: Session?) -> Set<(Int, Int
     }
   }
 
+  // The claim speaks of the rules' last command, which is the one that was just found.
   prove last == last_command(commands, session)
 
   var runs = Set<(Int, Int)>()
   previous = last else return runs
   for position, command in commands {
+    // The set has only runs of that command's text.
     invariant every key in runs {
       any other in commands {
         other.text == previous.text and other.id.session == key.0 and other.id.number == key.1
       }
     }
 
+    // It has each of them so far.
     invariant every other in commands[..position] {
       if other.text == previous.text { runs.has((other.id.session, other.id.number)) }
     }
