@@ -5,7 +5,7 @@ import server/scenarios {
   power_loss, read_file, run_command, set_disk_fault, start_command, wait, write_file,
 }
 import ./machine {
-  enter, is_accepted, kill_during, listed, output_of, report_start, spool_text, start_daemon,
+  enter, file_text, forget, is_accepted, kill_during, listed, output_of, report_start, start_daemon,
   with_daemon, with_machine,
 }
 
@@ -19,7 +19,6 @@ fn not_forgotten() -> CommandResult {
   CommandResult { exit_code: 1, stderr: "histkeep: that text isn't forgotten\n" }
 }
 
-fn forget(text: Str) { expect run_command("forget", text).exit_code == 0 }
 fn allow(text: Str) { expect run_command("allow", text) == allowed() }
 
 test "an allowed text is recorded, suggested and found, even if the daemon was down" {
@@ -86,7 +85,7 @@ test "one allow is enough, and the text can be forgotten and allowed again" {
     for _ in 0..2 { forget("make") }
     expect run_command("allow", "make\n") == allowed()
     enter(1, 1, "/work", "make test")
-    expect output_of("forget make") == ["Forgot 1 command. That text won't be recorded again."]
+    forget("make", erased: "1 command")
     enter(1, 2, "/work", "make all")
     expect listed() == []
 
@@ -154,7 +153,7 @@ test "no late spool or journal brings a forgotten command back, however the cloc
   with_machine(() => {
     enter(1, 1, "/work", "login hunter2")
     enter(1, 2, "/work", "ls")
-    late = spool_text()
+    late = file_text("spool")
     start_daemon()
     forget("hunter2")
 
@@ -175,7 +174,7 @@ test "a command from after one allow stays forgotten after the next" {
     allow("make")
     kill()
     enter(1, 1, "/work", "make test")
-    late = spool_text()
+    late = file_text("spool")
     start_daemon()
     forget("make")
     allow("make")

@@ -4,10 +4,10 @@ import random
 import sim
 import tasks
 import server/scenarios {
-  CommandResult, count_files_containing, power_loss, read_file, run_command, set_disk_fault, wait,
+  CommandResult, count_files_containing, power_loss, run_command, set_disk_fault, wait,
 }
 import ./machine {
-  enter, is_accepted, listed, output_of, report_finish, report_start, spool_text, start_daemon,
+  file_text, is_accepted, listed, report_finish, report_start, start_daemon,
   start_daemon_beside_hooks, with_daemon, with_machine,
 }
 
@@ -23,7 +23,7 @@ fn finish_job(session: Int) { expect is_accepted(report_finish(session, 1, 100 +
 fn check_each_job_is_recorded_once(terminals: Size) {
   expect listed().sorted()
     == List.filled_by(terminals, session => "{session} {100 + session} / job {session}")
-  expect read_file("keep/journal")?.count("job ") == terminals
+  expect file_text("journal").count("job ") == terminals
 }
 
 fn race_terminals(terminals: Size) {

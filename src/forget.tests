@@ -3,18 +3,16 @@ import sim
 import tasks
 import server/scenarios {
   CommandResult, checkpoint, count_files_containing, count_writes_containing, kill, power_loss,
-  read_file, run_command, set_disk_fault, start_command, wait, write_file,
+  run_command, set_disk_fault, start_command, wait, write_file,
 }
 import ./fingerprints { Fingerprint }
 import ./records
 import ./machine {
-  enter, is_accepted, kill_during, start_daemon_beside_hooks, listed, output_of, report_start,
-  start_daemon, with_daemon, with_machine,
+  enter, file_text, forget, is_accepted, kill_during, listed, output_of, report_start, start_daemon,
+  start_daemon_beside_hooks, with_daemon, with_machine,
 }
 
 with scenarios
-
-fn file_text(name: Str) -> Text { read_file("keep/{name}") else panic("the file is missing") }
 
 test "forgetting removes the commands with that text from every file, and no others" {
   with_daemon(() => {
@@ -24,7 +22,7 @@ test "forgetting removes the commands with that text from every file, and no oth
     enter(8, 1, "/home/hunter2", "ls")
     expect count_files_containing("hunter2") > 0
 
-    expect output_of("forget hunter2") == ["Forgot 2 commands. That text won't be recorded again."]
+    forget("hunter2", erased: "2 commands")
     expect count_files_containing("hunter2") == 0
     expect output_of("suggest") == ["echo hunter"]
 
@@ -45,7 +43,7 @@ test "a late spool doesn't bring the text back, even in a command that was never
     late = file_text("spool")
     write_file("keep/spool", seen)
     start_daemon()
-    expect output_of("forget hunter2")[0].starts_with("Forgot 1 command.")
+    forget("hunter2", erased: "1 command")
 
     is_restarted = each(false, true)
     if is_restarted { kill() }
@@ -58,7 +56,7 @@ test "a late spool doesn't bring the text back, even in a command that was never
 
 test "a forgotten text is never written again, whether or not the daemon is running" {
   with_daemon(() => {
-    _ = output_of("forget hunter2")
+    forget("hunter2")
     enter(7, 1, "/", "login hunter2")
     kill()
     enter(7, 2, "/", "login hunter2")
@@ -73,7 +71,7 @@ test "the text also goes from damaged lines, and from a journal that's put back"
     backup = file_text("journal")
     write_file("keep/journal", backup.replace("login", "logjn"))
     write_file("keep/spool", "0a1b torn hunter2")
-    _ = output_of("forget hunter2")
+    forget("hunter2")
     expect count_files_containing("hunter2") == 0
 
     write_file("keep/journal", backup)
@@ -124,7 +122,7 @@ test "at a terminal, the text is asked for and isn't shown" {
 test "Ctrl-C at the prompt of forget or allow changes nothing" {
   with_daemon(() => {
     enter(7, 1, "/", "login hunter2")
-    _ = output_of("forget make")
+    forget("make")
     saved = file_text("forgotten")
     for (action, text, message) in [
       ("forget", "hunter2", "histkeep: nothing was forgotten"),
@@ -157,7 +155,7 @@ test "a forget that didn't finish says so" {
 
 test "nothing is recorded while the fingerprints are damaged" {
   with_daemon(() => {
-    _ = output_of("forget hunter2")
+    forget("hunter2")
     kill()
     write_file("keep/forgotten", file_text("forgotten").replace("size", "sjze"))
     refusal = CommandResult {
@@ -177,7 +175,7 @@ test "a forget that was killed leaves no copy of the journal for the next one to
     kill_during(150, () => _ = run_command("forget swordfish"))
     start_daemon()
     expect count_files_containing("hunter2") == 1
-    _ = output_of("forget hunter2")
+    forget("hunter2")
     power_loss()
     expect count_files_containing("hunter2") == 0
     start_daemon()
@@ -187,7 +185,7 @@ test "a forget that was killed leaves no copy of the journal for the next one to
 
 test "each text has one line with its own salt, and lifting it lifts no other" {
   with_daemon(() => {
-    for text in ["hunter", "hunter2", "hunter2"] { _ = output_of("forget {text}") }
+    for text in ["hunter", "hunter2", "hunter2"] { forget(text) }
     kill()
     saved = file_text("forgotten")
     [first, second] = saved.lines() else panic("there aren't two lines")
@@ -215,7 +213,7 @@ test "whatever fails, a text is gone once that's reported, and other commands st
 
     if forgetting.exit_code != 0 {
       start_daemon()
-      _ = output_of("forget hunter2")
+      forget("hunter2")
     }
 
     expect count_files_containing("hunter2") == 0
@@ -251,7 +249,7 @@ test "a hook that stalls at any point can't write a text after it's been forgott
 
     // A hook that stalls during its turn at the spool makes the first try fail.
     start_daemon()
-    _ = output_of("forget hunter2")
+    forget("hunter2")
     expect count_files_containing("hunter2") == 0 and listed() == ["7 0 / make"]
   })
 }
@@ -280,18 +278,13 @@ test "hooks that report at any point of a forget lose nothing, and leave no copy
   })
 }
 
-fn check_forgets(text: Str, commands: Str) {
-  expect run_command("forget", text)
-    == CommandResult { stdout: "Forgot {commands}. That text won't be recorded again.\n" }
-}
-
 test "a text is forgotten however the command quoted it" {
   with_daemon(() => {
     enter(7, 1, "/", `echo pa\$\$word`)
     enter(7, 2, "/", `echo 'pa$$word'`)
     enter(7, 3, "/", `echo pa'$$'word`)
     enter(7, 4, "/", "echo password")
-    check_forgets(`pa$$word`, "3 commands")
+    forget(`pa$$word`, erased: "3 commands")
     expect listed() == ["7 0 / echo password"]
 
     kill()
@@ -308,9 +301,9 @@ test "a text that has a quote or a backslash is found only as it's spelled" {
     enter(7, 2, "/", "echo its")
     enter(7, 3, "/", `printf 'a\n'`)
     enter(7, 4, "/", "make run")
-    check_forgets("it's", "1 command")
+    forget("it's", erased: "1 command")
     expect listed() == ["7 0 / echo its", `7 0 / printf 'a\n'`, "7 0 / make run"]
-    check_forgets(`\n`, "1 command")
+    forget(`\n`, erased: "1 command")
     expect listed() == ["7 0 / echo its", "7 0 / make run"]
   })
 }
@@ -321,7 +314,7 @@ test "a folder is forgotten by its name with a slash at the end" {
     enter(7, 2, "/work/acme/src", "ls")
     enter(7, 3, "/work/acmeville", "ls")
     enter(7, 4, "/work", "ls")
-    check_forgets("/work/acme/", "2 commands")
+    forget("/work/acme/", erased: "2 commands")
     expect listed() == ["7 0 /work/acmeville ls", "7 0 /work ls"]
 
     enter(7, 5, "/work/acme", "pwd")
@@ -332,7 +325,7 @@ test "a folder is forgotten by its name with a slash at the end" {
 test "the root folder doesn't get a second slash" {
   with_daemon(() => {
     enter(7, 1, "/", "ls")
-    check_forgets("//", "0 commands")
+    forget("//", erased: "0 commands")
     expect listed() == ["7 0 / ls"]
   })
 }

@@ -6,7 +6,7 @@ import server/scenarios {
   CommandResult, count_files_containing, count_writes_containing, main_host, read_file, run_command,
   start_command, wait,
 }
-import ./machine { enter, listed, report_start, spool_text, start_daemon, with_daemon }
+import ./machine { enter, file_text, report_start, start_daemon, with_daemon }
 import ./main
 
 with scenarios
@@ -106,7 +106,7 @@ test "the daemon tells another user nothing, and takes nothing from them" {
 
     // The hook falls back on the spool, which the folder's mode would deny to a real stranger.
     expect report_start(8, 1, "/", "planted") == CommandResult {}
-    expect spool_text().count("planted") == 1
+    expect file_text("spool").count("planted") == 1
     expect read_file("keep/journal") == journal and read_file("keep/forgotten") is none
   })
 }
@@ -124,7 +124,7 @@ test "a client sends nothing to another user's daemon" {
 
     expect run_visited("start --session 7 --number 2 --folder /", "private") == CommandResult {}
     wait(1s)
-    expect spool_text().count("private") == 1
+    expect file_text("spool").count("private") == 1
     expect read_file("keep/journal") == journal and read_file("keep/forgotten") is none
   })
 }

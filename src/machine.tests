@@ -54,7 +54,20 @@ pub fn listed(options: Str = "") -> List<Text> {
   output_of("list {options}").map(line => line.split('\t').list()[1..].join(" "))
 }
 
-pub fn spool_text() -> Text { read_file("keep/spool") else "" }
+// Forgets a text, and expects that to succeed. `erased` is the count that it has to print, as in
+// "2 commands".
+pub fn forget(text: Str, erased: Str? = none) {
+  result = run_command("forget", text)
+  expect result.exit_code == 0 and result.stderr == ""
+  if erased is some(count) {
+    expect result.stdout == "Forgot {count}. That text won't be recorded again.\n"
+  }
+}
+
+// Returns what's in one of histkeep's files.
+pub fn file_text(name: Str, may_be_missing: Bool = false) -> Text {
+  read_file("keep/{name}") else if may_be_missing { "" } else { panic("the file is missing") }
+}
 
 // A hook succeeds silently, except to say why it has been waiting for over 10 s.
 pub fn is_accepted(result: CommandResult) -> Bool {

@@ -1,12 +1,11 @@
 // What a user sees of each command.
 import file_details
 import shlex
-import tasks
 import server/scenarios {
   CommandResult, day, main_host, move_clock, read_file, run_command, set_disk_fault, start_command,
 }
 import ./machine {
-  enter, is_accepted, listed, output_of, report_finish, report_start, start_daemon, with_daemon,
+  enter, forget, listed, output_of, report_finish, report_start, start_daemon, with_daemon,
   with_machine,
 }
 
@@ -74,7 +73,7 @@ fn check_meaning(action: Str, arguments: [Str]) {
 
   // Only the exact text can be allowed, which shows what each command took.
   if meaning is :text(text) {
-    if action == "allow" { expect run_command("forget", text).exit_code == 0 }
+    if action == "allow" { forget(text) }
     expect run_command(line, "piped").exit_code == 0
     if action == "forget" { expect run_command("allow", text).exit_code == 0 }
     return
@@ -175,7 +174,7 @@ test "has knows a command by its exact bytes, until it's forgotten" {
     enter(7, 1, "/", text)
     expect run_command("has", concat([text, "\n"])) == CommandResult { stdout: "yes\n" }
     expect run_command("has", "login") == CommandResult { stdout: "no\n" }
-    _ = output_of("forget login")
+    forget("login")
     expect run_command("has", text) == CommandResult { stdout: "no\n" }
   })
 }
@@ -198,7 +197,7 @@ test "sessions are in the order that they began, and leave out forgotten command
     [ls, login, pwd, echo] = times else panic("there aren't four commands")
     expect output_of("sessions") == ["9\t3\t{ls}\t{echo}\t/d", "4\t1\t{login}\t{login}\t/b"]
 
-    _ = output_of("forget hunter2")
+    forget("hunter2")
     expect output_of("sessions") == ["9\t2\t{ls}\t{pwd}\t/c"]
   })
 }

@@ -3,7 +3,9 @@ import server/scenarios {
   read_file, run_command, start_command, wait,
 }
 import ./samples { Ending, Folder, Line, Small, Typed, events_of, history_of }
-import ./machine { enter, listed, output_of, report_start, start_daemon, with_daemon, with_machine }
+import ./machine {
+  enter, forget, listed, output_of, report_start, start_daemon, with_daemon, with_machine,
+}
 
 with scenarios
 
@@ -110,7 +112,7 @@ test "a word and a command can have any bytes" {
 test "a search shows nothing that's forgotten, and leaves no trace" {
   with_eight_runs(() => {
     since = checkpoint()
-    _ = output_of("forget API")
+    forget("API")
     journal = read_file("keep/journal")
     expect found("api") == "1"
     expect run_command("search --folder /tmp --stdin", "API hunter2") == CommandResult {}

@@ -1,10 +1,10 @@
 import tasks
 import server/scenarios {
-  CommandResult, becomes_true, checkpoint, kill, main_host, power_loss, read_file, run_command,
-  set_disk_fault, start_command, wait, write_file,
+  CommandResult, becomes_true, checkpoint, kill, main_host, power_loss, run_command, set_disk_fault,
+  start_command, wait, write_file,
 }
 import ./machine {
-  enter, is_accepted, listed, report_finish, report_start, spool_text, start_daemon,
+  enter, file_text, is_accepted, listed, report_finish, report_start, start_daemon,
   start_daemon_beside_hooks, with_daemon, with_machine,
 }
 
@@ -16,7 +16,7 @@ test "commands wait in the spool until the daemon starts, even through a power f
     power_loss()
     start_daemon()
     expect listed() == ["7 2 /app make"]
-    expect spool_text() == ""
+    expect file_text("spool") == ""
   })
 }
 
@@ -35,7 +35,7 @@ test "a command and its status may come by different ways" {
 test "a spool that turns up later is taken in without a question, and only once" {
   with_machine(() => {
     enter(7, 1, "/", "early")
-    late = spool_text()
+    late = file_text("spool")
     write_file("keep/spool", "")
     start_daemon()
     enter(8, 1, "/", "later")
@@ -43,7 +43,7 @@ test "a spool that turns up later is taken in without a question, and only once"
     for _ in 0..2 {
       write_file("keep/spool", late)
       wait(11s)
-      expect spool_text() == ""
+      expect file_text("spool") == ""
       expect listed() == ["7 0 / early", "8 0 / later"]
     }
   })
@@ -54,17 +54,17 @@ test "a slow daemon gets a command by both socket and spool, and records it once
     set_disk_fault(:slow(1s))
     expect report_start(7, 1, "/", "make") == CommandResult {}
     set_disk_fault(:ok)
-    expect spool_text().count("make") == 1 and read_file("keep/journal")?.count("make") == 1
+    expect file_text("spool").count("make") == 1 and file_text("journal").count("make") == 1
 
     expect listed() == ["7 - / make"]
-    expect spool_text() == "" and read_file("keep/journal")?.count("make") == 1
+    expect file_text("spool") == "" and file_text("journal").count("make") == 1
   })
 }
 
 test "a hook that was killed as it wrote doesn't spoil the next one's line" {
   with_machine(() => {
     enter(7, 1, "/", "make")
-    write_file("keep/spool", spool_text() + "0a1b torn")
+    write_file("keep/spool", file_text("spool") + "0a1b torn")
     since = checkpoint()
     enter(7, 2, "/", "ls")
     start_daemon()

@@ -1,17 +1,13 @@
 import server/scenarios {
-  count_files_containing, kill, main_host, power_loss, program_is_running, read_file, remove_file,
-  run_command, set_disk_fault, start, write_file, checkpoint,
+  checkpoint, count_files_containing, kill, power_loss, program_is_running, remove_file,
+  run_command, set_disk_fault, write_file,
 }
 import ./machine {
-  enter, listed, output_of, spool_text, report_start, start_daemon, with_daemon, with_machine,
-  kill_during,
+  enter, file_text, forget, kill_during, listed, output_of, report_start, start_daemon, with_daemon,
+  with_machine,
 }
 
 with scenarios
-
-fn journal_text() -> Text {
-  read_file("keep/journal") else panic("the journal is missing")
-}
 
 test "what was reported outlasts a power failure, and is written once" {
   with_daemon(() => {
@@ -21,7 +17,7 @@ test "what was reported outlasts a power failure, and is written once" {
     expect listed() == ["7 2 /app make"]
 
     enter(7, 1, "/app", "make", 2)
-    expect journal_text().count("make") == 1
+    expect file_text("journal").count("make") == 1
   })
 }
 
@@ -30,7 +26,7 @@ test "a damaged or torn line costs no other command, and is left in the journal"
     enter(7, 1, "/", "first")
     enter(7, 2, "/", "second")
     kill()
-    write_file("keep/journal", journal_text().replace("first", "fjrst") + "0a1b torn")
+    write_file("keep/journal", file_text("journal").replace("first", "fjrst") + "0a1b torn")
 
     since = checkpoint()
     start_daemon()
@@ -38,7 +34,7 @@ test "a damaged or torn line costs no other command, and is left in the journal"
     start_daemon()
     expect listed() == ["7 0 / second", "7 0 / third"]
     expect since.was_logged("damaged lines in the journal, which were skipped: 2")
-    expect journal_text().contains("fjrst")
+    expect file_text("journal").contains("fjrst")
   })
 }
 
@@ -78,7 +74,7 @@ test "removing the journal clears the history" {
 test "removing the journal leaves what's in the spool, and what's forgotten" {
   with_daemon(() => {
     enter(7, 1, "/", "one")
-    _ = output_of("forget hunter2")
+    forget("hunter2")
     kill()
     enter(7, 2, "/", "two")
     remove_file("keep/journal")
@@ -158,16 +154,17 @@ fn check_steps(steps: [Step]) {
         }
         :run_into_lost_spool(word) => {
           if program_is_running() { kill() }
-          before = spool_text()
+          before = file_text("spool", may_be_missing: true)
           enter(7, index + 1, "/", "{index.zero_pad(2)} {word.name}")
           ran.push("{index.zero_pad(2)} {word.name}")
-          old_spools.add(spool_text())
+          old_spools.add(file_text("spool"))
           write_file("keep/spool", before)
         }
-        :bring_back_spools => write_file("keep/spool", spool_text() + old_spools)
+        :bring_back_spools =>
+          write_file("keep/spool", file_text("spool", may_be_missing: true) + old_spools)
         :forget(word) => {
           start_daemon()
-          _ = output_of("forget {word.name}")
+          forget(word.name)
           secrets.push(word)
         }
         :allow(word) => {
