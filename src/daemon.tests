@@ -7,7 +7,7 @@ import server/scenarios {
   CommandResult, count_files_containing, power_loss, run_command, set_disk_fault, wait,
 }
 import ./machine {
-  file_text, is_accepted, listed, report_finish, report_start, start_daemon,
+  file_text, is_accepted, listed, pause_during, report_finish, report_start, start_daemon,
   start_daemon_beside_hooks, with_daemon, with_machine,
 }
 
@@ -81,15 +81,7 @@ test "ten terminals report in a shuffled order, while others ask and forget" (se
 test "a hook that stalls at any point, while the daemon empties the spool, loses nothing" {
   with_machine(() => {
     start_job(0)
-    operation = each(1..=40)
-    (_, restart) = sim.pause_at_file_operation(
-      operation,
-      1m,
-      () => start_job(1),
-      _ => start_daemon_beside_hooks(),
-    )
-    if operation == 40 { expect restart is none }  // So no operation was left out.
-
+    _ = pause_during(40, () => start_job(1), _ => start_daemon_beside_hooks())
     for session in 0..2 { finish_job(session) }
     start_daemon()
     check_each_job_is_recorded_once(2)

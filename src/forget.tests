@@ -1,5 +1,4 @@
 // Forgetting a text.
-import sim
 import tasks
 import server/scenarios {
   CommandResult, checkpoint, count_files_containing, count_writes_containing, kill, power_loss,
@@ -8,8 +7,8 @@ import server/scenarios {
 import ./fingerprints { Fingerprint }
 import ./records
 import ./machine {
-  enter, file_text, forget, is_accepted, kill_during, listed, output_of, report_start, start_daemon,
-  start_daemon_beside_hooks, with_daemon, with_machine,
+  enter, file_text, forget, is_accepted, kill_during, listed, output_of, pause_during, report_start,
+  start_daemon, start_daemon_beside_hooks, with_daemon, with_machine,
 }
 
 with scenarios
@@ -231,20 +230,18 @@ test "whatever fails, a text is gone once that's reported, and other commands st
 test "a hook that stalls at any point can't write a text after it's been forgotten" {
   with_machine(() => {
     enter(7, 1, "/", "make")
-    operation = each(1..=40)
-    (hook, forgetting) = sim.pause_at_file_operation(
-      operation,
-      1m,
+    (hook, forgetting) = pause_during(
+      40,
       () => report_start(7, 2, "/", "login hunter2"),
-      _ => {
+      operation => {
         start_daemon_beside_hooks()
-        run_command("forget hunter2")
+        result = run_command("forget hunter2")
+        if operation == 1 { expect result.exit_code == 0 }
+        result
       },
     )
 
     expect is_accepted(hook)
-    if operation == 40 { expect forgetting is none }  // So no operation was left out.
-    if operation == 1 { expect forgetting?.exit_code == 0 }
     if forgetting?.exit_code == 0 { expect count_files_containing("hunter2") == 0 }
 
     // A hook that stalls during its turn at the spool makes the first try fail.
@@ -258,16 +255,13 @@ test "hooks that report at any point of a forget lose nothing, and leave no copy
   with_daemon(() => {
     enter(7, 1, "/", "login hunter2")
     enter(7, 2, "/", "make", 2)
-    operation = each(1..=150)
-    (forgetting, hooks) = sim.pause_at_file_operation(
-      operation,
-      1m,
+    (forgetting, hooks) = pause_during(
+      150,
       () => run_command("forget hunter2"),
       _ => [report_start(8, 1, "/", "echo hunter2"), report_start(9, 1, "/", "ls")],
     )
 
     expect forgetting.exit_code == 0
-    if operation == 150 { expect hooks is none }  // So no operation was left out.
     if hooks is some(results) {
       expect results.all(is_accepted)
       power_loss()

@@ -77,11 +77,22 @@ pub fn is_accepted(result: CommandResult) -> Bool {
       .all(line => line.starts_with("waiting for the lock on /here/keep/spool"))
 }
 
-// Runs the test again for each of the work's file operations, and kills every process just before
-// it.
-pub fn kill_during(max_operations: Int, work: concurrent fn()) {
+// Runs the test again for each of the work's file operations, and calls `meanwhile` with its number
+// while the work is paused just before it. The second result is none if the work ended first.
+pub fn pause_during<A, B>(
+  max_operations: Int,
+  work: concurrent fn() -> A,
+  meanwhile: concurrent fn(Int) -> B,
+) -> (A, B?) {
   operation = each(1..=max_operations)
-  (_, killing) = sim.pause_at_file_operation(operation, 1m, work, _ => main_host().kill())
-  if operation == 1 { expect killing is not none }
-  if operation == max_operations { expect killing is none }  // So no operation was left out.
+  (result, interruption) =
+    sim.pause_at_file_operation(operation, 1m, work, _ => meanwhile(operation))
+  if operation == 1 { expect interruption is not none }
+  if operation == max_operations { expect interruption is none }  // So no operation was left out.
+  (result, interruption)
+}
+
+// Kills every process just before each of the work's file operations in turn.
+pub fn kill_during(max_operations: Int, work: concurrent fn()) {
+  _ = pause_during(max_operations, work, _ => main_host().kill())
 }
