@@ -6,22 +6,33 @@ import server/scenarios {
   CommandResult, count_files_containing, count_writes_containing, main_host, read_file, run_command,
   start_command, wait,
 }
-import ./machine { enter, file_text, report_start, start_daemon, with_daemon }
+import ./machine {
+  enter, file_text, output_of, report_start, start_daemon, with_daemon, with_machine,
+}
 import ./main
 
 with scenarios
 
-const every_command: List<Text> = [
-  "serve",
-  "suggest",
-  "search",
-  "list",
-  "sessions",
-  "forget make",
-  "allow make",
-  "start --session 7 --number 2 --folder /",
-  "finish --session 7 --number 2 --status 0",
+// These have a line for each command, by what it needs.
+const needing_daemon: List<Text> = [
+  "suggest", "search", "list", "sessions", "forget make", "allow make", "has",
 ]
+
+const needing_folder: List<Text> = needing_daemon
+  + ["start --session 7 --number 2 --folder /", "finish --session 7 --number 2 --status 0", "serve"]
+
+const needing_nothing: List<Text> = ["bash-hook", "new-session"]
+
+fn first_word(line: Str) -> Text { line.trim().cut(' ').0 }
+
+test "those lists have every command that --help does" {
+  with_machine(() => {
+    commands =
+      output_of("--help").filter(line => line.starts_with("  ") and not line.contains("--help"))
+    expect commands.map(line => first_word(line)).sorted()
+      == (needing_folder + needing_nothing).map(line => first_word(line)).sorted()
+  })
+}
 
 fn folder_refusal() -> CommandResult {
   CommandResult {
@@ -34,7 +45,7 @@ test "every command refuses a folder that belongs to another user" {
   with_daemon(() => {
     enter(7, 1, "/", "make")
     main_host().run_function(() => file_details.chown("keep", 1000, none) catch e { panic("{e}") })
-    for command in every_command { expect run_command(command, "private") == folder_refusal() }
+    for command in needing_folder { expect run_command(command, "private") == folder_refusal() }
     expect count_writes_containing("private") == 0
   })
 }
@@ -43,7 +54,7 @@ test "every command refuses a folder that gives others any access" {
   with_daemon(() => {
     mode = 0o700 | (1 << each(0..6))
     main_host().run_function(() => file_details.chmod("keep", mode) catch e { panic("{e}") })
-    for command in every_command { expect run_command(command, "private") == folder_refusal() }
+    for command in needing_folder { expect run_command(command, "private") == folder_refusal() }
   })
 }
 
@@ -99,7 +110,7 @@ test "the daemon tells another user nothing, and takes nothing from them" {
     journal = read_file("keep/journal")
     expect journal?.count("make") == 1
 
-    for question in ["suggest", "search", "list", "sessions", "forget make", "allow make"] {
+    for question in needing_daemon {
       expect run_command(question)
         == CommandResult { exit_code: 1, stderr: "histkeep: the connection was lost\n" }
     }
@@ -117,7 +128,7 @@ test "a client sends nothing to another user's daemon" {
     enter(7, 1, "/", "make")
     journal = read_file("keep/journal")
 
-    for question in ["suggest", "search", "list", "sessions", "forget make", "allow make"] {
+    for question in needing_daemon {
       expect run_visited(question)
         == CommandResult { exit_code: 1, stderr: "histkeep: the daemon is another user's\n" }
     }
@@ -158,13 +169,13 @@ test "every command that needs the folder refuses a relative one, and creates no
     names_before = count_names()
 
     // With no input, `start` has nothing to record and `forget` has no text, but they still say so.
-    for command in every_command[1..] + ["forget", "allow", "serve"] {
+    for command in needing_folder + ["forget", "allow"] {
       for input in ["echo hunter2", ""] {
         expect run_command("{name}={value} {command}", input) == relative_refusal(name)
       }
     }
 
-    for command in ["bash-hook", "new-session"] {
+    for command in needing_nothing {
       expect run_command("{name}={value} {command}").exit_code == 0
     }
 

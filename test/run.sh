@@ -77,14 +77,20 @@ stop_daemon
 
 # A relative HISTKEEP_DIR is refused, and leaves nothing in the working folder.
 mkdir first second third
+refusals=0
 for folder in keep '~/keep'; do
-  for command in list sessions suggest search forget allow serve 'start --session 7 --number 9' \
-    'finish --session 7 --number 9 --status 0'
-  do
+  for command in $(histkeep --help | sed -n 's/^  \([a-z][a-z-]*\) .*/\1/p'); do
+    case $command in
+      bash-hook | new-session) continue ;;  # These don't need the folder.
+      start) command='start --session 7 --number 9' ;;
+      finish) command='finish --session 7 --number 9 --status 0' ;;
+    esac
     said=$(cd first; echo make | HISTKEEP_DIR=$folder timeout 60 "$PROGRAM" $command 2>&1 || echo "exit $?")
     same "$said" "$(printf 'histkeep: HISTKEEP_DIR has to be an absolute path\nexit 1')"
+    refusals=$((refusals + 1))
   done
 done
+[ "$refusals" -ge 20 ]  # So the commands were found in the help.
 same "$(find first -mindepth 1)" ''
 
 # A relative HOME does no harm if it isn't used.
