@@ -182,7 +182,7 @@ test "a forget that was killed leaves no copy of the journal for the next one to
   })
 }
 
-test "each text has one line with its own salt, and lifting it lifts no other" {
+test "each text has one line with its own salt, which still works once another's is removed" {
   with_daemon(() => {
     for text in ["hunter", "hunter2", "hunter2"] { forget(text) }
     kill()

@@ -60,7 +60,7 @@ test "questions are answered while the disk is full" {
   })
 }
 
-test "removing the journal clears the history" {
+test "a running daemon drops the commands of a journal that's removed, and starts a new one" {
   with_daemon(() => {
     enter(7, 1, "/", "make")
     remove_file("keep/journal")
