@@ -48,6 +48,9 @@
 - Control characters and bytes that aren't UTF-8 are printed as U+FFFD, except with `--null`.
 - Prefixes and folders are compared exactly, with case. A slash at the end of `$PWD` or `--folder` is
   ignored, but links aren't resolved.
+- An empty setting for histkeep's folder counts as unset, and so does a relative `XDG_STATE_HOME`. A
+  relative `HISTKEEP_DIR`, such as `'~/keep'` in quotes, is refused, and so is a relative `HOME` if it
+  would be used.
 - Only histkeep's own folder is checked for its owner and mode, and not those above it.
 - Every command but `bash-hook` and `new-session` refuses a relative folder before it reads its input.
   The bash hooks then show the message at each report, and my command runs as usual.
@@ -57,20 +60,28 @@
   A terminal's last command is the recorded one with the highest number, whatever the clock says.
 - A search that finds nothing exits with 0. An unreadable TIME, `--worked` with `--failed` and an
   unknown option are wrong command lines, so a word that looks like an option has to follow `--`.
-- A TIME that's written out is in UTC, with its `T` and `Z`. A day ago is 24 hours ago.
-- `--in` works out `.`, `..` and extra slashes in a run's folder too, since bash keeps the `//` of
-  `cd //work`. For `--in` alone, a relative `--folder` starts from `$PWD`. If that leaves a relative
-  FOLDER with nowhere to start from, the search fails.
-- Alt-W searches at its first press, and further presses go through that answer. An edit that leaves
-  the line as it was doesn't count as one. If nothing was found, the cursor stays too, and the next
-  press searches again.
-- An offer that's passed over isn't replaced by an eleventh. What I typed is given back even if it has
-  a forgotten text, and the press after that begins the round again.
+- With no words, every command matches. `--stdin` and Alt-W split words at spaces, tabs and newlines.
+  `--folder` and `--session` say where I am, and filter nothing.
+- A command that contains `histkeep search` is still recorded, listed and suggested. An alias isn't
+  recognized, so a search that I run by one can find itself.
+- A TIME that's written out is in UTC, with its `T` and `Z`, and may leave out the fraction. A day ago
+  is 24 hours ago.
+- `--in` works out `.`, `..` and extra slashes by name, in a run's folder too, since bash keeps the `//`
+  of `cd //work`. A relative FOLDER starts from where I am, and for `--in` alone, a relative `--folder`
+  starts from `$PWD`. If that leaves FOLDER with nowhere to start from, the search fails.
+- A key asks from this folder and terminal at its first press, and further presses go through that
+  answer. After an edit that changes the line, or on changing keys, a press starts afresh.
+- With no match, or on a failure, the line stays. For Alt-W the cursor stays too, and the next press
+  searches again.
+- A further press passes over a command that's been forgotten since the first, and no eleventh replaces
+  it. If the daemon doesn't answer, the press gives back what I typed. That's given back even if it has a
+  forgotten text, and the press after that begins the round again.
 
 ### Forgetting and allowing
-- A blank text can't be forgotten or allowed. `--stdin` beside a text is a wrong command line. So is any
-  argument before `--` that begins with `-`, other than `--stdin`, `--help` and `-h`, and the message
-  doesn't repeat it.
+- A blank text can't be forgotten or allowed. One that's been allowed can be forgotten and allowed again.
+- `--stdin` is the same as giving no text, and beside a text it's a wrong command line. So is any argument
+  before `--` that begins with `-`, other than `--stdin`, `--help` and `-h`, and the message doesn't
+  repeat it.
 - A `forget` or an `allow` that fails may still take effect, so run it again to be sure. An `allow` then
   succeeds, or says that the text isn't forgotten.
 - A `forget` needs room on the disk for a copy of the journal, and until it has that, the daemon answers
