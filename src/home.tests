@@ -13,7 +13,7 @@ import ./main
 
 with scenarios
 
-// These have a line for each command, by what it needs.
+// Each command is here once, under what it needs.
 const needing_daemon: List<Text> = [
   "suggest", "search", "list", "sessions", "forget make", "allow make", "has",
 ]
@@ -25,7 +25,7 @@ const needing_nothing: List<Text> = ["bash-hook", "new-session"]
 
 fn first_word(line: Str) -> Text { line.trim().cut(' ').0 }
 
-test "those lists have every command that --help does" {
+test "the tests' lists have every command that --help does" {
   with_machine(() => {
     commands =
       output_of("--help").filter(line => line.starts_with("  ") and not line.contains("--help"))

@@ -25,6 +25,7 @@
 # Rules for changing this file:
 # - Any user can read a process's arguments, so texts go by standard input, and the folder in a variable.
 # - Even a local's name begins with __histkeep, since a local can't hide a user's read-only variable.
+# - `histkeep bash-hook` leaves out each later line that begins with #, even inside a quoted text.
 # - This may be loaded over an earlier build's hooks. Their variables, their text in PS0 and
 #   PROMPT_COMMAND, and their `history` function all stay, and have to go on working.
 

@@ -10,7 +10,20 @@ import ./folders
 import ./home { Home }
 import ./input
 
-const bash_hook: [u8] = embed "hook.bash"
+const bash_source: [u8] = embed "hook.bash"
+const bash_hook: List<u8> = without_comments(bash_source)
+
+// Each new shell would otherwise spend time on reading them. The first line stays, as a title.
+fn without_comments(script: [u8]) -> List<u8> {
+  var kept = List<u8>()
+  for line in script.trim_end().split('\n') {
+    if kept.is_empty() or not line.trim_start().starts_with("#") {
+      kept.extend(concat([line, "\n"]))
+    }
+  }
+
+  kept
+}
 
 // Bash sets $_ to the path that it ran. Unlike this program's own path, that may be a link which
 // outlasts an upgrade, or a wrapper.

@@ -2,6 +2,7 @@
 """The user's variables, prompt commands and other state, which the hooks have to leave alone."""
 import difflib
 import itertools
+import os
 import random
 import re
 import subprocess
@@ -21,13 +22,17 @@ def check_read_only_variables():
             same(shell.own_history(), typed + ["echo a", "(exit 3)", "echo a"])
 
 
+SOURCE = os.path.abspath(f"{os.path.dirname(__file__)}/../src/hook.bash")
+
 # README.md lists these as having to stay writable.
 WRITABLE = {"PS0", "PROMPT_COMMAND", "READLINE_LINE", "READLINE_POINT", "HISTCONTROL", "HISTIGNORE"}
 
 
 def check_variables_named_for_every_word():
     """No variable of the user's matters or is changed, even one named for any word in the hooks."""
-    words = set(re.findall(r"\b[A-Za-z]\w*", subprocess.check_output(["histkeep", "bash-hook"], text=True)))
+    with open(SOURCE) as source:
+        script = source.read() + subprocess.check_output(["histkeep", "bash-hook"], text=True)
+    words = set(re.findall(r"\b[A-Za-z]\w*", script))
     mine = sorted(word for word in words if not word.isupper())
     special = sorted(words - set(mine) - WRITABLE | {"BASH_REMATCH", "IFS", "LANG", "LC_ALL", "MAPFILE", "REPLY"})
     look = f" declare -p {' '.join(mine)} >"
