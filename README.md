@@ -91,7 +91,7 @@ it are then recorded, unless they have another forgotten text, but the old ones 
   `echo 'it'\''s'`.
 - **Don't edit, remove or put back `forgotten` by hand.** Nothing notices a lost line, so its text can be
   recorded again or come back from a late spool. Losing an allowed text's line keeps that text out until the
-  daemon is restarted. An older copy erases the commands with that text that were recorded since an `allow`.
+  daemon is restarted. An older copy undoes any later `allow`, and erases the commands that it let in.
 
 ## Searching
 
@@ -202,12 +202,12 @@ no two texts have the same SHA-256.
 - A hook marks each command with the latest `allow`. An allowed text keeps out the commands that are marked
   as earlier, and none that has the latest mark. Allowing it removes no command, and leaves every other text
   forgotten.
-- The daemon says that it has a text just if a recorded command is exactly that.
+- Asked whether it has a text, it says yes just if one of its commands is exactly that.
 
 Forgetting and allowing load the history again. It's only tested that the journal then gives back the same
 commands, and that the hooks and the daemon agree on the latest `allow`.
 
-**These are proved of suggestions and searches,** from the question that the daemon gets to its answer:
+**These are proved of suggestions and searches,** from the question that the daemon is given to what it finds:
 - The same commands and statuses give the same ranking, whatever order they arrived in.
 - Every suggestion is in the history and begins with the prefix. Every search result is in the history and has
   the words, and comes with its latest run that counts, that run's status and the right count.
@@ -220,17 +220,18 @@ nothing of which file that is, of a crash or of another process.
 - `start` looks up the latest `allow` once, before it reads its input, and marks the command with that.
 - Handing over a report succeeds only if the daemon confirmed it, it was synced to the spool, or a fingerprint
   keeps it out. A hook reads the fingerprints after it opens the spool, and spools no command that they keep out.
-- The daemon confirms a report only after syncing it, and empties the spool only after recording each report
-  there that it can decode. Loading leaves out none that it can decode. All three pass over repeats and
-  forgotten commands.
+- The daemon confirms a report only after recording it and syncing its line, and empties the spool only after
+  recording each report there that it can decode. Loading leaves out none that it can decode. Repeats and
+  forgotten commands are the exceptions.
 - It confirms a `forget` only after saving the earlier fingerprints again, and then rewriting the journal and
   emptying the spool. That the new fingerprint is saved, and the text is gone from the files, is only tested.
 - It confirms an `allow` only if the text was forgotten, and only after saving every fingerprint, with that
   text's noted as allowed. That nothing else in the file still keeps the text out is only tested.
 
 **These are checked on every call:** the folder has to be an absolute path, yours and closed to others, and the
-other end of the socket has to be yours. It's proved that nothing goes ahead without those checks. The refusals
-are tested with a simulated second user, and not a real one.
+other end of the socket has to be yours. It's proved that the folder is opened, a request is sent or a
+connection is accepted only if it passes. The refusals are tested with a simulated second user, and not a
+real one.
 
 **Everything else is only tested:**
 - The tests check that nothing is lost, recorded twice or brought back between socket, spool and journal. They
