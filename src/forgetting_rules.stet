@@ -40,6 +40,8 @@ pub proof fn past_stays_forgotten(history: History, secret: Text, salt: Salt, al
     // An earlier command that had the text, in any of the three places, would still be kept out.
     fingerprints.is_never_missed(secret, salt, command.text)
     fingerprints.is_never_missed(secret, salt, unquoted_text(command))
+
+    // The prover finds the third place by itself, but the argument is incomplete without it.
     fingerprints.is_never_missed(secret, salt, folder_with_slash(command))
   }
 }
